@@ -1,8 +1,9 @@
-// The command line: reads the release list, and prints what it found.
+// The command line: reads the release list, and prints the route through it.
 import cli
 import io
 import system
 import ./releases { Release }
+import ./route
 
 // Simulates a cluster that upgrades itself through a list of releases.
 data Options {
@@ -27,6 +28,11 @@ fn report(exit_code: u8, message: Str) -> u8 {
 fn main() -> u8 {
   options = cli.read<Options>("upgrader") catch e { return cli.report(e) }
   history = read_releases(options.file) catch e { return report(2, e.message) }
-  for release in history { Console.print(release.name) }
+  first = history[0]
+  target = history[history.size - 1]
+  stops = route.plan(first.newest_format(), history[1..max(target.position, 1)], target)
+    else return report(1, "no route leads from {first.name} to {target.name}")
+
+  for stop in stops { Console.print("{stop.release.name} (format {stop.format})") }
   0
 }

@@ -13,8 +13,9 @@ fn bad_input(message: Str) -> CommandResult {
 
 test "the release list comes from a file or from standard input" with scenarios {
   with_tool(() => {
-    expect run_command("releases").stdout.starts_with("1.0\n1.1\n")
-    expect run_command("-", input: "a reads 1 writes 1") == CommandResult { stdout: "a\n" }
+    expect run_command("releases").stdout.starts_with("2.1 (format 2)\n3.1 (format 3)\n")
+    expect run_command("-", input: "a reads 1 writes 1")
+      == CommandResult { stdout: "a (format 1)\n" }
   })
 }
 
