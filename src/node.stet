@@ -1,0 +1,82 @@
+// The rules that each node follows. A Node is what's on its disk, so it survives a power cut, and
+// each call of `obey` is one atomic write.
+import ./releases { Format, Release }
+
+pub type NodeId = Size
+pub type ShardId = Size
+
+pub type Action =
+  // Changes nothing. Like any order, it makes all the earlier ones void.
+  | report
+  // Keeps a copy of a shard, which a peer sends.
+  | store(shard: ShardId, format: Format, source: NodeId)
+  | drop(ShardId)
+  | install(Release)
+  // Promises to keep running a release that reads the format. It replaces any earlier promise.
+  | confirm(Format)
+  | withdraw
+  | convert(shard: ShardId, format: Format)
+
+// Each node's orders are numbered from 1, so that it can ignore one that's late or repeated.
+pub data Order { to: NodeId, number: Int, action: Action }
+
+pub type Outcome = done | refused | stale
+
+pub type Node {
+  pub readonly release: Release,
+  pub readonly shards: Map<ShardId, Format> = Map(),
+  pub readonly confirmed: Format? = none,
+  pub readonly last_order: Int = 0,
+}
+  // A node can read every shard that it holds.
+  claim every _, format in @shards { @release.reads.has(format) }
+
+  // A node keeps its promise.
+  claim if @confirmed is some(format) { @release.reads.has(format) }
+
+pub fn Node.new(release: Release) -> Node { Node { release } }
+
+// Puts a shard on a node while the cluster is being set up.
+pub fn Node.preload(edit self, shard: ShardId, format: Format) {
+  require @release.reads.has(format)
+
+  @shards[shard] = format
+}
+
+pub fn Node.is_new(self, order: Order) -> Bool { order.number > @last_order }
+
+// A node checks each order for itself, whoever gave it.
+pub fn Node.allows(self, action: Action) -> Bool {
+  match action {
+    :report | :drop(_) | :withdraw => true
+    :store(_, format, _) | :confirm(format) => @release.reads.has(format)
+    :install(release) =>
+      @shards.is_empty() and (@confirmed is not some(format) or release.reads.has(format))
+    :convert(shard, format) =>
+      @shards.has(shard) and @confirmed == format and @release.writes.has(format)
+  }
+}
+
+pub fn Node.obey(edit self, order: Order) -> Outcome {
+  // An order takes effect at most once, and never after a later one.
+  claim (result is :stale) == (order.number <= old @last_order)
+  claim if result is :stale { identical(self, old self) } else { @last_order == order.number }
+
+  // A node changes release only while it holds no shards.
+  claim @release == old @release or (old @shards).is_empty()
+
+  if not @is_new(order) { return :stale }
+  @last_order = order.number
+  if not @allows(order.action) { return :refused }
+
+  match order.action {
+    :report => {}
+    :store(shard, format, _) | :convert(shard, format) => @shards[shard] = format
+    :drop(shard) => _ = @shards.swap_remove(shard)
+    :install(release) => @release = release
+    :confirm(format) => @confirmed = format
+    :withdraw => @confirmed = none
+  }
+
+  :done
+}

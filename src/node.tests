@@ -1,0 +1,46 @@
+import ./helpers { release_named }
+
+fn Node.tell(edit self, action: Action) -> Outcome {
+  @obey(Order { to: 0, number: @last_order + 1, action })
+}
+
+test "a node only takes a shard that it can read" {
+  var node = Node(release_named("3.0"))
+  expect node.tell(:store(7, 1, 1)) is :refused and node.shards.is_empty()
+  expect node.tell(:store(7, 2, 1)) is :done and node.shards.get(7) == 2
+}
+
+test "a node changes release only when it's empty" {
+  var node = Node(release_named("1.0"))
+  node.preload(0, 1)
+  expect node.tell(:install(release_named("2.0"))) is :refused
+  expect node.tell(:drop(0)) is :done
+  expect node.tell(:install(release_named("2.0"))) is :done and node.release.name == "2.0"
+}
+
+test "a confirmation binds a node until it's withdrawn" {
+  var node = Node(release_named("2.0"))
+  expect node.tell(:confirm(3)) is :refused
+  expect node.tell(:confirm(2)) is :done
+  expect node.tell(:install(release_named("1.0"))) is :refused
+  expect node.tell(:withdraw) is :done
+  expect node.tell(:install(release_named("1.0"))) is :done
+}
+
+test "a node converts only its own shards, to a format that it has confirmed and writes" {
+  var node = Node(release_named("2.1"))
+  node.preload(0, 1)
+  expect node.tell(:convert(0, 2)) is :refused
+  expect node.tell(:confirm(2)) is :done
+  expect node.tell(:convert(1, 2)) is :refused
+  expect node.tell(:convert(0, 2)) is :done and node.shards.get(0) == 2
+  expect node.tell(:confirm(1)) is :done
+  expect node.tell(:convert(0, 1)) is :refused
+}
+
+test "a late or repeated order does nothing" {
+  var node = Node(release_named("1.0"))
+  expect node.obey(Order { to: 0, number: 2, action: :store(0, 1, 1) }) is :done
+  expect node.obey(Order { to: 0, number: each(1, 2), action: :drop(0) }) is :stale
+  expect node.shards.has(0)
+}
