@@ -1,0 +1,132 @@
+// What the coordinator keeps on its disk, and the rules about which orders it may give.
+//
+// A member has at most one order outstanding, so the last report of an idle member is still true.
+// Each rule relies on that, and on nothing about timing.
+import ./node { Action, Node, NodeId, Order, ShardId }
+import ./releases { Format }
+
+pub data Member {
+  seen: Node,               // its last report
+  issued: Int = 0,          // the number of its latest order
+  pending: Action? = none,  // what it may have done since that report
+  is_canceled: Bool = false,
+}
+
+pub fn Member.is_idle(self) -> Bool { @pending is none }
+
+pub fn Member.is_converting(self) -> Bool { @pending is some(:convert(_, _)) }
+
+pub fn Member.is_receiving(self) -> Bool { @pending is some(:store(_, _, _)) }
+
+pub fn Member.may_change_promise(self) -> Bool { @pending is some(:confirm(_) | :withdraw) }
+
+pub fn Member.has_confirmed(self, format: Format) -> Bool {
+  @seen.confirmed == format and not @may_change_promise()
+}
+
+// The copy of a shard that counts. Any other copy is a leftover from a move.
+pub data Placement { home: NodeId, format: Format }
+
+pub type Ledger { pub readonly members: List<Member>, pub readonly shards: List<Placement> }
+  claim every placement in @shards { placement.home < @members.size }
+  claim every id, member in @members { agrees_with_homes(@shards, id, member.pending) }
+
+  // While a shard is being converted, everyone's promise stands and no shard is being moved.
+  claim every converter in @members {
+    every other in @members {
+      if converter.pending is some(:convert(_, format)) {
+        other.has_confirmed(format) and not other.is_receiving()
+      }
+    }
+  }
+
+// A home is never told to drop or replace its copy, and only a home converts.
+pub spec fn agrees_with_homes(shards: [Placement], id: Int, pending: Action?) -> Bool {
+  match pending {
+    some(:store(shard, format, _)) =>
+      shard < shards.size and shards[shard].home != id and shards[shard].format == format
+    some(:drop(shard)) => shard < shards.size and shards[shard].home != id
+    some(:convert(shard, _)) => shard < shards.size and shards[shard].home == id
+    else => true
+  }
+}
+
+pub fn Ledger.new(nodes: [Node], shards: [Placement]) -> Ledger {
+  require shards.all(placement => placement.home < nodes.size)
+
+  Ledger { members: nodes.map(seen => Member { seen, issued: seen.last_order }), shards }
+}
+
+pub fn Ledger.is_converting(self) -> Bool { @members.any(member => member.is_converting()) }
+
+pub fn Ledger.is_moving(self) -> Bool { @members.any(member => member.is_receiving()) }
+
+pub fn Ledger.is_confirmed(self, format: Format) -> Bool {
+  @members.all(member => member.has_confirmed(format))
+}
+
+pub fn Ledger.permits(self, to: NodeId, action: Action) -> Bool {
+  member = @members[to]
+  if not member.is_idle() { return false }
+  match action {
+    :report | :install(_) => true
+    :store(shard, format, source) => source != to
+      and @shards[shard] == Placement { home: source, format }
+      and member.seen.release.reads.has(format)
+      and not @is_converting()
+    :drop(shard) => @shards[shard].home != to
+    :confirm(_) | :withdraw => not @is_converting()
+    :convert(shard, format) =>
+      @shards[shard].home == to and @is_confirmed(format) and not @is_moving()
+  }
+}
+
+// Records an order, unless it isn't safe to give it now.
+pub fn Ledger.issue(edit self, to: NodeId, action: Action) -> Bool {
+  if not @permits(to, action) { return false }
+  @members[to].issued += 1
+  @members[to].pending = action
+  true
+}
+
+// Replaces a member's order with a request for a report. The old order may still arrive first, so
+// it stays pending until that report comes.
+pub fn Ledger.cancel(edit self, to: NodeId) {
+  if @members[to].is_idle() or @members[to].is_canceled { return }
+  @members[to].issued += 1
+  @members[to].is_canceled = true
+}
+
+// The order that a member has yet to answer.
+pub fn Ledger.outstanding(self, to: NodeId) -> Order? {
+  member = @members[to]
+  action = try member.pending
+  Order { to, number: member.issued, action: if member.is_canceled { :report } else { action } }
+}
+
+// Takes in a report, if it answers the member's latest order.
+pub fn Ledger.settle(edit self, from: NodeId, report: Node) -> Bool {
+  // A node doesn't change its promise unless it's told to.
+  proved require from < @members.size
+  proved require report.last_order != @members[from].issued
+    or @members[from].may_change_promise()
+    or report.confirmed == @members[from].seen.confirmed
+
+  action = @members[from].pending else return false
+  if report.last_order != @members[from].issued { return false }
+
+  match action {
+    // After a canceled move, the shard may have found another home.
+    :store(shard, format, source) => if report.shards.get(shard) == format
+        and @shards[shard].home == source {
+      @shards[shard].home = from
+    }
+    :convert(shard, format) => if report.shards.get(shard) == format {
+      @shards[shard].format = format
+    }
+    :report | :drop(_) | :install(_) | :confirm(_) | :withdraw => {}
+  }
+
+  @members[from] = Member { seen: report, issued: report.last_order }
+  true
+}
