@@ -52,7 +52,7 @@ pub spec fn agrees_with_homes(shards: [Placement], id: Int, pending: Action?) ->
 }
 
 pub fn Ledger.new(nodes: [Node], shards: [Placement]) -> Ledger {
-  require shards.all(placement => placement.home < nodes.size)
+  proved require every placement in shards { placement.home < nodes.size }
 
   Ledger { members: nodes.map(seen => Member { seen, issued: seen.last_order }), shards }
 }

@@ -1,0 +1,159 @@
+// The nodes, the coordinator's ledger and the messages between them.
+//
+// Nothing here knows about time. A caller may deliver, repeat or lose any message at any point, and
+// may give any order that the ledger permits, so the claims cover every network and every schedule.
+// They cover power cuts too, since a node that's off just loses its messages.
+import ./ledger { Ledger, Member, Placement }
+import ./node { Action, Node, NodeId, Order, Outcome, ShardId }
+import ./releases { Format, Release }
+
+pub type MessageId = Int
+
+pub type Message =
+  | order(Order)
+  // Asks a shard's holder to send it to a peer. It goes on from there as the order to store it.
+  | hand_over(source: NodeId, order: Order)
+  | report(from: NodeId, state: Node)
+
+pub type Cluster {
+  nodes: List<Node>,
+  pub readonly ledger: Ledger,
+  pub readonly in_flight: Map<MessageId, Message> = Map(),
+  pub readonly next_id: MessageId = 0,
+}
+  claim @nodes.size == @ledger.members.size
+
+  // No shard is lost: some node has it, and can read it.
+  claim every shard, placement in @ledger.shards {
+    @nodes[placement.home].shards.get(shard) is some(format)
+      and @nodes[placement.home].release.reads.has(format)
+  }
+
+  claim every shard, placement in @ledger.shards {
+    knows_format(@ledger.members[placement.home], @nodes[placement.home], shard, placement.format)
+  }
+
+  claim every id, member in @ledger.members { knows_node(member, @nodes[id]) }
+  claim every _, message in @in_flight { is_accounted_for(message, @ledger.members, @nodes) }
+
+// The ledger has a shard's true format, unless it's waiting to hear of the conversion.
+spec fn knows_format(home: Member, node: Node, shard: Int, format: Format) -> Bool {
+  node.shards.get(shard) == format
+    or (home.pending is some(:convert(converted, to))
+      and converted == shard
+      and node.shards.get(shard) == to)
+}
+
+spec fn knows_node(member: Member, node: Node) -> Bool {
+  node.last_order <= member.issued
+    and (not member.is_idle() or node.last_order == member.issued)
+    and (member.may_change_promise() or node.confirmed == member.seen.confirmed)
+}
+
+// An order that could still take effect is one that the ledger is waiting on, and a report that
+// could still be believed is true.
+spec fn is_accounted_for(message: Message, members: [Member], nodes: [Node]) -> Bool {
+  match message {
+    :order(order) | :hand_over(_, order) => order.to < members.size
+      and order.to < nodes.size
+      and order.number <= members[order.to].issued
+      and (order.number <= nodes[order.to].last_order
+        or order.action is :report
+        or members[order.to].pending == order.action)
+    :report(from, state) => from < nodes.size
+      and (state.last_order < nodes[from].last_order or identical(state, nodes[from]))
+  }
+}
+
+// Makes a node for each release, and puts each shard on its home, which has to be able to read it.
+pub fn Cluster.new(running: [Release], shards: [Placement]) -> Cluster {
+  var nodes = running.map(release => Node(release))
+  for shard, placement in shards {
+    invariant nodes.size == running.size
+    invariant every earlier in 0..shard {
+      shards[earlier].home < nodes.size
+        and nodes[shards[earlier].home].shards.get(earlier) == shards[earlier].format
+    }
+
+    // allow(slow-guard): a release reads only a few formats.
+    nodes[placement.home].preload(shard, placement.format)
+  }
+
+  Cluster { ledger: Ledger(nodes, shards), nodes }
+}
+
+// What's really on the disks. The coordinator only knows what it has been told.
+pub fn Cluster.disks(self) -> [Node] { @nodes }
+
+fn Cluster.post(edit self, take message: Message) {
+  proved require is_accounted_for(message, @ledger.members, @nodes)
+
+  @in_flight[@next_id] = message
+  @next_id += 1
+}
+
+// Records an order and sends it, unless the ledger doesn't permit it.
+pub fn Cluster.issue(edit self, to: NodeId, action: Action) -> Bool {
+  if not @ledger.issue(to, action) { return false }
+  @resend(to)
+  true
+}
+
+pub fn Cluster.cancel(edit self, to: NodeId) {
+  @ledger.cancel(to)
+  @resend(to)
+}
+
+pub fn Cluster.resend(edit self, to: NodeId) {
+  order = @ledger.outstanding(to) else return
+  @post(
+    if order.action is :store(_, _, source) { :hand_over(source, order) } else { :order(order) }
+  )
+}
+
+pub fn Cluster.lose(edit self, id: MessageId) { _ = @in_flight.swap_remove(id) }
+
+pub fn Cluster.duplicate(edit self, id: MessageId) { @post(@in_flight[id]) }
+
+pub type Receipt = obeyed(Order) | refused(Order) | stale(Order) | heard_from(NodeId) | nothing
+
+pub fn Cluster.deliver(edit self, id: MessageId) -> Receipt {
+  // A shard appears in a format only as a copy of one that a node had already, or else while every
+  // member has confirmed that format, and runs a release that reads it.
+  claim every at: NodeId, shard: ShardId, format: Format {
+    if holds(@nodes, at, shard, format) {
+      (any source: NodeId { holds(old @nodes, source, shard, format) })
+        or every member in old @nodes {
+          member.confirmed == format and member.release.reads.has(format)
+        }
+    }
+  }
+
+  message = copy @in_flight[id]
+  @lose(id)
+  match message {
+    :order(order) => {
+      outcome = @nodes[order.to].obey(order)
+
+      // A stale order is answered too, in case the first answer was lost.
+      @post(:report(order.to, @nodes[order.to]))
+      match outcome {
+        :done => :obeyed(order)
+        :refused => :refused(order)
+        :stale => :stale(order)
+      }
+    }
+    :hand_over(source, order) => {
+      if order.action is :store(shard, format, _) and @nodes[source].shards.get(shard) == format {
+        @post(:order(order))
+      }
+
+      :nothing
+    }
+    :report(from, state) => if @ledger.settle(from, state) { :heard_from(from) } else { :nothing }
+  }
+}
+
+spec fn holds(nodes: [Node], at: NodeId, shard: ShardId, format: Format) -> Bool {
+  at < nodes.size and nodes[at].shards.get(shard) == format
+}

@@ -1,0 +1,67 @@
+import ./helpers { release_named }
+
+// Two nodes, with shard 0 on node 0 in format 1.
+fn pair(name: Str) -> Cluster {
+  Cluster([release_named(name), release_named(name)], [Placement { home: 0, format: 1 }])
+}
+
+fn Cluster.deliver_latest(edit self) -> Receipt { @deliver(@next_id - 1) }
+
+// Gives an order, and delivers each message that follows from it.
+fn Cluster.complete(edit self, to: NodeId, action: Action) {
+  expect @issue(to, action)
+  while not @ledger.members[to].is_idle() { _ = @deliver_latest() }
+}
+
+test "a shard travels from its holder to the peer, which reports it" {
+  var cluster = pair("1.0")
+  expect cluster.issue(1, :store(0, 1, 0))
+  expect cluster.in_flight[0] is :hand_over(0, _)
+  expect cluster.deliver_latest() is :nothing
+  expect cluster.deliver_latest() is :obeyed(Order { to: 1, .. })
+  expect cluster.deliver_latest() is :heard_from(1)
+  expect cluster.ledger.shards[0].home == 1 and cluster.in_flight.is_empty()
+}
+
+test "an order whose answer was lost is answered again, and obeyed once" {
+  var cluster = pair("1.0")
+  expect cluster.issue(1, :install(release_named("2.0")))
+  expect cluster.deliver_latest() is :obeyed(_)
+  cluster.lose(cluster.next_id - 1)
+  cluster.resend(1)
+  expect cluster.deliver_latest() is :stale(_)
+  expect cluster.deliver_latest() is :heard_from(1)
+  expect cluster.ledger.members[1].seen.release.name == "2.0"
+}
+
+test "a late order to drop a shard doesn't destroy it after it has moved back" {
+  var cluster = pair("1.0")
+  cluster.complete(1, :store(0, 1, 0))
+  late = cluster.next_id
+  expect cluster.issue(0, :drop(0))
+  cluster.duplicate(late)
+  _ = cluster.deliver_latest()
+  _ = cluster.deliver_latest()
+  cluster.complete(0, :store(0, 1, 1))
+  cluster.complete(1, :drop(0))
+  expect cluster.deliver(late) is :stale(_) and cluster.disks()[0].shards.has(0)
+}
+
+test "a node can't send a shard that it no longer has" {
+  var cluster = pair("1.0")
+  expect cluster.issue(1, :store(0, 1, 0))
+  cluster.duplicate(0)
+  for _ in 0..3 { _ = cluster.deliver_latest() }
+  cluster.complete(0, :drop(0))
+  expect cluster.deliver(0) is :nothing and cluster.in_flight.is_empty()
+}
+
+test "a canceled conversion can't happen after the cancellation is answered" {
+  var cluster = pair("2.0")
+  for id in 0..2 { cluster.complete(id, :confirm(2)) }
+  late = cluster.next_id
+  expect cluster.issue(0, :convert(0, 2))
+  cluster.cancel(0)
+  expect cluster.deliver_latest() is :obeyed(_) and cluster.deliver_latest() is :heard_from(0)
+  expect cluster.deliver(late) is :stale(_) and cluster.disks()[0].shards.get(0) == 1
+}
