@@ -1,0 +1,99 @@
+// Chooses the next order. Each choice is worked out afresh from the ledger, so there's no place in
+// a plan to lose in a power cut. Safety doesn't rest on this module, as the ledger checks each
+// order.
+import ./ledger { Ledger, Member }
+import ./node { Action, NodeId, ShardId }
+import ./releases { Format, Release }
+
+pub data Proposal { to: NodeId, action: Action }
+
+fn runs(member: Member, release: Release) -> Bool {
+  member.seen.release.position == release.position and member.pending is not some(:install(_))
+}
+
+pub fn all_run(ledger: Ledger, release: Release) -> Bool {
+  ledger.members.all(member => runs(member, release))
+}
+
+pub fn all_converted(ledger: Ledger, format: Format) -> Bool {
+  ledger.shards.all(placement => placement.format == format)
+}
+
+fn idle_members(ledger: Ledger) -> List<NodeId> {
+  ids(ledger).filter(id => ledger.members[id].is_idle())
+}
+
+fn ids(ledger: Ledger) -> List<NodeId> { List.filled_by(ledger.members.size, id => id) }
+
+// Drops a copy that a move has left behind.
+pub fn tidy(ledger: Ledger) -> Proposal? {
+  for id in idle_members(ledger) {
+    for shard, _ in ledger.members[id].seen.shards {
+      if ledger.shards[shard].home != id { return Proposal { to: id, action: :drop(shard) } }
+    }
+  }
+
+  none
+}
+
+// Brings the nodes to a release one at a time, and works around those that are silent.
+pub fn roll(ledger: Ledger, release: Release, silent: Set<NodeId>) -> Proposal? {
+  answering = ids(ledger).filter(id => not silent.has(id))
+
+  // The emptiest node goes first, so the one that's being drained stays at the front.
+  queue = answering
+    .filter(id => not runs(ledger.members[id], release))
+    .sorted_by(id => ledger.members[id].seen.shards.size)
+
+  for id in queue {
+    seen = ledger.members[id].seen
+    if seen.shards.is_empty() {
+      is_bound = seen.confirmed is some(format) and not release.reads.has(format)
+      return Proposal { to: id, action: if is_bound { :withdraw } else { :install(release) } }
+    }
+
+    shard = try next_to_move(ledger, id)
+    format = ledger.shards[shard].format
+    peers = answering.filter(peer => {
+      peer != id and ledger.members[peer].seen.release.reads.has(format)
+    })
+
+    // A shard on a peer that already runs the release won't have to move again.
+    best = peers.min_by(peer => {
+      member = ledger.members[peer]
+      (not runs(member, release), member.seen.shards.size, not member.is_idle())
+    })
+
+    if best is some(to) { return Proposal { to, action: :store(shard, format, id) } }
+  }
+
+  none
+}
+
+fn next_to_move(ledger: Ledger, source: NodeId) -> ShardId? {
+  for shard, _ in ledger.members[source].seen.shards {
+    is_on_its_way = ledger.members.any(member => {
+      member.pending is some(:store(moving, _, _)) and moving == shard and not member.is_canceled
+    })
+
+    if ledger.shards[shard].home == source and not is_on_its_way { return shard }
+  }
+
+  none
+}
+
+// Collects every member's confirmation, and then has each one convert its own shards.
+pub fn convert(ledger: Ledger, format: Format) -> Proposal? {
+  is_confirmed = ledger.is_confirmed(format)
+  for id in idle_members(ledger) {
+    member = ledger.members[id]
+    if not member.has_confirmed(format) { return Proposal { to: id, action: :confirm(format) } }
+    if not is_confirmed { continue }
+
+    for shard, held in member.seen.shards {
+      if held != format { return Proposal { to: id, action: :convert(shard, format) } }
+    }
+  }
+
+  none
+}

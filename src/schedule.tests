@@ -1,0 +1,56 @@
+import ./cluster { Cluster }
+import ./helpers { release_named }
+import ./ledger { Placement }
+
+// Nodes that run the named releases, with a shard in format 1 on each of `homes`.
+fn cluster_of(names: [Str], homes: [NodeId]) -> Cluster {
+  Cluster(names.map(name => release_named(name)), homes.map(home => Placement { home, format: 1 }))
+}
+
+// Carries out proposals one at a time until there are none, and describes them.
+fn follow(edit cluster: Cluster, propose: fn(Ledger) -> Proposal?) -> Text {
+  var steps = List<Text>()
+  loop {
+    proposal = tidy(cluster.ledger) else propose(cluster.ledger) else return steps.join(", ")
+    expect cluster.issue(proposal.to, proposal.action)
+    while not cluster.in_flight.is_empty() {
+      expect cluster.deliver(cluster.next_id - 1) is not :refused(_)
+    }
+
+    steps.push(match proposal.action {
+      :store(shard, _, _) => "{proposal.to} takes {shard}"
+      :drop(shard) => "{proposal.to} drops {shard}"
+      :install(_) => "{proposal.to} installs"
+      :confirm(_) => "{proposal.to} confirms"
+      :withdraw => "{proposal.to} withdraws"
+      :convert(shard, _) => "{proposal.to} converts {shard}"
+      :report => "{proposal.to} reports"
+    })
+  }
+}
+
+test "each node is emptied before it installs, onto a peer that already has" {
+  var cluster = cluster_of(["1.0", "1.0", "1.0"], [0, 1])
+  expect follow(edit cluster, ledger => roll(ledger, release_named("2.0"), Set()))
+    == "2 installs, 2 takes 0, 0 drops 0, 0 installs, 0 takes 1, 1 drops 1, 1 installs"
+  expect all_run(cluster.ledger, release_named("2.0"))
+}
+
+test "a silent node is passed over, and is given nothing" {
+  var cluster = cluster_of(["1.0", "1.0", "1.0"], [0])
+  expect follow(edit cluster, ledger => roll(ledger, release_named("2.0"), Set.of([2])))
+    == "1 installs, 1 takes 0, 0 drops 0, 0 installs"
+  expect not all_run(cluster.ledger, release_named("2.0"))
+}
+
+test "a node with no peer to take its shards waits" {
+  cluster = cluster_of(["1.0", "1.0"], [0])
+  expect roll(cluster.ledger, release_named("2.0"), Set.of([1])) is none
+}
+
+test "everyone confirms before anyone converts" {
+  var cluster = cluster_of(["2.0", "2.0", "2.0"], [0, 1])
+  expect follow(edit cluster, ledger => convert(ledger, 2))
+    == "0 confirms, 1 confirms, 2 confirms, 0 converts 0, 1 converts 1"
+  expect all_converted(cluster.ledger, 2)
+}
