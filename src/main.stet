@@ -1,19 +1,11 @@
-// The command line: reads the release list, and prints the route through it.
+// Reads the release list and the options, runs the simulation, and prints its log.
 import cli
 import io
 import system
+import ./events
+import ./options { BadInput, Options }
 import ./releases { Release }
-import ./route
-
-// Simulates a cluster that upgrades itself through a list of releases.
-data Options {
-  file: cli.FileOrDash,  // the release list, or - for standard input
-}
-
-Options is cli.Cli { file as "RELEASES" }
-
-// A mistake in the release list or the options.
-data BadInput { message: Text }
+import ./simulation { Scenario, Simulation }
 
 fn read_releases(file: cli.FileOrDash) -> List<Release> {
   bytes = io.reader_or_stdin(file.path()).read_all() catch e { fail BadInput { message: "{e}" } }
@@ -25,14 +17,23 @@ fn report(exit_code: u8, message: Str) -> u8 {
   io.report(exit_code, "upgrader: {system.unquoted_line(message)}")
 }
 
-fn main() -> u8 {
-  options = cli.read<Options>("upgrader") catch e { return cli.report(e) }
-  history = read_releases(options.file) catch e { return report(2, e.message) }
-  first = history[0]
-  target = history[history.size - 1]
-  stops = route.plan(first.newest_format(), history[1..max(target.position, 1)], target)
-    else return report(1, "no route leads from {first.name} to {target.name}")
+fn run(scenario: Scenario) -> u8 {
+  var world = Simulation(scenario) catch e { return report(1, e.message()) }
+  Console.print("route: {world.stops.map(stop => stop.release.name).join(" -> ")}")
+  for id, node in world.cluster.disks() { Console.print(events.describe_node(id, node)) }
 
-  for stop in stops { Console.print("{stop.release.name} (format {stop.format})") }
+  Console.print("\n{events.heading}")
+  while not world.is_over() {
+    for entry in world.tick() { Console.print(entry.text()) }
+  }
+
+  Console.print("")
+  for id, node in world.cluster.disks() { Console.print(events.describe_node(id, node)) }
   0
+}
+
+fn main() -> u8 {
+  given = cli.read<Options>("upgrader") catch e { return cli.report(e) }
+  scenario = given.scenario(read_releases(given.file)) catch e { return report(2, e.message) }
+  run(scenario)
 }

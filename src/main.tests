@@ -13,9 +13,41 @@ fn bad_input(message: Str) -> CommandResult {
 
 test "the release list comes from a file or from standard input" with scenarios {
   with_tool(() => {
-    expect run_command("releases").stdout.starts_with("2.1 (format 2)\n3.1 (format 3)\n")
-    expect run_command("-", input: "a reads 1 writes 1")
-      == CommandResult { stdout: "a (format 1)\n" }
+    ran = run_command("releases")
+    expect ran.exit_code == 0 and ran.stdout.starts_with("route: 2.1 -> 3.1 -> 5.0\n")
+    expect ran.stdout.contains("== done: every node runs 5.0\n")
+    expect run_command("-", input: example.utf8_lossy()) == ran
+  })
+}
+
+test "the options choose the cluster and the two ends of the route" with scenarios {
+  with_tool(() => {
+    expect run_command("releases --from 2.0 --to 4.0 --nodes 2 --shards 3").stdout.starts_with("""
+      route: 3.1 -> 4.0
+      n1 runs 2.0, and holds s1 s3 in format 2
+      n2 runs 2.0, and holds s2 in format 2
+
+      """)
+  })
+}
+
+test "with no route, nothing is touched" with scenarios {
+  with_tool(() => {
+    expect run_command("-", input: "a reads 1 writes 1\nb reads 2 writes 2") == CommandResult {
+      exit_code: 1,
+      stderr: "upgrader: no route from a to b: the releases between them can't convert format 1 "
+        + "to one that b reads\n",
+    }
+  })
+}
+
+test "options that make no sense end with 2" with scenarios {
+  with_tool(() => {
+    expect run_command("releases --to 9") == bad_input("9 isn't in the release list")
+    expect run_command("releases --from 2.0 --to 1.0")
+      == bad_input("can't upgrade from 2.0 to 1.0, which is older")
+    expect run_command("releases --nodes 1").exit_code == 2
+    expect run_command("releases --shards 0").exit_code == 2
   })
 }
 

@@ -3,4 +3,4 @@
 set -eu
 
 "$PROGRAM" --help | grep -q usage
-echo 'a reads 1 writes 1' | "$PROGRAM" - | grep -qx 'a (format 1)'
+echo 'a reads 1 writes 1' | "$PROGRAM" - | grep -q 'done: every node runs a'

@@ -1,0 +1,62 @@
+// A plain model that follows a run by reading its printed log, and checks each line against the
+// rules in NOTES.md. It shares none of the cluster's code.
+import ./releases { Release }
+
+pub data ModelNode { release: Release, shards: Map<Text, u32> = Map(), confirmed: u32? = none }
+
+pub type Audit { history: List<Release>, pub readonly nodes: Map<Text, ModelNode> = Map() }
+
+pub fn Audit.new(history: [Release]) -> Audit { Audit { history } }
+
+fn format_of(word: Str) -> u32 { u32(word.to_int() else panic("{word} isn't a format")) }
+
+fn Audit.release(self, name: Str) -> Release {
+  @history.first_where(release => release.name == name) else panic("{name} isn't a release")
+}
+
+fn words_of(line: Str) -> List<Text> { line.replace(",", "").words().map(word => "{word}") }
+
+// Reads a line such as "n1 runs 1.0, and holds s1 s4 in format 1".
+pub fn Audit.add_node(edit self, line: Str) {
+  words = words_of(line)
+  var node = ModelNode { release: @release(words[2]) }
+  if words[5] != "nothing" {
+    for shard in words[5..words.size - 3] { node.shards[shard] = format_of(words[words.size - 1]) }
+  }
+
+  expect node.shards.all((_, format) => node.release.reads.has(format))
+  @nodes[words[0]] = node
+}
+
+pub fn Audit.read(edit self, line: Str) {
+  words = words_of(line)
+  match words[1..] {
+    [name, "takes", shard, "from", source, "in", "format", word] => {
+      format = format_of(word)
+      expect @nodes[name].release.reads.has(format)
+      expect @nodes[source].shards.get(shard) == format
+      @nodes[name].shards[shard] = format
+    }
+    [name, "drops", "its", "spare", "copy", "of", shard] => {
+      expect @nodes[name].shards.swap_remove(shard) is not none
+      expect @nodes.any((_, node) => node.shards.has(shard))
+    }
+    [name, "installs", release] => {
+      expect @nodes[name].shards.is_empty()
+      @nodes[name].release = @release(release)
+    }
+    [name, "confirms", "support", "for", "format", word] => @nodes[name].confirmed = format_of(word)
+    [name, "withdraws", "its", "confirmation"] => @nodes[name].confirmed = none
+    [name, "converts", shard, "to", "format", word] => {
+      format = format_of(word)
+      expect @nodes.all((_, node) => node.confirmed == format and node.release.reads.has(format))
+      expect @nodes[name].release.writes.has(format) and @nodes[name].shards[shard] < format
+      @nodes[name].shards[shard] = format
+    }
+    ["==", "done:", "every", "node", "runs", release] =>
+      expect @nodes.all((_, node) => node.release.name == release)
+
+    // The coordinator never asks for something that a node has to refuse.
+    else => expect words[2] != "refuses"
+  }
+}

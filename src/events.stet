@@ -1,0 +1,65 @@
+// What happens in a run, and how the log words it.
+import ./node { Action, Node, NodeId, Order, ShardId }
+import ./releases { Format, Release }
+import ./route { Stop }
+
+pub type Tick = Int
+
+pub type Event =
+  | heading_for(Stop)
+  | all_confirmed(Format)
+  | finished(Release)
+  | obeyed(Order)
+  | refused(Order)
+
+pub data Entry { tick: Tick, event: Event }
+
+pub fn node_name(id: NodeId) -> Text { "n{id + 1}" }
+
+pub fn shard_names(shards: [ShardId]) -> Text { shards.map(shard => "s{shard + 1}").join(" ") }
+
+// The verb, and the rest of the phrase.
+fn wording(action: Action) -> (Str, Text) {
+  match action {
+    :report => ("report", "its state")
+    :store(shard, format, source) =>
+      ("take", "{shard_names([shard])} from {node_name(source)}, in format {format}")
+    :drop(shard) => ("drop", "its spare copy of {shard_names([shard])}")
+    :install(release) => ("install", release.name)
+    :confirm(format) => ("confirm", "support for format {format}")
+    :withdraw => ("withdraw", "its confirmation")
+    :convert(shard, format) => ("convert", "{shard_names([shard])} to format {format}")
+  }
+}
+
+fn to_do(action: Action) -> Text {
+  (verb, rest) = wording(action)
+  "to {verb} {rest}"
+}
+
+pub fn Event.text(self) -> Text {
+  match self {
+    :heading_for(stop) => "== next stop: {stop.release.name}, with format {stop.format}"
+    :all_confirmed(format) => "== every member has confirmed format {format}, so it may be written"
+    :finished(release) => "== done: every node runs {release.name}"
+    :obeyed(order) => {
+      (verb, rest) = wording(order.action)
+      "{node_name(order.to)} {verb}s {rest}"
+    }
+    :refused(order) => "{node_name(order.to)} refuses {to_do(order.action)}"
+  }
+}
+
+pub const heading = "  tick  step"
+
+pub fn Entry.text(self) -> Text { "{"{@tick}".pad_start(6)}  {@event.text()}" }
+
+pub fn describe_node(id: NodeId, node: Node) -> Text {
+  groups = node.shards.values().sorted().chunks_by(format => format).map(run => {
+    shards = node.shards.keys().filter(shard => node.shards[shard] == run[0])
+    "{shard_names(shards.sorted())} in format {run[0]}"
+  })
+
+  held = if groups.is_empty() { "nothing" } else { groups.join(", and ") }
+  "{node_name(id)} runs {node.release.name}, and holds {held}"
+}

@@ -1,0 +1,70 @@
+import ./audit { Audit }
+import ./helpers { Drawn, example, release_named }
+
+// Runs to the end while an audit checks every line, and returns the lines without their columns.
+fn Simulation.run_audited(edit self, scenario: Scenario) -> List<Text> {
+  var audit = Audit(scenario.history), log = List<Text>()
+  for id, node in @cluster.disks() { audit.add_node(events.describe_node(id, node)) }
+  while not @is_over() {
+    expect @now < 50_000
+    for entry in @tick() {
+      audit.read(entry.text())
+      log.push(entry.event.text())
+    }
+  }
+
+  // The log left nothing out.
+  for id, node in @cluster.disks() {
+    model = audit.nodes["n{id + 1}"]
+    expect model.release == node.release
+    expect model.shards
+      == Map.of_pairs(node.shards.map((shard, format) => ("s{shard + 1}", format)))
+  }
+
+  log
+}
+
+// Every node runs the release, and there's just one copy of each shard, in the given format.
+fn Simulation.expect_end(self, scenario: Scenario, release: Release, format: u32) {
+  disks = @cluster.disks()
+  expect disks.all(node => node.release == release and node.shards.all((_, held) => held == format))
+  expect disks.flat_map(node => node.shards.keys()).sorted()
+    == List.filled_by(scenario.shard_count, shard => shard)
+}
+
+fn example_scenario(seed: u64) -> Scenario {
+  running = List.filled(3, release_named("1.0"))
+  Scenario { history: example(), running, target: release_named("5.0"), shard_count: 6, seed }
+}
+
+test "the example is upgraded by way of two releases" (seed: u64) {
+  scenario = example_scenario(seed)
+  var world = Simulation(scenario)
+  log = world.run_audited(scenario)
+  expect log.filter(line => line.starts_with("n2 installs"))
+    == ["n2 installs 2.1", "n2 installs 3.1", "n2 installs 5.0"]
+  world.expect_end(scenario, release_named("5.0"), 4)
+}
+
+type History = List<Drawn> where 1 <= it.size <= 6
+type NodeCount = Size where 2 <= it <= 5
+type ShardCount = Size where 1 <= it <= 8
+data Setup { drawn: History, nodes: NodeCount, shards: ShardCount, seed: u64 }
+
+fn Setup.scenario(self) -> Scenario {
+  history = helpers.history_of(@drawn)
+  Scenario {
+    running: List.filled(@nodes, history[0]),
+    target: history[history.size - 1],
+    history,
+    shard_count: @shards,
+    seed: @seed,
+  }
+}
+
+test "any cluster that has a route reaches its target" (setup: Setup) {
+  scenario = setup.scenario()
+  var world = Simulation(scenario) catch _ { return }
+  _ = world.run_audited(scenario)
+  world.expect_end(scenario, scenario.target, world.stops[world.stops.size - 1].format)
+}
