@@ -1,29 +1,32 @@
 // The coordinator, which runs on the first node and leads the cluster along its route.
 import ./cluster { Cluster }
-import ./events { Event }
+import ./events { Event, Tick }
 import ./ledger { Ledger }
+import ./retries { Retries }
 import ./route { Stop }
 import ./schedule { Proposal }
 
 type Phase = starting | rolling | confirming | converting | finishing | finished
 
 // The route and the phase are on disk, beside the ledger.
-pub type Coordinator { stops: List<Stop>, at: Size = 0, phase: Phase = :starting }
+pub type Coordinator { stops: List<Stop>, at: Size = 0, phase: Phase = :starting, retries: Retries }
 
 pub fn Coordinator.new(stops: [Stop]) -> Coordinator {
   require stops.size > 0
 
-  Coordinator { stops }
+  Coordinator { stops, retries: Retries() }
 }
 
 pub fn Coordinator.is_finished(self) -> Bool { @phase is :finished }
 
 // Gives every order that can be given now.
-pub fn Coordinator.step(edit self, edit cluster: Cluster, edit happened: List<Event>) {
+pub fn Coordinator.step(edit self, edit cluster: Cluster, now: Tick, edit happened: List<Event>) {
+  @retries.chase(edit cluster, now, edit happened)
   while @advance(cluster.ledger, edit happened) {}
   while @propose(cluster.ledger) is some(proposal) {
     // The ledger turns an order down while its member is busy, and then it's proposed again later.
     if not cluster.issue(proposal.to, proposal.action) { return }
+    @retries.note_sent(proposal.to, now)
   }
 }
 
@@ -65,7 +68,7 @@ fn Coordinator.advance(edit self, ledger: Ledger, edit happened: List<Event>) ->
 fn Coordinator.propose(self, ledger: Ledger) -> Proposal? {
   stop = @stops[@at]
   schedule.tidy(ledger) else match @phase {
-    :rolling => schedule.roll(ledger, stop.release, Set())
+    :rolling => schedule.roll(ledger, stop.release, @retries.silent)
     :confirming | :converting => schedule.convert(ledger, stop.format)
     :starting | :finishing | :finished => none
   }

@@ -1,4 +1,5 @@
 // What happens in a run, and how the log words it.
+import ./cluster { Message }
 import ./node { Action, Node, NodeId, Order, ShardId }
 import ./releases { Format, Release }
 import ./route { Stop }
@@ -11,6 +12,12 @@ pub type Event =
   | finished(Release)
   | obeyed(Order)
   | refused(Order)
+  | ignored(Order)
+  | lost(Message)
+  | resent(Order)
+  | canceled(Order)
+  | silent(NodeId)
+  | answers_again(NodeId)
 
 pub data Entry { tick: Tick, event: Event }
 
@@ -37,6 +44,10 @@ fn to_do(action: Action) -> Text {
   "to {verb} {rest}"
 }
 
+fn describe_order(order: Order) -> Text {
+  "the order for {node_name(order.to)} {to_do(order.action)}"
+}
+
 pub fn Event.text(self) -> Text {
   match self {
     :heading_for(stop) => "== next stop: {stop.release.name}, with format {stop.format}"
@@ -47,6 +58,13 @@ pub fn Event.text(self) -> Text {
       "{node_name(order.to)} {verb}s {rest}"
     }
     :refused(order) => "{node_name(order.to)} refuses {to_do(order.action)}"
+    :ignored(order) => "{node_name(order.to)} ignores an old order {to_do(order.action)}"
+    :lost(:order(order) | :hand_over(_, order)) => "!! the network loses {describe_order(order)}"
+    :lost(:report(from, _)) => "!! the network loses a report from {node_name(from)}"
+    :resent(order) => "the coordinator repeats {describe_order(order)}"
+    :canceled(order) => "the coordinator cancels {describe_order(order)}"
+    :silent(id) => "the coordinator gets no answer from {node_name(id)}, and will keep asking"
+    :answers_again(id) => "the coordinator hears from {node_name(id)} again"
   }
 }
 

@@ -3,6 +3,7 @@ import cli
 import io
 import system
 import ./events
+import ./ledger { Ledger }
 import ./options { BadInput, Options }
 import ./releases { Release }
 import ./simulation { Scenario, Simulation }
@@ -17,18 +18,28 @@ fn report(exit_code: u8, message: Str) -> u8 {
   io.report(exit_code, "upgrader: {system.unquoted_line(message)}")
 }
 
+fn stall_message(ledger: Ledger) -> Text {
+  var awaited = List<Text>()
+  for id, member in ledger.members {
+    if not member.is_idle() { awaited.push(events.node_name(id)) }
+  }
+
+  "the simulation stopped while the cluster was still waiting for {awaited.join(" ")}"
+}
+
 fn run(scenario: Scenario) -> u8 {
   var world = Simulation(scenario) catch e { return report(1, e.message()) }
   Console.print("route: {world.stops.map(stop => stop.release.name).join(" -> ")}")
   for id, node in world.cluster.disks() { Console.print(events.describe_node(id, node)) }
 
   Console.print("\n{events.heading}")
-  while not world.is_over() {
+  while world.ending() is none {
     for entry in world.tick() { Console.print(entry.text()) }
   }
 
   Console.print("")
   for id, node in world.cluster.disks() { Console.print(events.describe_node(id, node)) }
+  if world.ending() is :stalled { return report(1, stall_message(world.cluster.ledger)) }
   0
 }
 

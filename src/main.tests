@@ -59,3 +59,12 @@ test "a release list that can't be used ends with 2" with scenarios {
     expect run_command("binary") == bad_input("the release list isn't UTF-8")
   })
 }
+
+test "a run that gets nowhere stops, and says who is awaited" with scenarios {
+  with_tool(() => {
+    ran = run_command("releases --loss 100 --patience 200")
+    expect ran.exit_code == 1 and ran.stdout.ends_with("n3 runs 1.0, and holds s3 s6 in format 1\n")
+    expect ran.stderr
+      == "upgrader: the simulation stopped while the cluster was still waiting for n1 n2 n3\n"
+  })
+}

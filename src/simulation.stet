@@ -3,9 +3,12 @@ import ./cluster { Cluster, MessageId }
 import ./coordinator { Coordinator }
 import ./events { Entry, Event, Tick }
 import ./ledger { Placement }
-import ./network { Network }
+import ./network { Faults, Network }
 import ./releases { Release }
 import ./route { Stop }
+
+// The cluster never gives up, so the simulation stops after this many ticks with no progress.
+pub const default_patience = 10_000
 
 pub data Scenario {
   history: List<Release>,
@@ -13,6 +16,8 @@ pub data Scenario {
   target: Release,
   shard_count: Size,
   seed: u64 = 1,
+  faults: Faults = Faults {},
+  patience: Tick = default_patience,
 }
 
 pub data NoRoute { from: Release, target: Release }
@@ -28,6 +33,8 @@ pub type Simulation {
   pub readonly now: Tick = 0,
   coordinator: Coordinator,
   network: Network,
+  patience: Tick,
+  last_progress: Tick = 0,
 }
 
 // The data starts in the newest format that the oldest node writes.
@@ -45,18 +52,24 @@ pub fn Simulation.new(scenario: Scenario) -> Simulation {
     cluster: Cluster(running, shards),
     coordinator: Coordinator(stops),
     stops,
-    network: Network(scenario.seed),
+    network: Network(scenario.faults, scenario.seed),
+    patience: scenario.patience,
   }
 }
 
-pub fn Simulation.is_over(self) -> Bool { @coordinator.is_finished() }
+pub type Ending = finished | stalled
+
+pub fn Simulation.ending(self) -> Ending? {
+  if @coordinator.is_finished() { return :finished }
+  if @now - @last_progress > @patience { :stalled } else { none }
+}
 
 // Runs one tick, and returns its part of the log.
 pub fn Simulation.tick(edit self) -> List<Entry> {
   var happened = List<Event>()
   for id in @network.take_arrivals(@now) { @deliver(id, edit happened) }
-  @coordinator.step(edit @cluster, edit happened)
-  @network.collect(@cluster, @now)
+  @coordinator.step(edit @cluster, @now, edit happened)
+  @network.collect(edit @cluster, @now, edit happened)
 
   entries = happened.map(event => Entry { tick: @now, event })
   @now += 1
@@ -65,8 +78,12 @@ pub fn Simulation.tick(edit self) -> List<Entry> {
 
 fn Simulation.deliver(edit self, id: MessageId, edit happened: List<Event>) {
   match @cluster.deliver(id) {
-    :obeyed(order) => happened.push(:obeyed(order))
+    :obeyed(order) => {
+      if order.action is not :report { @last_progress = @now }
+      happened.push(:obeyed(order))
+    }
     :refused(order) => happened.push(:refused(order))
-    :stale(_) | :heard_from(_) | :nothing => {}
+    :stale(order) => happened.push(:ignored(order))
+    :heard_from(_) | :nothing => {}
   }
 }

@@ -1,11 +1,12 @@
 import ./audit { Audit }
 import ./helpers { Drawn, example, release_named }
+import ./network { Percent }
 
 // Runs to the end while an audit checks every line, and returns the lines without their columns.
 fn Simulation.run_audited(edit self, scenario: Scenario) -> List<Text> {
   var audit = Audit(scenario.history), log = List<Text>()
   for id, node in @cluster.disks() { audit.add_node(events.describe_node(id, node)) }
-  while not @is_over() {
+  while @ending() is none {
     expect @now < 50_000
     for entry in @tick() {
       audit.read(entry.text())
@@ -26,6 +27,7 @@ fn Simulation.run_audited(edit self, scenario: Scenario) -> List<Text> {
 
 // Every node runs the release, and there's just one copy of each shard, in the given format.
 fn Simulation.expect_end(self, scenario: Scenario, release: Release, format: u32) {
+  expect @ending() == :finished
   disks = @cluster.disks()
   expect disks.all(node => node.release == release and node.shards.all((_, held) => held == format))
   expect disks.flat_map(node => node.shards.keys()).sorted()
@@ -46,10 +48,36 @@ test "the example is upgraded by way of two releases" (seed: u64) {
   world.expect_end(scenario, release_named("5.0"), 4)
 }
 
+test "on a reliable network, no order is repeated" (seed: u64) {
+  scenario = example_scenario(seed)
+  var world = Simulation(scenario)
+  expect not world.run_audited(scenario).any(line => line.starts_with("the coordinator"))
+}
+
+test "the upgrade survives lost, late and repeated messages" (seed: u64) {
+  scenario = Scenario { ..example_scenario(seed), faults: Faults { loss: 40, duplicates: 30 } }
+  var world = Simulation(scenario)
+  log = world.run_audited(scenario)
+  for phrase in ["loses the order", "loses a report", "repeats the order", "ignores an old order"] {
+    expect log.any(line => line.contains(phrase))
+  }
+
+  world.expect_end(scenario, release_named("5.0"), 4)
+}
+
 type History = List<Drawn> where 1 <= it.size <= 6
 type NodeCount = Size where 2 <= it <= 5
 type ShardCount = Size where 1 <= it <= 8
-data Setup { drawn: History, nodes: NodeCount, shards: ShardCount, seed: u64 }
+type Loss = Int where 0 <= it <= 40
+
+data Setup {
+  drawn: History,
+  nodes: NodeCount,
+  shards: ShardCount,
+  seed: u64,
+  loss: Loss,
+  duplicates: Percent,
+}
 
 fn Setup.scenario(self) -> Scenario {
   history = helpers.history_of(@drawn)
@@ -59,6 +87,7 @@ fn Setup.scenario(self) -> Scenario {
     history,
     shard_count: @shards,
     seed: @seed,
+    faults: Faults { loss: @loss, duplicates: @duplicates },
   }
 }
 

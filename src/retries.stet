@@ -1,0 +1,49 @@
+// How the coordinator deals with orders that aren't answered. All of this is only in memory.
+import ./cluster { Cluster }
+import ./events { Event, Tick }
+import ./node { NodeId }
+
+// This is longer than the slowest order takes when nothing goes wrong.
+const timeout = 12
+const tries_before_silent = 4
+
+data Wait { sent_at: Tick, tries: Int = 1 }
+
+pub type Retries { waits: Map<NodeId, Wait> = Map(), pub readonly silent: Set<NodeId> = Set() }
+
+pub fn Retries.new() -> Retries { Retries {} }
+
+pub fn Retries.note_sent(edit self, to: NodeId, now: Tick) { @waits[to] = Wait { sent_at: now } }
+
+// Repeats each order that's overdue. A silent member keeps being asked, however long it takes.
+pub fn Retries.chase(edit self, edit cluster: Cluster, now: Tick, edit happened: List<Event>) {
+  for id in 0..cluster.ledger.members.size {
+    order = cluster.ledger.outstanding(id) else {
+      _ = @waits.swap_remove(id)
+      if @silent.swap_remove(id) { happened.push(:answers_again(id)) }
+      continue
+    }
+
+    wait = @waits[id]
+    if now - wait.sent_at < timeout { continue }
+
+    if wait.tries >= tries_before_silent and order.action is :store(_, _, source) {
+      // Either end may be at fault, so ask both for a report. The shard is then free to go
+      // elsewhere.
+      happened.push(:canceled(order))
+      cluster.cancel(id)
+      @note_sent(id, now)
+      if cluster.issue(source, :report) { @note_sent(source, now) }
+      continue
+    }
+
+    if wait.tries < tries_before_silent {
+      happened.push(:resent(order))
+    } else if @silent.add(id) {
+      happened.push(:silent(id))
+    }
+
+    cluster.resend(id)
+    @waits[id] = Wait { sent_at: now, tries: wait.tries + 1 }
+  }
+}
