@@ -2,7 +2,13 @@
 // rules in NOTES.md. It shares none of the cluster's code.
 import ./releases { Release }
 
-pub data ModelNode { release: Release, shards: Map<Text, u32> = Map(), confirmed: u32? = none }
+pub data ModelNode {
+  release: Release,
+  shards: Map<Text, u32> = Map(),
+  dropped: Set<(Text, u32)> = Set(),
+  confirmed: u32? = none,
+  is_on: Bool = true,
+}
 
 pub type Audit { history: List<Release>, pub readonly nodes: Map<Text, ModelNode> = Map() }
 
@@ -30,15 +36,25 @@ pub fn Audit.add_node(edit self, line: Str) {
 
 pub fn Audit.read(edit self, line: Str) {
   words = words_of(line)
+  if @nodes.get(words[1]) is some(actor) { expect actor.is_on }
+  if words[2] == "coordinator" { expect @nodes["n1"].is_on }
+
   match words[1..] {
+    ["!!", name, "loses", "power", ..] => @nodes[name].is_on = false
+    ["!!", name, "has", "power", ..] => @nodes[name].is_on = true
     [name, "takes", shard, "from", source, "in", "format", word] => {
       format = format_of(word)
       expect @nodes[name].release.reads.has(format)
+
+      // The source may have dropped its copy while this one was on the way.
       expect @nodes[source].shards.get(shard) == format
+        or @nodes[source].dropped.has((shard, format))
+      expect @nodes.any((_, node) => node.shards.get(shard) == format)
       @nodes[name].shards[shard] = format
     }
     [name, "drops", "its", "spare", "copy", "of", shard] => {
-      expect @nodes[name].shards.swap_remove(shard) is not none
+      format = @nodes[name].shards.swap_remove(shard) else panic("{name} doesn't have {shard}")
+      @nodes[name].dropped.add((shard, format))
       expect @nodes.any((_, node) => node.shards.has(shard))
     }
     [name, "installs", release] => {

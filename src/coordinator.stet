@@ -19,6 +19,8 @@ pub fn Coordinator.new(stops: [Stop]) -> Coordinator {
 
 pub fn Coordinator.is_finished(self) -> Bool { @phase is :finished }
 
+pub fn Coordinator.restart(edit self) { @retries = Retries() }
+
 // Gives every order that can be given now.
 pub fn Coordinator.step(edit self, edit cluster: Cluster, now: Tick, edit happened: List<Event>) {
   @retries.chase(edit cluster, now, edit happened)

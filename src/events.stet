@@ -18,6 +18,8 @@ pub type Event =
   | canceled(Order)
   | silent(NodeId)
   | answers_again(NodeId)
+  | power_cut(NodeId, interrupted: Action?)
+  | power_back(NodeId)
 
 pub data Entry { tick: Tick, event: Event }
 
@@ -65,6 +67,9 @@ pub fn Event.text(self) -> Text {
     :canceled(order) => "the coordinator cancels {describe_order(order)}"
     :silent(id) => "the coordinator gets no answer from {node_name(id)}, and will keep asking"
     :answers_again(id) => "the coordinator hears from {node_name(id)} again"
+    :power_cut(id, none) => "!! {node_name(id)} loses power"
+    :power_cut(id, some(action)) => "!! {node_name(id)} loses power while trying {to_do(action)}"
+    :power_back(id) => "!! {node_name(id)} has power again, and resumes from its disk"
   }
 }
 

@@ -68,3 +68,24 @@ test "a run that gets nowhere stops, and says who is awaited" with scenarios {
       == "upgrader: the simulation stopped while the cluster was still waiting for n1 n2 n3\n"
   })
 }
+
+test "no new format is written while a member stays offline" with scenarios {
+  with_tool(() => {
+    ran = run_command("releases --offline n3@0 --patience 500")
+    expect ran.exit_code == 1 and ran.stderr.ends_with("still waiting for n3\n")
+    expect ran.stdout.contains("n2 installs 2.1") and not ran.stdout.contains("converts")
+  })
+}
+
+test "an outage has to name a node and a time" with scenarios {
+  with_tool(() => {
+    expect run_command("releases --offline n3")
+      == bad_input("--offline takes NODE@FROM-UNTIL or NODE@FROM, and not n3")
+    expect run_command("releases --offline n4@1")
+      == bad_input("n4 isn't one of the nodes, which are n1 to n3")
+    expect run_command("releases --offline n1@5-")
+      == bad_input("a tick is a whole number, and '' isn't")
+    expect run_command("releases --offline n1@5-5")
+      == bad_input("the outage n1@5-5 has to end after it starts")
+  })
+}

@@ -1,6 +1,9 @@
 // The command line, and the scenario that it describes.
 import cli
+import ./events { Tick }
 import ./network { Faults, Percent }
+import ./node { NodeId }
+import ./power { Outage, PerThousand }
 import ./releases { Release }
 import ./simulation { Scenario }
 
@@ -17,6 +20,8 @@ pub data Options {
   seed: u64 = 1,  // chooses the random delays and faults
   loss: Percent = 0,  // the chance that a message is lost
   duplicates: Percent = 0,  // the chance that a message also arrives much later
+  power_cuts: PerThousand = 0,  // how often each node loses power, in a thousand ticks
+  offline: List<Text>,  // turn a node off, as in n3@20-200, or n3@20 for good
   patience: Positive = simulation.default_patience,  // stop after this long with no progress
 }
 
@@ -26,6 +31,8 @@ pub Options is cli.Cli {
   to as "--to RELEASE",
   loss as "--loss PERCENT",
   duplicates as "--duplicates PERCENT",
+  power_cuts as "--power-cuts N",
+  offline as "--offline NODE@TICKS",
   patience as "--patience TICKS"
 }
 
@@ -35,6 +42,33 @@ pub data BadInput { message: Text }
 fn find_release(history: [Release], name: Str) -> Release {
   history.first_where(release => release.name == name)
     else fail BadInput { message: "{name} isn't in the release list" }
+}
+
+fn find_node(name: Str, count: Size) -> NodeId {
+  for id in 0..count {
+    if events.node_name(id) == name { return id }
+  }
+
+  fail BadInput { message: "{name} isn't one of the nodes, which are n1 to n{count}" }
+}
+
+fn parse_tick(text: Str) -> Tick {
+  text.parse_digits(10)
+    else fail BadInput { message: "a tick is a whole number, and '{text}' isn't" }
+}
+
+fn parse_outage(text: Str, node_count: Size) -> Outage {
+  (name, some(ticks)) = text.cut('@')
+    else fail BadInput { message: "--offline takes NODE@FROM-UNTIL or NODE@FROM, and not {text}" }
+
+  (start, end) = ticks.cut('-')
+  from = parse_tick(start)
+  until: Tick? = if end is some(digits) { parse_tick(digits) } else { none }
+  if until is some(back) and back <= from {
+    fail BadInput { message: "the outage {text} has to end after it starts" }
+  }
+
+  Outage { node: find_node(name, node_count), from, until }
 }
 
 pub fn Options.scenario(self, history: [Release]) -> Scenario {
@@ -51,6 +85,8 @@ pub fn Options.scenario(self, history: [Release]) -> Scenario {
     shard_count: @shards,
     seed: @seed,
     faults: Faults { loss: @loss, duplicates: @duplicates },
+    power_cuts: @power_cuts,
+    outages: @offline.map(text => parse_outage(text, @nodes)),
     patience: @patience,
   }
 }

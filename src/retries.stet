@@ -24,7 +24,8 @@ pub fn Retries.chase(edit self, edit cluster: Cluster, now: Tick, edit happened:
       continue
     }
 
-    wait = @waits[id]
+    // After a restart there's no record of the wait, so it begins again.
+    wait = copy @waits.get_or_insert(id, Wait { sent_at: now })
     if now - wait.sent_at < timeout { continue }
 
     if wait.tries >= tries_before_silent and order.action is :store(_, _, source) {

@@ -3,7 +3,9 @@ import ./cluster { Cluster, MessageId }
 import ./coordinator { Coordinator }
 import ./events { Entry, Event, Tick }
 import ./ledger { Placement }
+import ./machine { Machine, coordinator_host }
 import ./network { Faults, Network }
+import ./power { Outage, PerThousand, Power }
 import ./releases { Release }
 import ./route { Stop }
 
@@ -17,6 +19,8 @@ pub data Scenario {
   shard_count: Size,
   seed: u64 = 1,
   faults: Faults = Faults {},
+  power_cuts: PerThousand = 0,
+  outages: List<Outage> = [],
   patience: Tick = default_patience,
 }
 
@@ -33,8 +37,10 @@ pub type Simulation {
   pub readonly now: Tick = 0,
   coordinator: Coordinator,
   network: Network,
+  machines: List<Machine>,
+  power: Power,
   patience: Tick,
-  last_progress: Tick = 0,
+  quiet_from: Tick,  // the latest progress, or the last event that's scheduled if that's later
 }
 
 // The data starts in the newest format that the oldest node writes.
@@ -53,7 +59,10 @@ pub fn Simulation.new(scenario: Scenario) -> Simulation {
     coordinator: Coordinator(stops),
     stops,
     network: Network(scenario.faults, scenario.seed),
+    machines: List.filled_by(running.size, id => Machine(id)),
+    power: Power(scenario.outages, scenario.power_cuts, scenario.seed),
     patience: scenario.patience,
+    quiet_from: scenario.outages.filter_map(outage => outage.until).max() else 0,
   }
 }
 
@@ -61,14 +70,24 @@ pub type Ending = finished | stalled
 
 pub fn Simulation.ending(self) -> Ending? {
   if @coordinator.is_finished() { return :finished }
-  if @now - @last_progress > @patience { :stalled } else { none }
+  if @now - @quiet_from > @patience { :stalled } else { none }
 }
 
 // Runs one tick, and returns its part of the log.
 pub fn Simulation.tick(edit self) -> List<Entry> {
   var happened = List<Event>()
-  for id in @network.take_arrivals(@now) { @deliver(id, edit happened) }
-  @coordinator.step(edit @cluster, @now, edit happened)
+  for id in 0..@machines.size {
+    @machines[id].set_power(@power.is_supplied(id, @now), edit @cluster, edit happened)
+    if @machines[id].finish_job(@now) is some(order) { @deliver(order, edit happened) }
+  }
+
+  for id in @network.take_arrivals(@now) { @arrive(id, edit happened) }
+  if @machines[coordinator_host].is_on {
+    @coordinator.step(edit @cluster, @now, edit happened)
+  } else {
+    @coordinator.restart()
+  }
+
   @network.collect(edit @cluster, @now, edit happened)
 
   entries = happened.map(event => Entry { tick: @now, event })
@@ -76,10 +95,23 @@ pub fn Simulation.tick(edit self) -> List<Entry> {
   entries
 }
 
+fn Simulation.arrive(edit self, id: MessageId, edit happened: List<Event>) {
+  message = @cluster.in_flight[id]
+  to = machine.recipient(message)
+  match @machines[to].admit(id, message, @cluster.disks()[to], @now) {
+    :handle_now => @deliver(id, edit happened)
+    :started => {}
+    :dropped => @cluster.lose(id)
+  }
+}
+
 fn Simulation.deliver(edit self, id: MessageId, edit happened: List<Event>) {
   match @cluster.deliver(id) {
     :obeyed(order) => {
-      if order.action is not :report { @last_progress = @now }
+      if order.action is not :report { @quiet_from = max(@quiet_from, @now) }
+
+      // Installing a release ends with a restart.
+      if order.to == coordinator_host and order.action is :install(_) { @coordinator.restart() }
       happened.push(:obeyed(order))
     }
     :refused(order) => happened.push(:refused(order))

@@ -65,10 +65,62 @@ test "the upgrade survives lost, late and repeated messages" (seed: u64) {
   world.expect_end(scenario, release_named("5.0"), 4)
 }
 
+fn position_of(log: [Text], line: Str) -> Int {
+  log.find(line) else panic("the log has no '{line}'")
+}
+
+test "the upgrade resumes after a power cut on any node at any tick" {
+  set_time_limit(120s)
+  small = Scenario { ..example_scenario(1), target: release_named("2.1"), shard_count: 3 }
+  var interrupted = List<Text>()
+  for node in 0..3 {
+    for from in 0..90 {
+      scenario = Scenario { ..small, outages: [Outage { node, from, until: from + 15 }] }
+      var world = Simulation(scenario)
+      interrupted.append(world.run_audited(scenario).filter(line => line.contains("while trying")))
+      world.expect_end(scenario, scenario.target, 2)
+    }
+  }
+
+  expect interrupted.has("!! n1 loses power while trying to install 2.1")
+  expect interrupted.any(line => line.contains("while trying to convert"))
+}
+
+test "the others upgrade while a node is offline, but the new format waits for it" (seed: u64) {
+  scenario = Scenario {
+    ..example_scenario(seed),
+    outages: [Outage { node: 2, from: 0, until: 900 }],
+  }
+
+  var world = Simulation(scenario)
+  log = world.run_audited(scenario)
+  in_order = [
+    position_of(log, "n1 installs 2.1"),
+    position_of(log, "n2 installs 2.1"),
+    position_of(log, "!! n3 has power again, and resumes from its disk"),
+    position_of(log, "n3 confirms support for format 2"),
+    log.find_where(line => line.contains("converts")) else panic("something is converted"),
+  ]
+
+  expect in_order.is_sorted()
+  world.expect_end(scenario, scenario.target, 4)
+}
+
+test "an outage that outlasts the simulation's patience is still waited out" {
+  outages = [Outage { node: 1, from: 0, until: 1000 }]
+  scenario = Scenario { ..example_scenario(1), outages, patience: 100 }
+  var world = Simulation(scenario)
+  _ = world.run_audited(scenario)
+  world.expect_end(scenario, scenario.target, 4)
+}
+
 type History = List<Drawn> where 1 <= it.size <= 6
 type NodeCount = Size where 2 <= it <= 5
 type ShardCount = Size where 1 <= it <= 8
 type Loss = Int where 0 <= it <= 40
+
+type CutRate = Int where 0 <= it <= 20
+data DrawnOutage { node: u8, from: u8, length: u8 }
 
 data Setup {
   drawn: History,
@@ -77,6 +129,8 @@ data Setup {
   seed: u64,
   loss: Loss,
   duplicates: Percent,
+  power_cuts: CutRate,
+  outages: List<DrawnOutage>,
 }
 
 fn Setup.scenario(self) -> Scenario {
@@ -88,6 +142,12 @@ fn Setup.scenario(self) -> Scenario {
     shard_count: @shards,
     seed: @seed,
     faults: Faults { loss: @loss, duplicates: @duplicates },
+    power_cuts: @power_cuts,
+    outages: @outages.map(outage => Outage {
+      node: Int(outage.node) % @nodes,
+      from: outage.from,
+      until: Int(outage.from) + outage.length + 1,
+    }),
   }
 }
 
