@@ -6,3 +6,4 @@ limits src/main.stet
 
   // The coordinator has to work from the reports that reach it.
   only src/simulation, src/main may use src/cluster.Cluster.disks
+  only src/simulation may use src/cluster.Cluster.oldest_reachable

@@ -35,11 +35,26 @@ pub fn Audit.add_node(edit self, line: Str) {
 }
 
 pub fn Audit.read(edit self, line: Str) {
-  words = words_of(line)
-  if @nodes.get(words[1]) is some(actor) { expect actor.is_on }
-  if words[2] == "coordinator" { expect @nodes["n1"].is_on }
+  columns = words_of(line)
+  @follow(columns[2..])
+  expect columns[1] == @history.first_where(release => @stranded_by(release).is_empty())?.name
+}
 
-  match words[1..] {
+// An old copy that's about to be dropped doesn't count, so each shard is judged by its newest.
+fn Audit.stranded_by(self, release: Release) -> Set<Text> {
+  var newest = Map<Text, u32>()
+  for _, node in @nodes {
+    for shard, format in node.shards { newest[shard] = max(format, newest.get(shard) else format) }
+  }
+
+  Set.of(newest.keys().filter(shard => not release.reads.has(newest[shard])))
+}
+
+fn Audit.follow(edit self, words: [Text]) {
+  if @nodes.get(words[0]) is some(actor) { expect actor.is_on }
+  if words[1] == "coordinator" { expect @nodes["n1"].is_on }
+
+  match words {
     ["!!", name, "loses", "power", ..] => @nodes[name].is_on = false
     ["!!", name, "has", "power", ..] => @nodes[name].is_on = true
     [name, "takes", shard, "from", source, "in", "format", word] => {
@@ -73,6 +88,6 @@ pub fn Audit.read(edit self, line: Str) {
       expect @nodes.all((_, node) => node.release.name == release)
 
     // The coordinator never asks for something that a node has to refuse.
-    else => expect words[2] != "refuses"
+    else => expect words[1] != "refuses"
   }
 }

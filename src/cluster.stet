@@ -157,3 +157,37 @@ pub fn Cluster.deliver(edit self, id: MessageId) -> Receipt {
 spec fn holds(nodes: [Node], at: NodeId, shard: ShardId, format: Format) -> Bool {
   at < nodes.size and nodes[at].shards.get(shard) == format
 }
+
+// The release can't read the shard as it really is on its home's disk.
+pub spec fn Cluster.would_strand(self, release: Release, shard: Int) -> Bool {
+  0 <= shard < @ledger.shards.size
+    and @nodes[@ledger.shards[shard].home].shards.get(shard) is some(format)
+    and not release.reads.has(format)
+}
+
+pub spec fn Cluster.strands_nothing(self, release: Release) -> Bool {
+  every shard in 0..@ledger.shards.size { not @would_strand(release, shard) }
+}
+
+// Where in the list the first release is that reads every shard.
+pub fn Cluster.oldest_reachable(self, history: [Release]) -> Size? {
+  claim if result is some(at) { at < history.size and @strands_nothing(history[at]) }
+  claim every older in 0..(result else history.size) { not @strands_nothing(history[older]) }
+
+  var formats = List<Format>()
+  for shard, placement in @ledger.shards {
+    invariant every earlier in 0..shard {
+      formats.has(@nodes[@ledger.shards[earlier].home].shards[earlier])
+    }
+
+    invariant every format in formats {
+      any earlier in 0..shard {
+        @nodes[@ledger.shards[earlier].home].shards.get(earlier) == format
+      }
+    }
+
+    formats.push_unique(@nodes[placement.home].shards[shard])
+  }
+
+  history.find_where(release => formats.all(format => release.reads.has(format)))
+}

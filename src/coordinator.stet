@@ -1,6 +1,6 @@
 // The coordinator, which runs on the first node and leads the cluster along its route.
 import ./cluster { Cluster }
-import ./events { Event, Tick }
+import ./events { Journal, Tick }
 import ./ledger { Ledger }
 import ./retries { Retries }
 import ./route { Stop }
@@ -22,9 +22,9 @@ pub fn Coordinator.is_finished(self) -> Bool { @phase is :finished }
 pub fn Coordinator.restart(edit self) { @retries = Retries() }
 
 // Gives every order that can be given now.
-pub fn Coordinator.step(edit self, edit cluster: Cluster, now: Tick, edit happened: List<Event>) {
-  @retries.chase(edit cluster, now, edit happened)
-  while @advance(cluster.ledger, edit happened) {}
+pub fn Coordinator.step(edit self, edit cluster: Cluster, now: Tick, edit journal: Journal) {
+  @retries.chase(edit cluster, now, edit journal)
+  while @advance(cluster.ledger, edit journal) {}
   while @propose(cluster.ledger) is some(proposal) {
     // The ledger turns an order down while its member is busy, and then it's proposed again later.
     if not cluster.issue(proposal.to, proposal.action) { return }
@@ -33,11 +33,11 @@ pub fn Coordinator.step(edit self, edit cluster: Cluster, now: Tick, edit happen
 }
 
 // Moves to the next phase, if the ledger shows that this one is complete.
-fn Coordinator.advance(edit self, ledger: Ledger, edit happened: List<Event>) -> Bool {
+fn Coordinator.advance(edit self, ledger: Ledger, edit journal: Journal) -> Bool {
   stop = @stops[@at]
   match @phase {
     :starting => {
-      happened.push(:heading_for(stop))
+      journal.add(:heading_for(stop))
       @phase = :rolling
     }
     :rolling if schedule.all_run(ledger, stop.release) => @phase = if schedule.all_converted(
@@ -48,7 +48,7 @@ fn Coordinator.advance(edit self, ledger: Ledger, edit happened: List<Event>) ->
       :confirming
     }
     :confirming if ledger.is_confirmed(stop.format) => {
-      happened.push(:all_confirmed(stop.format))
+      journal.add(:all_confirmed(stop.format))
       @phase = :converting
     }
     :converting if schedule.all_converted(ledger, stop.format) => if @at + 1 < @stops.size {
@@ -58,7 +58,7 @@ fn Coordinator.advance(edit self, ledger: Ledger, edit happened: List<Event>) ->
       @phase = :finishing
     }
     :finishing if ledger.members.all(member => member.is_idle()) and @propose(ledger) is none => {
-      happened.push(:finished(stop.release))
+      journal.add(:finished(stop.release))
       @phase = :finished
     }
     else => return false

@@ -10,6 +10,7 @@ pub type Event =
   | heading_for(Stop)
   | all_confirmed(Format)
   | finished(Release)
+  | rollback_limit(was: Release, oldest: Release)
   | obeyed(Order)
   | refused(Order)
   | ignored(Order)
@@ -21,7 +22,15 @@ pub type Event =
   | power_cut(NodeId, interrupted: Action?)
   | power_back(NodeId)
 
-pub data Entry { tick: Tick, event: Event }
+// `oldest` names the oldest release that a rollback can reach once the event has happened.
+pub data Entry { tick: Tick, oldest: Text, event: Event }
+
+// Collects the entries of one tick.
+pub data Journal { tick: Tick, oldest: Release, entries: List<Entry> = [] }
+
+pub fn Journal.add(edit self, take event: Event) {
+  @entries.push(Entry { tick: @tick, oldest: @oldest.name, event })
+}
 
 pub fn node_name(id: NodeId) -> Text { "n{id + 1}" }
 
@@ -55,6 +64,11 @@ pub fn Event.text(self) -> Text {
     :heading_for(stop) => "== next stop: {stop.release.name}, with format {stop.format}"
     :all_confirmed(format) => "== every member has confirmed format {format}, so it may be written"
     :finished(release) => "== done: every node runs {release.name}"
+    :rollback_limit(was, oldest) => if oldest.position > was.position {
+      "== point of no return: nothing before {oldest.name} can read all the data now"
+    } else {
+      "== {oldest.name} can read all the data now"
+    }
     :obeyed(order) => {
       (verb, rest) = wording(order.action)
       "{node_name(order.to)} {verb}s {rest}"
@@ -73,9 +87,11 @@ pub fn Event.text(self) -> Text {
   }
 }
 
-pub const heading = "  tick  step"
+pub const heading = "  tick  rollback  step"
 
-pub fn Entry.text(self) -> Text { "{"{@tick}".pad_start(6)}  {@event.text()}" }
+pub fn Entry.text(self) -> Text {
+  "{"{@tick}".pad_start(6)}  {@oldest.pad_end(8)}  {@event.text()}"
+}
 
 pub fn describe_node(id: NodeId, node: Node) -> Text {
   groups = node.shards.values().sorted().chunks_by(format => format).map(run => {

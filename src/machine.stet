@@ -1,7 +1,7 @@
 // What a node has only while its power is on. Slow work is built up beside the old release or the
 // old shard, and takes effect in one write at the end, so a power cut just throws it away.
 import ./cluster { Cluster, Message, MessageId }
-import ./events { Event, Tick }
+import ./events { Journal, Tick }
 import ./node { Action, Node, NodeId }
 
 pub const coordinator_host = 0
@@ -27,17 +27,12 @@ table ticks_needed(action: Action) -> Tick {
   else           => 0
 }
 
-pub fn Machine.set_power(
-  edit self,
-  is_on: Bool,
-  edit cluster: Cluster,
-  edit happened: List<Event>,
-) {
+pub fn Machine.set_power(edit self, is_on: Bool, edit cluster: Cluster, edit journal: Journal) {
   if is_on == @is_on { return }
   @is_on = is_on
   job = @job.take()
   if job is some(lost) { cluster.lose(lost.order) }
-  happened.push(if is_on { :power_back(@id) } else { :power_cut(@id, job?.action) })
+  journal.add(if is_on { :power_back(@id) } else { :power_cut(@id, job?.action) })
 }
 
 pub type Admission = handle_now | started | dropped

@@ -89,3 +89,14 @@ test "an outage has to name a node and a time" with scenarios {
       == bad_input("the outage n1@5-5 has to end after it starts")
   })
 }
+
+test "the log marks the first conversion as the point of no return" with scenarios {
+  with_tool(() => {
+    lines = run_command("releases --to 2.1").stdout.lines().map(line => "{line}")
+    first = lines.find_where(line => line.contains("converts")) else panic("it converts")
+    expect lines[first - 1].words().get(1) == "1.0" and lines[first].words().get(1) == "2.0"
+    expect lines[first + 1].ends_with(
+      "point of no return: nothing before 2.0 can read all the data now"
+    )
+  })
+}

@@ -1,7 +1,7 @@
 // The simulated network, which decides whether and when each of the cluster's messages arrives.
 import random
 import ./cluster { Cluster, MessageId }
-import ./events { Event, Tick }
+import ./events { Journal, Tick }
 
 const max_delay = 2
 
@@ -26,7 +26,7 @@ pub fn Network.new(faults: Faults, seed: u64) -> Network {
 }
 
 // Picks up the messages that have been sent since the last call.
-pub fn Network.collect(edit self, edit cluster: Cluster, now: Tick, edit happened: List<Event>) {
+pub fn Network.collect(edit self, edit cluster: Cluster, now: Tick, edit journal: Journal) {
   sent_until = cluster.next_id
   for id in @next_id..sent_until {
     if @rng.below(100) < @faults.duplicates {
@@ -39,7 +39,7 @@ pub fn Network.collect(edit self, edit cluster: Cluster, now: Tick, edit happene
     }
 
     if @rng.below(100) < @faults.loss {
-      happened.push(:lost(cluster.in_flight[id]))
+      journal.add(:lost(cluster.in_flight[id]))
       cluster.lose(id)
     } else {
       @arrivals.push(Arrival { at: now + @rng.between(1, max_delay), id })

@@ -1,6 +1,6 @@
 // How the coordinator deals with orders that aren't answered. All of this is only in memory.
 import ./cluster { Cluster }
-import ./events { Event, Tick }
+import ./events { Journal, Tick }
 import ./node { NodeId }
 
 // This is longer than the slowest order takes when nothing goes wrong.
@@ -16,11 +16,11 @@ pub fn Retries.new() -> Retries { Retries {} }
 pub fn Retries.note_sent(edit self, to: NodeId, now: Tick) { @waits[to] = Wait { sent_at: now } }
 
 // Repeats each order that's overdue. A silent member keeps being asked, however long it takes.
-pub fn Retries.chase(edit self, edit cluster: Cluster, now: Tick, edit happened: List<Event>) {
+pub fn Retries.chase(edit self, edit cluster: Cluster, now: Tick, edit journal: Journal) {
   for id in 0..cluster.ledger.members.size {
     order = cluster.ledger.outstanding(id) else {
       _ = @waits.swap_remove(id)
-      if @silent.swap_remove(id) { happened.push(:answers_again(id)) }
+      if @silent.swap_remove(id) { journal.add(:answers_again(id)) }
       continue
     }
 
@@ -31,7 +31,7 @@ pub fn Retries.chase(edit self, edit cluster: Cluster, now: Tick, edit happened:
     if wait.tries >= tries_before_silent and order.action is :store(_, _, source) {
       // Either end may be at fault, so ask both for a report. The shard is then free to go
       // elsewhere.
-      happened.push(:canceled(order))
+      journal.add(:canceled(order))
       cluster.cancel(id)
       @note_sent(id, now)
       if cluster.issue(source, :report) { @note_sent(source, now) }
@@ -39,9 +39,9 @@ pub fn Retries.chase(edit self, edit cluster: Cluster, now: Tick, edit happened:
     }
 
     if wait.tries < tries_before_silent {
-      happened.push(:resent(order))
+      journal.add(:resent(order))
     } else if @silent.add(id) {
-      happened.push(:silent(id))
+      journal.add(:silent(id))
     }
 
     cluster.resend(id)

@@ -1,10 +1,11 @@
 // Runs a cluster, a tick at a time. The same scenario always gives the same run.
 import ./cluster { Cluster, MessageId }
 import ./coordinator { Coordinator }
-import ./events { Entry, Event, Tick }
+import ./events { Entry, Journal, Tick }
 import ./ledger { Placement }
 import ./machine { Machine, coordinator_host }
 import ./network { Faults, Network }
+import ./node { Order }
 import ./power { Outage, PerThousand, Power }
 import ./releases { Release }
 import ./route { Stop }
@@ -35,6 +36,8 @@ pub type Simulation {
   pub readonly cluster: Cluster,
   pub readonly stops: List<Stop>,
   pub readonly now: Tick = 0,
+  history: List<Release>,
+  journal: Journal,
   coordinator: Coordinator,
   network: Network,
   machines: List<Machine>,
@@ -54,8 +57,11 @@ pub fn Simulation.new(scenario: Scenario) -> Simulation {
     Placement { home: shard % running.size, format }
   })
 
+  started = Cluster(running, shards)
   Simulation {
-    cluster: Cluster(running, shards),
+    journal: Journal { tick: 0, oldest: oldest_reachable(started, history) },
+    cluster: started,
+    history,
     coordinator: Coordinator(stops),
     stops,
     network: Network(scenario.faults, scenario.seed),
@@ -64,6 +70,10 @@ pub fn Simulation.new(scenario: Scenario) -> Simulation {
     patience: scenario.patience,
     quiet_from: scenario.outages.filter_map(outage => outage.until).max() else 0,
   }
+}
+
+fn oldest_reachable(running: Cluster, history: [Release]) -> Release {
+  history[running.oldest_reachable(history) else panic("the nodes' release reads all their data")]
 }
 
 pub type Ending = finished | stalled
@@ -75,47 +85,56 @@ pub fn Simulation.ending(self) -> Ending? {
 
 // Runs one tick, and returns its part of the log.
 pub fn Simulation.tick(edit self) -> List<Entry> {
-  var happened = List<Event>()
+  @journal.tick = @now
   for id in 0..@machines.size {
-    @machines[id].set_power(@power.is_supplied(id, @now), edit @cluster, edit happened)
-    if @machines[id].finish_job(@now) is some(order) { @deliver(order, edit happened) }
+    @machines[id].set_power(@power.is_supplied(id, @now), edit @cluster, edit @journal)
+    if @machines[id].finish_job(@now) is some(order) { @deliver(order) }
   }
 
-  for id in @network.take_arrivals(@now) { @arrive(id, edit happened) }
+  for id in @network.take_arrivals(@now) { @arrive(id) }
   if @machines[coordinator_host].is_on {
-    @coordinator.step(edit @cluster, @now, edit happened)
+    @coordinator.step(edit @cluster, @now, edit @journal)
   } else {
     @coordinator.restart()
   }
 
-  @network.collect(edit @cluster, @now, edit happened)
+  @network.collect(edit @cluster, @now, edit @journal)
 
-  entries = happened.map(event => Entry { tick: @now, event })
   @now += 1
-  entries
+  replace(edit @journal.entries, [])
 }
 
-fn Simulation.arrive(edit self, id: MessageId, edit happened: List<Event>) {
+fn Simulation.arrive(edit self, id: MessageId) {
   message = @cluster.in_flight[id]
   to = machine.recipient(message)
   match @machines[to].admit(id, message, @cluster.disks()[to], @now) {
-    :handle_now => @deliver(id, edit happened)
+    :handle_now => @deliver(id)
     :started => {}
     :dropped => @cluster.lose(id)
   }
 }
 
-fn Simulation.deliver(edit self, id: MessageId, edit happened: List<Event>) {
+fn Simulation.deliver(edit self, id: MessageId) {
   match @cluster.deliver(id) {
     :obeyed(order) => {
       if order.action is not :report { @quiet_from = max(@quiet_from, @now) }
 
       // Installing a release ends with a restart.
       if order.to == coordinator_host and order.action is :install(_) { @coordinator.restart() }
-      happened.push(:obeyed(order))
+      @log_obeyed(order)
     }
-    :refused(order) => happened.push(:refused(order))
-    :stale(order) => happened.push(:ignored(order))
+    :refused(order) => @journal.add(:refused(order))
+    :stale(order) => @journal.add(:ignored(order))
     :heard_from(_) | :nothing => {}
+  }
+}
+
+// Only a conversion changes how far back a rollback can go.
+fn Simulation.log_obeyed(edit self, order: Order) {
+  was = copy @journal.oldest
+  if order.action is :convert(_, _) { @journal.oldest = oldest_reachable(@cluster, @history) }
+  @journal.add(:obeyed(order))
+  if @journal.oldest.position != was.position {
+    @journal.add(:rollback_limit(was, @journal.oldest))
   }
 }
