@@ -3,7 +3,7 @@
 // Nothing here knows about time. A caller may deliver, repeat or lose any message at any point, and
 // may give any order that the ledger permits, so the claims cover every network and every schedule.
 // They cover power cuts too, since a node that's off just loses its messages.
-import ./ledger { Ledger, Member, Placement }
+import ./ledger { Ledger, Member, Placement, Verdict }
 import ./node { Action, Node, NodeId, Order, Outcome, ShardId }
 import ./releases { Format, Release }
 
@@ -28,6 +28,9 @@ pub type Cluster {
     @nodes[placement.home].shards.get(shard) is some(format)
       and @nodes[placement.home].release.reads.has(format)
   }
+
+  // An accepted rollback never comes to strand a shard, whatever orders are still on their way.
+  claim if @ledger.rollback_to is some(release) { @strands_nothing(release) }
 
   claim every shard, placement in @ledger.shards {
     knows_format(@ledger.members[placement.home], @nodes[placement.home], shard, placement.format)
@@ -190,4 +193,17 @@ pub fn Cluster.oldest_reachable(self, history: [Release]) -> Size? {
   }
 
   history.find_where(release => formats.all(format => release.reads.has(format)))
+}
+
+// The ledger decides from the reports that it has had, and these claims are about the real disks.
+pub fn Cluster.roll_back(edit self, release: Release) -> Verdict {
+  claim (result is :undecided) == (old @ledger).is_converting()
+  claim if result is :strands(named) {
+    named.size > 0 and every shard: ShardId { named.has(shard) == @would_strand(release, shard) }
+  }
+
+  claim if result is :accepted { @strands_nothing(release) and @ledger.rollback_to == release }
+  claim result is :accepted or identical(self, old self)
+
+  @ledger.roll_back(release)
 }

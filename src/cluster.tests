@@ -65,3 +65,21 @@ test "a canceled conversion can't happen after the cancellation is answered" {
   expect cluster.deliver_latest() is :obeyed(_) and cluster.deliver_latest() is :heard_from(0)
   expect cluster.deliver(late) is :stale(_) and cluster.disks()[0].shards.get(0) == 1
 }
+
+test "a rollback isn't judged while a conversion's outcome is unknown" {
+  var cluster = pair("2.0")
+  for id in 0..2 { cluster.complete(id, :confirm(2)) }
+  expect cluster.issue(0, :convert(0, 2))
+  expect cluster.deliver_latest() is :obeyed(_)
+  expect cluster.roll_back(release_named("1.0")) is :undecided
+  expect cluster.deliver_latest() is :heard_from(0)
+  expect cluster.roll_back(release_named("1.0")) == :strands([0])
+  expect cluster.roll_back(release_named("2.0")) is :accepted
+}
+
+test "a format that's confirmed but not yet written doesn't stop a rollback, and stays unwritten" {
+  var cluster = pair("2.0")
+  for id in 0..2 { cluster.complete(id, :confirm(2)) }
+  expect cluster.roll_back(release_named("1.0")) is :accepted
+  expect not cluster.issue(0, :convert(0, 2))
+}

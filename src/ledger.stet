@@ -3,7 +3,7 @@
 // A member has at most one order outstanding, so the last report of an idle member is still true.
 // Each rule relies on that, and on nothing about timing.
 import ./node { Action, Node, NodeId, Order, ShardId }
-import ./releases { Format }
+import ./releases { Format, Release }
 
 pub data Member {
   seen: Node,               // its last report
@@ -27,7 +27,11 @@ pub fn Member.has_confirmed(self, format: Format) -> Bool {
 // The copy of a shard that counts. Any other copy is a leftover from a move.
 pub data Placement { home: NodeId, format: Format }
 
-pub type Ledger { pub readonly members: List<Member>, pub readonly shards: List<Placement> }
+pub type Ledger {
+  pub readonly members: List<Member>,
+  pub readonly shards: List<Placement>,
+  pub readonly rollback_to: Release? = none,
+}
   claim every placement in @shards { placement.home < @members.size }
   claim every id, member in @members { agrees_with_homes(@shards, id, member.pending) }
 
@@ -38,6 +42,12 @@ pub type Ledger { pub readonly members: List<Member>, pub readonly shards: List<
         other.has_confirmed(format) and not other.is_receiving()
       }
     }
+  }
+
+  // Once a rollback is accepted, its release goes on being able to read every shard.
+  claim if @rollback_to is some(release) {
+    (every member in @members { not member.is_converting() })
+      and every placement in @shards { release.reads.has(placement.format) }
   }
 
 // A home is never told to drop or replace its copy, and only a home converts.
@@ -76,8 +86,10 @@ pub fn Ledger.permits(self, to: NodeId, action: Action) -> Bool {
       and not @is_converting()
     :drop(shard) => @shards[shard].home != to
     :confirm(_) | :withdraw => not @is_converting()
-    :convert(shard, format) =>
-      @shards[shard].home == to and @is_confirmed(format) and not @is_moving()
+    :convert(shard, format) => @shards[shard].home == to
+      and @is_confirmed(format)
+      and not @is_moving()
+      and @rollback_to is none
   }
 }
 
@@ -129,4 +141,24 @@ pub fn Ledger.settle(edit self, from: NodeId, report: Node) -> Bool {
 
   @members[from] = Member { seen: report, issued: report.last_order }
   true
+}
+
+pub type Verdict = accepted | strands(List<ShardId>) | undecided
+
+// A shard's format isn't known while it's being converted, so there's no verdict until that's over.
+pub fn Ledger.roll_back(edit self, release: Release) -> Verdict {
+  if @is_converting() { return :undecided }
+
+  var stranded = List<ShardId>()
+  for shard, placement in @shards {
+    invariant every named: ShardId {
+      stranded.has(named) == (named < shard and not release.reads.has(@shards[named].format))
+    }
+
+    if not release.reads.has(placement.format) { stranded.push(shard) }
+  }
+
+  if not stranded.is_empty() { return :strands(stranded) }
+  @rollback_to = release
+  :accepted
 }
