@@ -10,7 +10,11 @@ pub data ModelNode {
   is_on: Bool = true,
 }
 
-pub type Audit { history: List<Release>, pub readonly nodes: Map<Text, ModelNode> = Map() }
+pub type Audit {
+  history: List<Release>,
+  pub readonly nodes: Map<Text, ModelNode> = Map(),
+  is_rolling_back: Bool = false,
+}
 
 pub fn Audit.new(history: [Release]) -> Audit { Audit { history } }
 
@@ -81,9 +85,18 @@ fn Audit.follow(edit self, words: [Text]) {
     [name, "converts", shard, "to", "format", word] => {
       format = format_of(word)
       expect @nodes.all((_, node) => node.confirmed == format and node.release.reads.has(format))
+      expect not @is_rolling_back
       expect @nodes[name].release.writes.has(format) and @nodes[name].shards[shard] < format
       @nodes[name].shards[shard] = format
     }
+    ["==", "rolling", "back", "to", release, ..] => {
+      expect @stranded_by(@release(release)).is_empty()
+      @is_rolling_back = true
+    }
+    ["==", "rollback", "to", release, "refused:", "it", "would", "strand", _, ..] =>
+      expect Set.of(words[8..]) == @stranded_by(@release(release))
+    ["==", "rollback", "to", release, "refused:", ..] =>
+      expect @nodes.all((_, node) => node.release.position < @release(release).position)
     ["==", "done:", "every", "node", "runs", release] =>
       expect @nodes.all((_, node) => node.release.name == release)
 

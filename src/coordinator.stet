@@ -2,14 +2,22 @@
 import ./cluster { Cluster }
 import ./events { Journal, Tick }
 import ./ledger { Ledger }
+import ./releases { Release }
 import ./retries { Retries }
 import ./route { Stop }
 import ./schedule { Proposal }
 
 type Phase = starting | rolling | confirming | converting | finishing | finished
 
-// The route and the phase are on disk, beside the ledger.
-pub type Coordinator { stops: List<Stop>, at: Size = 0, phase: Phase = :starting, retries: Retries }
+// All but `retries` is on disk, beside the ledger.
+pub type Coordinator {
+  stops: List<Stop>,
+  at: Size = 0,
+  phase: Phase = :starting,
+  rollback_requests: Deque<Release> = Deque(),
+  pub readonly has_refused: Bool = false,
+  retries: Retries,
+}
 
 pub fn Coordinator.new(stops: [Stop]) -> Coordinator {
   require stops.size > 0
@@ -17,13 +25,25 @@ pub fn Coordinator.new(stops: [Stop]) -> Coordinator {
   Coordinator { stops, retries: Retries() }
 }
 
-pub fn Coordinator.is_finished(self) -> Bool { @phase is :finished }
+pub fn Coordinator.is_finished(self) -> Bool {
+  @phase is :finished and @rollback_requests.is_empty()
+}
+
+pub fn Coordinator.request_rollback(edit self, release: Release) {
+  @rollback_requests.push_back(release)
+}
 
 pub fn Coordinator.restart(edit self) { @retries = Retries() }
 
 // Gives every order that can be given now.
 pub fn Coordinator.step(edit self, edit cluster: Cluster, now: Tick, edit journal: Journal) {
   @retries.chase(edit cluster, now, edit journal)
+  while @rollback_requests.first() is some(release) {
+    // No new work starts until the request has its answer.
+    if not @answer_rollback(copy release, edit cluster, now, edit journal) { return }
+    _ = @rollback_requests.pop_front()
+  }
+
   while @advance(cluster.ledger, edit journal) {}
   while @propose(cluster.ledger) is some(proposal) {
     // The ledger turns an order down while its member is busy, and then it's proposed again later.
@@ -31,6 +51,41 @@ pub fn Coordinator.step(edit self, edit cluster: Cluster, now: Tick, edit journa
     @retries.note_sent(proposal.to, now)
   }
 }
+
+// Returns false if it's too soon to tell.
+fn Coordinator.answer_rollback(
+  edit self,
+  release: Release,
+  edit cluster: Cluster,
+  now: Tick,
+  edit journal: Journal,
+) -> Bool {
+  if not schedule.has_reached(cluster.ledger, release) {
+    journal.add(:rollback_not_older(release))
+    @has_refused = true
+    return true
+  }
+
+  verdict = cluster.roll_back(release)
+  match verdict {
+    :strands(shards) => {
+      journal.add(:rollback_strands(release, shards))
+      @has_refused = true
+      return true
+    }
+    :accepted => {
+      journal.add(:rollback_accepted(release))
+      @phase = :rolling
+    }
+    :undecided => {}
+  }
+
+  // The orders that are still out were meant for the upgrade.
+  for id in 0..cluster.ledger.members.size { @retries.cancel(edit cluster, id, now, edit journal) }
+  verdict is :accepted
+}
+
+fn Coordinator.goal(self, ledger: Ledger) -> Release { ledger.rollback_to else @stops[@at].release }
 
 // Moves to the next phase, if the ledger shows that this one is complete.
 fn Coordinator.advance(edit self, ledger: Ledger, edit journal: Journal) -> Bool {
@@ -40,12 +95,13 @@ fn Coordinator.advance(edit self, ledger: Ledger, edit journal: Journal) -> Bool
       journal.add(:heading_for(stop))
       @phase = :rolling
     }
-    :rolling if schedule.all_run(ledger, stop.release) => @phase = if schedule.all_converted(
-      ledger, stop.format,
-    ) {
-      :converting
-    } else {
-      :confirming
+    :rolling if ledger.rollback_to is some(release) => {
+      if not schedule.all_run(ledger, release) { return false }
+      @phase = :finishing
+    }
+    :rolling if schedule.all_run(ledger, stop.release) => {
+      is_converted = schedule.all_converted(ledger, stop.format)
+      @phase = if is_converted { :converting } else { :confirming }
     }
     :confirming if ledger.is_confirmed(stop.format) => {
       journal.add(:all_confirmed(stop.format))
@@ -58,7 +114,7 @@ fn Coordinator.advance(edit self, ledger: Ledger, edit journal: Journal) -> Bool
       @phase = :finishing
     }
     :finishing if ledger.members.all(member => member.is_idle()) and @propose(ledger) is none => {
-      journal.add(:finished(stop.release))
+      journal.add(:finished(@goal(ledger)))
       @phase = :finished
     }
     else => return false
@@ -68,10 +124,9 @@ fn Coordinator.advance(edit self, ledger: Ledger, edit journal: Journal) -> Bool
 }
 
 fn Coordinator.propose(self, ledger: Ledger) -> Proposal? {
-  stop = @stops[@at]
   schedule.tidy(ledger) else match @phase {
-    :rolling => schedule.roll(ledger, stop.release, @retries.silent)
-    :confirming | :converting => schedule.convert(ledger, stop.format)
+    :rolling => schedule.roll(ledger, @goal(ledger), @retries.silent)
+    :confirming | :converting => schedule.convert(ledger, @stops[@at].format)
     :starting | :finishing | :finished => none
   }
 }

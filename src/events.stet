@@ -10,6 +10,10 @@ pub type Event =
   | heading_for(Stop)
   | all_confirmed(Format)
   | finished(Release)
+  | rollback_requested(Release)
+  | rollback_accepted(Release)
+  | rollback_strands(Release, List<ShardId>)
+  | rollback_not_older(Release)
   | rollback_limit(was: Release, oldest: Release)
   | obeyed(Order)
   | refused(Order)
@@ -64,6 +68,12 @@ pub fn Event.text(self) -> Text {
     :heading_for(stop) => "== next stop: {stop.release.name}, with format {stop.format}"
     :all_confirmed(format) => "== every member has confirmed format {format}, so it may be written"
     :finished(release) => "== done: every node runs {release.name}"
+    :rollback_requested(release) => "== a rollback to {release.name} is requested"
+    :rollback_accepted(release) => "== rolling back to {release.name}, which reads every shard"
+    :rollback_strands(release, shards) =>
+      "== rollback to {release.name} refused: it would strand {shard_names(shards)}"
+    :rollback_not_older(release) =>
+      "== rollback to {release.name} refused: it's newer than what any node runs"
     :rollback_limit(was, oldest) => if oldest.position > was.position {
       "== point of no return: nothing before {oldest.name} can read all the data now"
     } else {

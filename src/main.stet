@@ -3,10 +3,9 @@ import cli
 import io
 import system
 import ./events
-import ./ledger { Ledger }
 import ./options { BadInput, Options }
 import ./releases { Release }
-import ./simulation { Scenario, Simulation }
+import ./simulation { Ending, Scenario, Simulation }
 
 fn read_releases(file: cli.FileOrDash) -> List<Release> {
   bytes = io.reader_or_stdin(file.path()).read_all() catch e { fail BadInput { message: "{e}" } }
@@ -18,29 +17,33 @@ fn report(exit_code: u8, message: Str) -> u8 {
   io.report(exit_code, "upgrader: {system.unquoted_line(message)}")
 }
 
-fn stall_message(ledger: Ledger) -> Text {
-  var awaited = List<Text>()
-  for id, member in ledger.members {
-    if not member.is_idle() { awaited.push(events.node_name(id)) }
-  }
+fn print_nodes(world: Simulation) {
+  for id, node in world.cluster.disks() { Console.print(events.describe_node(id, node)) }
+}
 
-  "the simulation stopped while the cluster was still waiting for {awaited.join(" ")}"
+fn exit_code(ending: Ending) -> u8 {
+  match ending {
+    :finished => 0
+    :finished_after_refusal => report(3, "a rollback was refused")
+    :stalled(awaited) => {
+      names = awaited.map(id => events.node_name(id)).join(" ")
+      report(1, "the simulation stopped while the cluster was still waiting for {names}")
+    }
+  }
 }
 
 fn run(scenario: Scenario) -> u8 {
   var world = Simulation(scenario) catch e { return report(1, e.message()) }
   Console.print("route: {world.stops.map(stop => stop.release.name).join(" -> ")}")
-  for id, node in world.cluster.disks() { Console.print(events.describe_node(id, node)) }
-
+  print_nodes(world)
   Console.print("\n{events.heading}")
-  while world.ending() is none {
+  loop {
     for entry in world.tick() { Console.print(entry.text()) }
+    ending = world.ending() else continue
+    Console.print("")
+    print_nodes(world)
+    return exit_code(ending)
   }
-
-  Console.print("")
-  for id, node in world.cluster.disks() { Console.print(events.describe_node(id, node)) }
-  if world.ending() is :stalled { return report(1, stall_message(world.cluster.ledger)) }
-  0
 }
 
 fn main() -> u8 {

@@ -100,3 +100,26 @@ test "the log marks the first conversion as the point of no return" with scenari
     )
   })
 }
+
+test "a rollback that would strand data is refused with the shards named" with scenarios {
+  with_tool(() => {
+    ran = run_command("releases --shards 3 --rollback 3.1")
+    expect ran.stdout.contains("== rollback to 3.1 refused: it would strand s1 s2 s3\n")
+    expect ran.exit_code == 3 and ran.stderr == "upgrader: a rollback was refused\n"
+  })
+}
+
+test "a rollback to a release that reads the data goes through, if it isn't newer" with scenarios {
+  with_tool(() => {
+    ran = run_command("releases --rollback 4.0")
+    expect ran.exit_code == 0 and ran.stdout.contains("== done: every node runs 4.0\n")
+    expect run_command("releases --rollback 2.0@0").stdout.contains("refused: it's newer")
+    expect run_command("releases --rollback 9@0") == bad_input("9 isn't in the release list")
+  })
+}
+
+test "while the coordinator's node is off, it's the one that's awaited" with scenarios {
+  with_tool(() => {
+    expect run_command("releases --offline n1@0 --patience 50").stderr.ends_with("waiting for n1\n")
+  })
+}

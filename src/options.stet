@@ -5,7 +5,7 @@ import ./network { Faults, Percent }
 import ./node { NodeId }
 import ./power { Outage, PerThousand }
 import ./releases { Release }
-import ./simulation { Scenario }
+import ./simulation { Rollback, Scenario }
 
 type NodeCount = Size where it >= 2, "must be at least 2, so that shards have somewhere to go"
 type Positive = Size where it >= 1
@@ -22,6 +22,7 @@ pub data Options {
   duplicates: Percent = 0,  // the chance that a message also arrives much later
   power_cuts: PerThousand = 0,  // how often each node loses power, in a thousand ticks
   offline: List<Text>,  // turn a node off, as in n3@20-200, or n3@20 for good
+  rollback: List<Text>,  // ask for a rollback, as in 1.0@50, or 1.0 for after the upgrade
   patience: Positive = simulation.default_patience,  // stop after this long with no progress
 }
 
@@ -33,6 +34,7 @@ pub Options is cli.Cli {
   duplicates as "--duplicates PERCENT",
   power_cuts as "--power-cuts N",
   offline as "--offline NODE@TICKS",
+  rollback as "--rollback RELEASE@TICK",
   patience as "--patience TICKS"
 }
 
@@ -71,6 +73,12 @@ fn parse_outage(text: Str, node_count: Size) -> Outage {
   Outage { node: find_node(name, node_count), from, until }
 }
 
+fn parse_rollback(text: Str, history: [Release]) -> Rollback {
+  (name, tick) = text.cut('@')
+  at: Tick? = if tick is some(digits) { parse_tick(digits) } else { none }
+  Rollback { release: find_release(history, name), at }
+}
+
 pub fn Options.scenario(self, history: [Release]) -> Scenario {
   from = if @from is some(name) { find_release(history, name) } else { history[0] }
   target = if @to is some(name) { find_release(history, name) } else { history[history.size - 1] }
@@ -87,6 +95,7 @@ pub fn Options.scenario(self, history: [Release]) -> Scenario {
     faults: Faults { loss: @loss, duplicates: @duplicates },
     power_cuts: @power_cuts,
     outages: @offline.map(text => parse_outage(text, @nodes)),
+    rollbacks: @rollback.map(text => parse_rollback(text, history)),
     patience: @patience,
   }
 }

@@ -15,6 +15,21 @@ pub fn Retries.new() -> Retries { Retries {} }
 
 pub fn Retries.note_sent(edit self, to: NodeId, now: Tick) { @waits[to] = Wait { sent_at: now } }
 
+pub fn Retries.cancel(
+  edit self,
+  edit cluster: Cluster,
+  id: NodeId,
+  now: Tick,
+  edit journal: Journal,
+) {
+  order = cluster.ledger.outstanding(id) else return
+  if order.action is :report { return }
+
+  journal.add(:canceled(order))
+  cluster.cancel(id)
+  @note_sent(id, now)
+}
+
 // Repeats each order that's overdue. A silent member keeps being asked, however long it takes.
 pub fn Retries.chase(edit self, edit cluster: Cluster, now: Tick, edit journal: Journal) {
   for id in 0..cluster.ledger.members.size {
@@ -31,9 +46,7 @@ pub fn Retries.chase(edit self, edit cluster: Cluster, now: Tick, edit journal: 
     if wait.tries >= tries_before_silent and order.action is :store(_, _, source) {
       // Either end may be at fault, so ask both for a report. The shard is then free to go
       // elsewhere.
-      journal.add(:canceled(order))
-      cluster.cancel(id)
-      @note_sent(id, now)
+      @cancel(edit cluster, id, now, edit journal)
       if cluster.issue(source, :report) { @note_sent(source, now) }
       continue
     }

@@ -5,13 +5,16 @@ import ./events { Entry, Journal, Tick }
 import ./ledger { Placement }
 import ./machine { Machine, coordinator_host }
 import ./network { Faults, Network }
-import ./node { Order }
+import ./node { NodeId, Order }
 import ./power { Outage, PerThousand, Power }
 import ./releases { Release }
 import ./route { Stop }
 
 // The cluster never gives up, so the simulation stops after this many ticks with no progress.
 pub const default_patience = 10_000
+
+// With no tick, it's requested once the cluster has nothing left to do.
+pub data Rollback { release: Release, at: Tick? }
 
 pub data Scenario {
   history: List<Release>,
@@ -22,7 +25,14 @@ pub data Scenario {
   faults: Faults = Faults {},
   power_cuts: PerThousand = 0,
   outages: List<Outage> = [],
+  rollbacks: List<Rollback> = [],
   patience: Tick = default_patience,
+}
+
+fn Scenario.last_scheduled_tick(self) -> Tick {
+  (
+    @outages.filter_map(outage => outage.until) + @rollbacks.filter_map(rollback => rollback.at)
+  ).max() else 0
 }
 
 pub data NoRoute { from: Release, target: Release }
@@ -42,6 +52,7 @@ pub type Simulation {
   network: Network,
   machines: List<Machine>,
   power: Power,
+  rollbacks: List<Rollback>,  // those still to be requested, in order
   patience: Tick,
   quiet_from: Tick,  // the latest progress, or the last event that's scheduled if that's later
 }
@@ -67,8 +78,9 @@ pub fn Simulation.new(scenario: Scenario) -> Simulation {
     network: Network(scenario.faults, scenario.seed),
     machines: List.filled_by(running.size, id => Machine(id)),
     power: Power(scenario.outages, scenario.power_cuts, scenario.seed),
+    rollbacks: scenario.rollbacks.sorted_by(rollback => (rollback.at is none, rollback.at else 0)),
     patience: scenario.patience,
-    quiet_from: scenario.outages.filter_map(outage => outage.until).max() else 0,
+    quiet_from: scenario.last_scheduled_tick(),
   }
 }
 
@@ -76,11 +88,22 @@ fn oldest_reachable(running: Cluster, history: [Release]) -> Release {
   history[running.oldest_reachable(history) else panic("the nodes' release reads all their data")]
 }
 
-pub type Ending = finished | stalled
+pub type Ending = finished | finished_after_refusal | stalled(awaited: List<NodeId>)
 
 pub fn Simulation.ending(self) -> Ending? {
-  if @coordinator.is_finished() { return :finished }
-  if @now - @quiet_from > @patience { :stalled } else { none }
+  if @coordinator.is_finished() and @rollbacks.is_empty() {
+    return if @coordinator.has_refused { :finished_after_refusal } else { :finished }
+  }
+
+  if @now - @quiet_from <= @patience { return none }
+  if not @machines[coordinator_host].is_on { return :stalled([coordinator_host]) }
+
+  var awaited = List<NodeId>()
+  for id, member in @cluster.ledger.members {
+    if not member.is_idle() { awaited.push(id) }
+  }
+
+  if awaited.is_empty() { none } else { :stalled(awaited) }
 }
 
 // Runs one tick, and returns its part of the log.
@@ -93,6 +116,7 @@ pub fn Simulation.tick(edit self) -> List<Entry> {
 
   for id in @network.take_arrivals(@now) { @arrive(id) }
   if @machines[coordinator_host].is_on {
+    @request_rollbacks()
     @coordinator.step(edit @cluster, @now, edit @journal)
   } else {
     @coordinator.restart()
@@ -102,6 +126,18 @@ pub fn Simulation.tick(edit self) -> List<Entry> {
 
   @now += 1
   replace(edit @journal.entries, [])
+}
+
+fn Simulation.request_rollbacks(edit self) {
+  while @rollbacks.first() is some(next) {
+    is_due = if next.at is some(at) { at <= @now } else { @coordinator.is_finished() }
+    if not is_due { return }
+
+    release = @rollbacks.remove(0).release
+    @journal.add(:rollback_requested(release))
+    @coordinator.request_rollback(release)
+    @quiet_from = max(@quiet_from, @now)
+  }
 }
 
 fn Simulation.arrive(edit self, id: MessageId) {

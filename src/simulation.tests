@@ -26,8 +26,14 @@ fn Simulation.run_audited(edit self, scenario: Scenario) -> List<Text> {
 }
 
 // Every node runs the release, and there's just one copy of each shard, in the given format.
-fn Simulation.expect_end(self, scenario: Scenario, release: Release, format: u32) {
-  expect @ending() == :finished
+fn Simulation.expect_end(
+  self,
+  scenario: Scenario,
+  release: Release,
+  format: u32,
+  ending: Ending = :finished,
+) {
+  expect @ending() == ending
   disks = @cluster.disks()
   expect disks.all(node => node.release == release and node.shards.all((_, held) => held == format))
   expect disks.flat_map(node => node.shards.keys()).sorted()
@@ -114,6 +120,52 @@ test "an outage that outlasts the simulation's patience is still waited out" {
   world.expect_end(scenario, scenario.target, 4)
 }
 
+test "a rollback at any tick either goes through or is refused, and then the upgrade goes on" {
+  set_time_limit(120s)
+  small = Scenario { ..example_scenario(1), target: release_named("2.1"), shard_count: 4 }
+  var answers = Set<Text>()
+  for at in 0..130 {
+    scenario = Scenario { ..small, rollbacks: [Rollback { release: release_named("1.0"), at }] }
+    var world = Simulation(scenario)
+    log = world.run_audited(scenario)
+    if log.first_where(line => line.contains("refused")) is some(refusal) {
+      answers.add(if refusal.ends_with("s1 s2 s3 s4") { "all stranded" } else { "some stranded" })
+      world.expect_end(scenario, scenario.target, 2, :finished_after_refusal)
+    } else {
+      answers.add(
+        if log.any(line => line.contains("withdraws")) { "just in time" } else { "early" }
+      )
+      world.expect_end(scenario, release_named("1.0"), 1)
+    }
+  }
+
+  expect answers == Set.of(["early", "just in time", "some stranded", "all stranded"])
+}
+
+test "a rollback waits to learn what an offline node has converted" {
+  small = Scenario { ..example_scenario(1), target: release_named("2.1") }
+  var rehearsal = Simulation(small), entries = List<Entry>()
+  while rehearsal.ending() is none { entries.append(rehearsal.tick()) }
+  first = entries.first_where(
+    entry => entry.event is :obeyed(Order { to: 1, action: :convert(_, _), .. })
+  ) else panic("n2 converts a shard")
+
+  // The power goes just before the conversion would take effect, or just after.
+  from = first.tick + each(0, 1)
+  outages = [Outage { node: 1, from, until: 500 }]
+  scenario = Scenario {
+    ..small,
+    outages,
+    rollbacks: [Rollback { release: release_named("1.0"), at: from }],
+  }
+
+  var world = Simulation(scenario)
+  log = world.run_audited(scenario)
+  answer = log.find_where(line => line.contains("refused") or line.contains("rolling back"))
+  expect (answer else panic("it's answered"))
+    > position_of(log, "!! n2 has power again, and resumes from its disk")
+}
+
 type History = List<Drawn> where 1 <= it.size <= 6
 type NodeCount = Size where 2 <= it <= 5
 type ShardCount = Size where 1 <= it <= 8
@@ -156,4 +208,34 @@ test "any cluster that has a route reaches its target" (setup: Setup) {
   var world = Simulation(scenario) catch _ { return }
   _ = world.run_audited(scenario)
   world.expect_end(scenario, scenario.target, world.stops[world.stops.size - 1].format)
+}
+
+type Requests = List<(u8, u8?)> where 1 <= it.size <= 3
+
+test "whatever fails, a cluster ends on the last rollback that it accepted" (
+  setup: Setup,
+  requests: Requests,
+) {
+  plain = setup.scenario()
+  rollbacks = requests.map(((position, at)) => Rollback {
+    release: plain.history[Int(position) % plain.history.size],
+    at: at.map(tick => Int(tick) * 3),
+  })
+
+  scenario = Scenario { ..plain, rollbacks }
+  var world = Simulation(scenario) catch _ { return }
+  log = world.run_audited(scenario)
+  accepted = log.filter(line => line.starts_with("== rolling back"))
+  refusals = log.count(line => line.contains("refused"))
+  expect accepted.size + refusals == rollbacks.size
+  expect world.ending() == if refusals > 0 { Ending.finished_after_refusal } else { :finished }
+
+  goal = world.cluster.disks()[0].release
+  expect world.cluster.disks().all(node => node.release == goal)
+  expect world.cluster.disks().sum(node => node.shards.size) == scenario.shard_count
+  if accepted.last() is some(line) {
+    expect line.starts_with("== rolling back to {goal.name},")
+  } else {
+    expect goal == scenario.target
+  }
 }
