@@ -45,7 +45,8 @@ test "options that make no sense end with 2" with scenarios {
   with_tool(() => {
     expect run_command("releases --to 9") == bad_input("9 isn't in the release list")
     expect run_command("releases --from 2.0 --to 1.0")
-      == bad_input("can't upgrade from 2.0 to 1.0, which is older")
+      == bad_input("can't upgrade to 1.0, which is older than what the nodes run")
+    expect run_command("releases --node n3") == bad_input("--node takes NODE=RELEASE, and not n3")
     expect run_command("releases --nodes 1").exit_code == 2
     expect run_command("releases --shards 0").exit_code == 2
   })
@@ -121,5 +122,14 @@ test "a rollback to a release that reads the data goes through, if it isn't newe
 test "while the coordinator's node is off, it's the one that's awaited" with scenarios {
   with_tool(() => {
     expect run_command("releases --offline n1@0 --patience 50").stderr.ends_with("waiting for n1\n")
+  })
+}
+
+test "a replacement node that can't read the data is given none until it can" with scenarios {
+  with_tool(() => {
+    ran = run_command("releases --node n3=4.0")
+    (before, some(after)) = ran.stdout.cut_text("n3 installs 2.1") else panic("n3 steps back")
+    expect before.contains("n3 runs 4.0, and holds nothing") and before.contains("n2 installs 2.1")
+    expect not before.contains("n3 takes") and after.contains("n3 takes") and ran.exit_code == 0
   })
 }

@@ -16,6 +16,7 @@ pub data Options {
   from: Text?,  // the release that the nodes start on (default: the first)
   to: Text?,  // the release to upgrade to (default: the last)
   nodes: NodeCount = 3,  // how many nodes there are
+  node: List<Text>,  // start one node on another release, as in n3=4.0
   shards: Positive = 6,  // how many shards they hold
   seed: u64 = 1,  // chooses the random delays and faults
   loss: Percent = 0,  // the chance that a message is lost
@@ -30,6 +31,7 @@ pub Options is cli.Cli {
   file as "RELEASES",
   from as "--from RELEASE",
   to as "--to RELEASE",
+  node as "--node NODE=RELEASE",
   loss as "--loss PERCENT",
   duplicates as "--duplicates PERCENT",
   power_cuts as "--power-cuts N",
@@ -52,6 +54,13 @@ fn find_node(name: Str, count: Size) -> NodeId {
   }
 
   fail BadInput { message: "{name} isn't one of the nodes, which are n1 to n{count}" }
+}
+
+fn parse_exception(text: Str, history: [Release], node_count: Size) -> (NodeId, Release) {
+  (name, some(release)) = text.cut('=')
+    else fail BadInput { message: "--node takes NODE=RELEASE, and not {text}" }
+
+  (find_node(name, node_count), find_release(history, release))
 }
 
 fn parse_tick(text: Str) -> Tick {
@@ -82,13 +91,21 @@ fn parse_rollback(text: Str, history: [Release]) -> Rollback {
 pub fn Options.scenario(self, history: [Release]) -> Scenario {
   from = if @from is some(name) { find_release(history, name) } else { history[0] }
   target = if @to is some(name) { find_release(history, name) } else { history[history.size - 1] }
-  if target.position < from.position {
-    fail BadInput { message: "can't upgrade from {from.name} to {target.name}, which is older" }
+  var running = List.filled(@nodes, from)
+  for text in @node {
+    (id, release) = parse_exception(text, history, @nodes)
+    running[id] = release
+  }
+
+  if running.all(release => target.position < release.position) {
+    fail BadInput {
+      message: "can't upgrade to {target.name}, which is older than what the nodes run",
+    }
   }
 
   Scenario {
     history,
-    running: List.filled(@nodes, from),
+    running,
     target,
     shard_count: @shards,
     seed: @seed,

@@ -48,10 +48,12 @@ pub fn tidy(ledger: Ledger) -> Proposal? {
 pub fn roll(ledger: Ledger, release: Release, silent: Set<NodeId>) -> Proposal? {
   answering = ids(ledger).filter(id => not silent.has(id))
 
-  // The emptiest node goes first, so the one that's being drained stays at the front.
-  queue = answering
-    .filter(id => not runs(ledger.members[id], release))
-    .sorted_by(id => ledger.members[id].seen.shards.size)
+  // A node that has to step back goes last. Otherwise the emptiest goes first, so the one that's
+  // being drained stays at the front.
+  queue = answering.filter(id => not runs(ledger.members[id], release)).sorted_by(id => {
+    seen = ledger.members[id].seen
+    (seen.release.position > release.position, seen.shards.size)
+  })
 
   for id in queue {
     seen = ledger.members[id].seen

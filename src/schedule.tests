@@ -54,3 +54,9 @@ test "everyone confirms before anyone converts" {
     == "0 confirms, 1 confirms, 2 confirms, 0 converts 0, 1 converts 1"
   expect all_converted(cluster.ledger, 2)
 }
+
+test "a newer node steps back first if there's nobody else to take the shards" {
+  var cluster = cluster_of(["1.0", "4.0"], [0])
+  expect follow(edit cluster, ledger => roll(ledger, release_named("2.0"), Set()))
+    == "1 installs, 1 takes 0, 0 drops 0, 0 installs"
+}

@@ -57,15 +57,17 @@ pub type Simulation {
   quiet_from: Tick,  // the latest progress, or the last event that's scheduled if that's later
 }
 
-// The data starts in the newest format that the oldest node writes.
+// The data starts in the newest format that the oldest node writes, dealt out to the nodes that can
+// read it.
 pub fn Simulation.new(scenario: Scenario) -> Simulation {
   Scenario { history, running, target, .. } = scenario
   oldest = running.min_by(release => release.position) else panic("a cluster has nodes")
   format = oldest.newest_format()
   between = history.filter(release => oldest.position < release.position < target.position)
   stops = route.plan(format, between, target) else fail NoRoute { from: oldest, target }
+  readers = List.filled_by(running.size, id => id).filter(id => running[id].reads.has(format))
   shards = List.filled_by(scenario.shard_count, shard => {
-    Placement { home: shard % running.size, format }
+    Placement { home: readers[shard % readers.size], format }
   })
 
   started = Cluster(running, shards)

@@ -177,6 +177,7 @@ data DrawnOutage { node: u8, from: u8, length: u8 }
 data Setup {
   drawn: History,
   nodes: NodeCount,
+  replacements: List<(u8, u8)>,
   shards: ShardCount,
   seed: u64,
   loss: Loss,
@@ -187,8 +188,13 @@ data Setup {
 
 fn Setup.scenario(self) -> Scenario {
   history = helpers.history_of(@drawn)
+  var running = List.filled(@nodes, history[0])
+  for (id, position) in @replacements {
+    running[Int(id) % @nodes] = history[Int(position) % history.size]
+  }
+
   Scenario {
-    running: List.filled(@nodes, history[0]),
+    running,
     target: history[history.size - 1],
     history,
     shard_count: @shards,
