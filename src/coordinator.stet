@@ -127,6 +127,7 @@ fn Coordinator.propose(self, ledger: Ledger) -> Proposal? {
   schedule.tidy(ledger) else match @phase {
     :rolling => schedule.roll(ledger, @goal(ledger), @retries.silent)
     :confirming | :converting => schedule.convert(ledger, @stops[@at].format)
-    :starting | :finishing | :finished => none
+    :finishing => schedule.balance(ledger)
+    :starting | :finished => none
   }
 }

@@ -107,3 +107,16 @@ pub fn convert(ledger: Ledger, format: Format) -> Proposal? {
 
   none
 }
+
+// Draining leaves the shards bunched up, so this spreads them out again, one at a time.
+pub fn balance(ledger: Ledger) -> Proposal? {
+  if not ledger.members.all(member => member.is_idle()) { return none }
+
+  fullest = try ledger.members.find_max_by(member => member.seen.shards.size)
+  emptiest = try ledger.members.find_min_by(member => member.seen.shards.size)
+  gap = ledger.members[fullest].seen.shards.size - ledger.members[emptiest].seen.shards.size
+  if gap <= 1 { return none }
+
+  shard = try next_to_move(ledger, fullest)
+  Proposal { to: emptiest, action: :store(shard, ledger.shards[shard].format, fullest) }
+}

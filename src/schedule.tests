@@ -60,3 +60,9 @@ test "a newer node steps back first if there's nobody else to take the shards" {
   expect follow(edit cluster, ledger => roll(ledger, release_named("2.0"), Set()))
     == "1 installs, 1 takes 0, 0 drops 0, 0 installs"
 }
+
+test "shards are spread until no node has two more than another" {
+  var cluster = cluster_of(["1.0", "1.0", "1.0"], [0, 0, 0, 0, 0, 0, 1])
+  _ = follow(edit cluster, ledger => balance(ledger))
+  expect cluster.disks().map(node => node.shards.size) == [3, 2, 2]
+}

@@ -25,7 +25,8 @@ fn Simulation.run_audited(edit self, scenario: Scenario) -> List<Text> {
   log
 }
 
-// Every node runs the release, and there's just one copy of each shard, in the given format.
+// Every node runs the release, and the shards are spread evenly, with one copy each in the given
+// format.
 fn Simulation.expect_end(
   self,
   scenario: Scenario,
@@ -36,6 +37,7 @@ fn Simulation.expect_end(
   expect @ending() == ending
   disks = @cluster.disks()
   expect disks.all(node => node.release == release and node.shards.all((_, held) => held == format))
+  expect disks.all(node => disks.all(other => node.shards.size <= other.shards.size + 1))
   expect disks.flat_map(node => node.shards.keys()).sorted()
     == List.filled_by(scenario.shard_count, shard => shard)
 }
