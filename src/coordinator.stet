@@ -2,7 +2,8 @@
 import ./cluster { Cluster }
 import ./events { Journal, Tick }
 import ./ledger { Ledger }
-import ./releases { Release }
+import ./node { NodeId }
+import ./releases { Format, Release }
 import ./retries { Retries }
 import ./route { Stop }
 import ./schedule { Proposal }
@@ -17,6 +18,7 @@ pub type Coordinator {
   rollback_requests: Deque<Release> = Deque(),
   pub readonly has_refused: Bool = false,
   retries: Retries,
+  reported_holdups: Set<(Format, NodeId)> = Set(),
 }
 
 pub fn Coordinator.new(stops: [Stop]) -> Coordinator {
@@ -45,6 +47,7 @@ pub fn Coordinator.step(edit self, edit cluster: Cluster, now: Tick, edit journa
   }
 
   while @advance(cluster.ledger, edit journal) {}
+  @report_holdups(cluster.ledger, edit journal)
   while @propose(cluster.ledger) is some(proposal) {
     // The ledger turns an order down while its member is busy, and then it's proposed again later.
     if not cluster.issue(proposal.to, proposal.action) { return }
@@ -83,6 +86,18 @@ fn Coordinator.answer_rollback(
   // The orders that are still out were meant for the upgrade.
   for id in 0..cluster.ledger.members.size { @retries.cancel(edit cluster, id, now, edit journal) }
   verdict is :accepted
+}
+
+// Says, just once, that a format can't be written because of a member that doesn't answer.
+fn Coordinator.report_holdups(edit self, ledger: Ledger, edit journal: Journal) {
+  format = @stops[@at].format
+  for id in @retries.silent {
+    is_holding_up = ledger.rollback_to is none
+      and not ledger.members[id].has_confirmed(format)
+      and not schedule.all_converted(ledger, format)
+
+    if is_holding_up and @reported_holdups.add((format, id)) { journal.add(:held_back(format, id)) }
+  }
 }
 
 fn Coordinator.goal(self, ledger: Ledger) -> Release { ledger.rollback_to else @stops[@at].release }

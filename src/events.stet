@@ -8,6 +8,7 @@ pub type Tick = Int
 
 pub type Event =
   | heading_for(Stop)
+  | held_back(Format, NodeId)
   | all_confirmed(Format)
   | finished(Release)
   | rollback_requested(Release)
@@ -66,6 +67,7 @@ fn describe_order(order: Order) -> Text {
 pub fn Event.text(self) -> Text {
   match self {
     :heading_for(stop) => "== next stop: {stop.release.name}, with format {stop.format}"
+    :held_back(format, id) => "== format {format} is held back until {node_name(id)} confirms it"
     :all_confirmed(format) => "== every member has confirmed format {format}, so it may be written"
     :finished(release) => "== done: every node runs {release.name}"
     :rollback_requested(release) => "== a rollback to {release.name} is requested"

@@ -111,6 +111,7 @@ test "the others upgrade while a node is offline, but the new format waits for i
   ]
 
   expect in_order.is_sorted()
+  expect position_of(log, "== format 2 is held back until n3 confirms it") < in_order[2]
   world.expect_end(scenario, scenario.target, 4)
 }
 
