@@ -29,15 +29,46 @@ pub type Cluster {
       and @nodes[placement.home].release.reads.has(format)
   }
 
+  // Nor is a shard or a member ever forgotten.
+  claim every method {
+    @ledger.shards.size == (old @ledger).shards.size and @nodes.size == (old @nodes).size
+  }
+
+  // A shard appears in a format only as a copy of one that a node had already, or else while every
+  // member has confirmed that format, and runs a release that reads it.
+  claim every method {
+    every at: NodeId, shard: ShardId, format: Format {
+      if holds(@nodes, at, shard, format) {
+        (any source: NodeId { holds(old @nodes, source, shard, format) })
+          or every member in old @nodes {
+            member.confirmed == format and member.release.reads.has(format)
+          }
+      }
+    }
+  }
+
+  // A node changes release only while it holds no shards.
+  claim every method {
+    every at, before in old @nodes {
+      @nodes[at].release == before.release or before.shards.is_empty()
+    }
+  }
+
   // An accepted rollback never comes to strand a shard, whatever orders are still on their way.
   claim if @ledger.rollback_to is some(release) { @strands_nothing(release) }
 
+  // The rest say how the ledger and the messages relate to the disks, which is why those rules
+  // hold.
   claim every shard, placement in @ledger.shards {
     knows_format(@ledger.members[placement.home], @nodes[placement.home], shard, placement.format)
   }
 
   claim every id, member in @ledger.members { knows_node(member, @nodes[id]) }
   claim every _, message in @in_flight { is_accounted_for(message, @ledger.members, @nodes) }
+
+spec fn holds(nodes: [Node], at: NodeId, shard: ShardId, format: Format) -> Bool {
+  at < nodes.size and nodes[at].shards.get(shard) == format
+}
 
 // The ledger has a shard's true format, unless it's waiting to hear of the conversion.
 spec fn knows_format(home: Member, node: Node, shard: Int, format: Format) -> Bool {
@@ -70,6 +101,8 @@ spec fn is_accounted_for(message: Message, members: [Member], nodes: [Node]) -> 
 
 // Makes a node for each release, and puts each shard on its home, which has to be able to read it.
 pub fn Cluster.new(running: [Release], shards: [Placement]) -> Cluster {
+  claim result.nodes.size == running.size and result.ledger.shards == shards
+
   var nodes = running.map(release => Node(release))
   for shard, placement in shards {
     invariant nodes.size == running.size
@@ -121,17 +154,6 @@ pub fn Cluster.duplicate(edit self, id: MessageId) { @post(@in_flight[id]) }
 pub type Receipt = obeyed(Order) | refused(Order) | stale(Order) | heard_from(NodeId) | nothing
 
 pub fn Cluster.deliver(edit self, id: MessageId) -> Receipt {
-  // A shard appears in a format only as a copy of one that a node had already, or else while every
-  // member has confirmed that format, and runs a release that reads it.
-  claim every at: NodeId, shard: ShardId, format: Format {
-    if holds(@nodes, at, shard, format) {
-      (any source: NodeId { holds(old @nodes, source, shard, format) })
-        or every member in old @nodes {
-          member.confirmed == format and member.release.reads.has(format)
-        }
-    }
-  }
-
   message = copy @in_flight[id]
   @lose(id)
   match message {
@@ -155,10 +177,6 @@ pub fn Cluster.deliver(edit self, id: MessageId) -> Receipt {
     }
     :report(from, state) => if @ledger.settle(from, state) { :heard_from(from) } else { :nothing }
   }
-}
-
-spec fn holds(nodes: [Node], at: NodeId, shard: ShardId, format: Format) -> Bool {
-  at < nodes.size and nodes[at].shards.get(shard) == format
 }
 
 // The release can't read the shard as it really is on its home's disk.
