@@ -48,6 +48,8 @@ test "options that make no sense end with 2" with scenarios {
       == bad_input("can't upgrade to 1.0, which is older than what the nodes run")
     expect run_command("releases --node n3") == bad_input("--node takes NODE=RELEASE, and not n3")
     expect run_command("releases --nodes 1").exit_code == 2
+    expect run_command("releases --nodes 9223372036854775807").exit_code == 2
+    expect run_command("releases --shards 70000000000000000").exit_code == 2
     expect run_command("releases --shards 0").exit_code == 2
   })
 }
@@ -85,7 +87,7 @@ test "an outage has to name a node and a time" with scenarios {
     expect run_command("releases --offline n4@1")
       == bad_input("n4 isn't one of the nodes, which are n1 to n3")
     expect run_command("releases --offline n1@5-")
-      == bad_input("a tick is a whole number, and '' isn't")
+      == bad_input("'' isn't a tick, which is a whole number below 2^63")
     expect run_command("releases --offline n1@5-5")
       == bad_input("the outage n1@5-5 has to end after it starts")
   })

@@ -7,8 +7,11 @@ import ./power { Outage, PerThousand }
 import ./releases { Release }
 import ./simulation { Rollback, Scenario }
 
-type NodeCount = Size where it >= 2, "must be at least 2, so that shards have somewhere to go"
-type Positive = Size where it >= 1
+// A node's shards need somewhere to go while it's upgraded. The upper ends only keep out counts
+// that no list could hold.
+type NodeCount = Int where 2 <= it <= 4_294_967_295
+type ShardCount = Int where 1 <= it <= 4_294_967_295
+type Positive = Int where it >= 1
 
 // Simulates a cluster that upgrades itself through a list of releases.
 pub data Options {
@@ -17,7 +20,7 @@ pub data Options {
   to: Text?,  // the release to upgrade to (default: the last)
   nodes: NodeCount = 3,  // how many nodes there are
   node: List<Text>,  // start one node on another release, as in n3=4.0
-  shards: Positive = 6,  // how many shards they hold
+  shards: ShardCount = 6,  // how many shards they hold
   seed: u64 = 1,  // chooses the random delays and faults
   loss: Percent = 0,  // the chance that a message is lost
   duplicates: Percent = 0,  // the chance that a message also arrives much later
@@ -65,7 +68,7 @@ fn parse_exception(text: Str, history: [Release], node_count: Size) -> (NodeId, 
 
 fn parse_tick(text: Str) -> Tick {
   text.parse_digits(10)
-    else fail BadInput { message: "a tick is a whole number, and '{text}' isn't" }
+    else fail BadInput { message: "'{text}' isn't a tick, which is a whole number below 2^63" }
 }
 
 fn parse_outage(text: Str, node_count: Size) -> Outage {
