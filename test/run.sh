@@ -1,6 +1,32 @@
 #!/bin/sh
-# Runs the built program, $PROGRAM, in an empty folder.
+# Runs the built program, $PROGRAM, on large inputs and under many seeds, in an empty folder.
 set -eu
 
+# Each release reads its predecessor's format, so none can be skipped.
+chain() { seq "$1" | awk '{ print "r" $1, "reads", $1, $1 + 1, "writes", $1 + 1 }'; }
+
+expect_done() {
+  release=$1
+  shift
+  "$PROGRAM" "$@" > log || { echo "$*: exit code $?"; exit 1; }
+  grep -q "== done: every node runs $release\$" log || { echo "$*: didn't reach $release"; exit 1; }
+  if grep ' refuses ' log; then echo "$*: a node had to refuse an order"; exit 1; fi
+}
+
 "$PROGRAM" --help | grep -q usage
-echo 'a reads 1 writes 1' | "$PROGRAM" - | grep -q 'done: every node runs a'
+
+chain 2000 > long
+expect_done r2000 long
+
+chain 4 > short
+expect_done r4 short --nodes 100 --shards 5000
+expect_done r4 short --nodes 2 --shards 5000
+
+for seed in $(seq 200); do
+  expect_done r4 short --seed "$seed" --nodes $((2 + seed % 5)) --shards 12 --node n2=r4 \
+    --loss 40 --duplicates 40 --power-cuts 10 --offline "n1@$seed-$((seed * 3))"
+done
+
+# The same seed gives the same log.
+"$PROGRAM" short --loss 30 --power-cuts 5 --seed 7 > first
+"$PROGRAM" short --loss 30 --power-cuts 5 --seed 7 | cmp - first
