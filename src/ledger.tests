@@ -13,7 +13,14 @@ fn Bench.deliver(edit self, to: NodeId) {
   _ = @nodes[to].obey(@ledger.outstanding(to) else panic("an order was given"))
 }
 
-fn Bench.answer(edit self, from: NodeId) -> Bool { @ledger.settle(from, @nodes[from]) }
+fn Bench.answer(edit self, from: NodeId) -> Bool {
+  // The bench stands in for the cluster, which proves this of every report that it delivers.
+  require from < @ledger.members.size and from < @nodes.size
+  require @ledger.members[from].may_change_promise()
+    or @nodes[from].confirmed == @ledger.members[from].seen.confirmed
+
+  @ledger.settle(from, @nodes[from])
+}
 
 fn Bench.complete(edit self, to: NodeId, action: Action) -> Bool {
   if not @ledger.issue(to, action) { return false }
