@@ -13,3 +13,19 @@
 5. A node's shards are moved off it before it changes release.
 6. Once the faults stop, the upgrade finishes with nobody's help.
 7. The log tells the truth about the oldest release that a rollback can reach.
+
+## Other rules
+- A release has to read each format that it writes. Its name may have letters, digits and `. - _ +`.
+- A cluster has at least two nodes and one shard. Each shard has one copy except during a move, and no clients write to it, so only a conversion writes a new format.
+- The data starts in the newest format that the oldest node's release writes, dealt out to the nodes that can read it.
+- Of equally short routes, the one with the later release wins, and then the one with the older format.
+- At the target, the data is converted to the newest format that the target writes, unless it's already in a newer one.
+- Every node runs each stop's release, so one that starts on a later release steps back to it. It goes last, unless the others have nowhere else to put their shards.
+- The other nodes go on installing while one is offline, as long as a peer can take their shards.
+- A confirmation is kept on disk, so it still counts if the node goes offline afterward.
+- A step that a power cut interrupts starts again from its beginning.
+- At the end, the shards are spread until no node has two more than another.
+- A rollback may go straight to any listed release that reads every shard, even one that the cluster never ran. It's refused if that release is newer than what any node runs.
+- A rollback's answer waits until each conversion that's under way is known to have happened or not, so it may wait for an offline node.
+- An accepted rollback ends the upgrade. After a refused one, the upgrade goes on.
+- `--patience` is counted from the last step that changed a disk, or from the last outage's end or timed rollback if that's later. Every tick up to then is simulated.
