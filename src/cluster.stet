@@ -105,7 +105,6 @@ pub fn Cluster.new(running: [Release], shards: [Placement]) -> Cluster {
 
   var nodes = running.map(release => Node(release))
   for shard, placement in shards {
-    invariant nodes.size == running.size
     invariant every earlier in 0..shard {
       shards[earlier].home < nodes.size
         and nodes[shards[earlier].home].shards.get(earlier) == shards[earlier].format
