@@ -29,3 +29,4 @@
 - A rollback's answer waits until each conversion that's under way is known to have happened or not, so it may wait for an offline node.
 - An accepted rollback ends the upgrade. After a refused one, the upgrade goes on.
 - `--patience` is counted from the last step that changed a disk, or from the last outage's end or timed rollback if that's later. Every tick up to then is simulated.
+- The coordinator's orders to its own node cross the same network as the rest, and can be lost too.
