@@ -25,8 +25,8 @@
 - A confirmation is kept on disk, so it still counts if the node goes offline afterward.
 - A step that a power cut interrupts starts again from its beginning.
 - At the end, the shards are spread until no node has two more than another.
-- A rollback may go straight to any listed release that reads every shard, even one that the cluster never ran. It's refused if that release is newer than what any node runs.
-- A rollback's answer waits until each conversion that's under way is known to have happened or not, so it may wait for an offline node.
+- A rollback may go straight to any listed release that reads every shard, even one that the cluster never ran. It's refused if that release is newer than what any node runs, and then no shards are named.
+- A rollback's answer waits until each conversion that's under way is known to have happened or not, so it may wait for an offline node. It waits for an install too, if that decides whether its release is newer than what any node runs. No new work starts in the meantime.
 - An accepted rollback ends the upgrade. After a refused one, the upgrade goes on.
 - `--patience` is counted from the last step that changed a disk, or from the last outage's end or timed rollback if that's later. Every tick up to then is simulated.
 - The coordinator's orders to its own node cross the same network as the rest, and can be lost too.

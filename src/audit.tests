@@ -54,6 +54,10 @@ fn Audit.stranded_by(self, release: Release) -> Set<Text> {
   Set.of(newest.keys().filter(shard => not release.reads.has(newest[shard])))
 }
 
+fn Audit.is_newer_than_all(self, name: Str) -> Bool {
+  @nodes.all((_, node) => node.release.position < @release(name).position)
+}
+
 fn Audit.follow(edit self, words: [Text]) {
   if @nodes.get(words[0]) is some(actor) { expect actor.is_on }
   if words[1] == "coordinator" { expect @nodes["n1"].is_on }
@@ -90,13 +94,14 @@ fn Audit.follow(edit self, words: [Text]) {
       @nodes[name].shards[shard] = format
     }
     ["==", "rolling", "back", "to", release, ..] => {
-      expect @stranded_by(@release(release)).is_empty()
+      expect @stranded_by(@release(release)).is_empty() and not @is_newer_than_all(release)
       @is_rolling_back = true
     }
-    ["==", "rollback", "to", release, "refused:", "it", "would", "strand", _, ..] =>
+    ["==", "rollback", "to", release, "refused:", "it", "would", "strand", _, ..] => {
       expect Set.of(words[8..]) == @stranded_by(@release(release))
-    ["==", "rollback", "to", release, "refused:", ..] =>
-      expect @nodes.all((_, node) => node.release.position < @release(release).position)
+      expect not @is_newer_than_all(release)
+    }
+    ["==", "rollback", "to", release, "refused:", ..] => expect @is_newer_than_all(release)
     ["==", "done:", "every", "node", "runs", release] =>
       expect @nodes.all((_, node) => node.release.name == release)
 

@@ -82,6 +82,7 @@ spec fn knows_node(member: Member, node: Node) -> Bool {
   node.last_order <= member.issued
     and (not member.is_idle() or node.last_order == member.issued)
     and (member.may_change_promise() or node.confirmed == member.seen.confirmed)
+    and (node.release == member.seen.release or member.pending == :install(node.release))
 }
 
 // An order that could still take effect is one that the ledger is waiting on, and a report that
@@ -212,9 +213,19 @@ pub fn Cluster.oldest_reachable(self, history: [Release]) -> Size? {
   history.find_where(release => formats.all(format => release.reads.has(format)))
 }
 
+spec fn Cluster.runs_only_older(self, release: Release) -> Bool {
+  every node in @nodes { node.release.position < release.position }
+}
+
 // The ledger decides from the reports that it has had, and these claims are about the real disks.
 pub fn Cluster.roll_back(edit self, release: Release) -> Verdict {
-  claim (result is :undecided) == (old @ledger).is_converting()
+  // The answer is put off only while a conversion or an install is under way.
+  claim if result is :undecided {
+    any member in @ledger.members { member.pending is some(:convert(_, _) | :install(_)) }
+  }
+
+  claim if (old @ledger).is_converting() { result is :undecided | :too_new }
+  claim result is :undecided or (result is :too_new) == @runs_only_older(release)
   claim if result is :strands(named) {
     named.size > 0 and every shard: ShardId { named.has(shard) == @would_strand(release, shard) }
   }

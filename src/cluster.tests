@@ -83,3 +83,30 @@ test "a format that's confirmed but not yet written doesn't stop a rollback, and
   expect cluster.roll_back(release_named("1.0")) is :accepted
   expect not cluster.issue(0, :convert(0, 2))
 }
+
+test "a rollback to a release that only one node may have installed waits to learn whether it did" {
+  var cluster = pair("1.0")
+  has_installed = each(true, false)
+  expect cluster.issue(1, :install(release_named("2.0")))
+  if has_installed { expect cluster.deliver_latest() is :obeyed(_) }
+  expect cluster.roll_back(release_named("2.1")) is :too_new
+  expect cluster.roll_back(release_named("2.0")) is :undecided
+
+  cluster.cancel(1)
+  expect cluster.deliver_latest() is :obeyed(_) and cluster.deliver_latest() is :heard_from(1)
+  expect cluster.roll_back(release_named("2.0"))
+    == if has_installed { Verdict.accepted } else { :too_new }
+}
+
+test "a rollback also waits if the only node on its release may have stepped back" {
+  var cluster = pair("1.0")
+  cluster.complete(1, :install(release_named("2.0")))
+  expect cluster.issue(1, :install(release_named("1.0")))
+  expect cluster.roll_back(release_named("2.0")) is :undecided
+}
+
+test "a rollback doesn't wait for an install that can't change its answer" {
+  var cluster = pair("2.0")
+  expect cluster.issue(1, :install(release_named(each("1.0", "2.1"))))
+  expect cluster.roll_back(release_named("2.0")) is :accepted
+}

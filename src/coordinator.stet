@@ -63,14 +63,13 @@ fn Coordinator.answer_rollback(
   now: Tick,
   edit journal: Journal,
 ) -> Bool {
-  if not schedule.has_reached(cluster.ledger, release) {
-    journal.add(:rollback_not_older(release))
-    @has_refused = true
-    return true
-  }
-
   verdict = cluster.roll_back(release)
   match verdict {
+    :too_new => {
+      journal.add(:rollback_not_older(release))
+      @has_refused = true
+      return true
+    }
     :strands(shards) => {
       journal.add(:rollback_strands(release, shards))
       @has_refused = true

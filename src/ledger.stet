@@ -24,6 +24,14 @@ pub fn Member.has_confirmed(self, format: Format) -> Bool {
   @seen.confirmed == format and not @may_change_promise()
 }
 
+// Whether it runs this release or a later one, or none if that hangs on an install that may or may
+// not have happened.
+fn Member.has_reached(self, release: Release) -> Bool? {
+  had_reached = @seen.release.position >= release.position
+  some(:install(next)) = @pending else return had_reached
+  if (next.position >= release.position) == had_reached { had_reached } else { none }
+}
+
 // The copy of a shard that counts. Any other copy is a leftover from a move.
 pub data Placement { home: NodeId, format: Format }
 
@@ -143,10 +151,13 @@ pub fn Ledger.settle(edit self, from: NodeId, report: Node) -> Bool {
   true
 }
 
-pub type Verdict = accepted | strands(List<ShardId>) | undecided
+pub type Verdict = accepted | strands(List<ShardId>) | too_new | undecided
 
-// A shard's format isn't known while it's being converted, so there's no verdict until that's over.
+// A shard's format isn't known while it's being converted, nor a node's release while it installs.
+// If the verdict depends on either, there's none until that's over.
 pub fn Ledger.roll_back(edit self, release: Release) -> Verdict {
+  if @members.all(member => member.has_reached(release) == false) { return :too_new }
+  if not @members.any(member => member.has_reached(release) == true) { return :undecided }
   if @is_converting() { return :undecided }
 
   var stranded = List<ShardId>()

@@ -15,14 +15,6 @@ pub fn all_run(ledger: Ledger, release: Release) -> Bool {
   ledger.members.all(member => runs(member, release))
 }
 
-// Whether some node runs this release or a later one, or may have installed one by now.
-pub fn has_reached(ledger: Ledger, release: Release) -> Bool {
-  ledger.members.any(member => {
-    member.seen.release.position >= release.position
-      or (member.pending is some(:install(next)) and next.position >= release.position)
-  })
-}
-
 pub fn all_converted(ledger: Ledger, format: Format) -> Bool {
   ledger.shards.all(placement => placement.format == format)
 }

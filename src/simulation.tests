@@ -169,6 +169,27 @@ test "a rollback waits to learn what an offline node has converted" {
     > position_of(log, "!! n2 has power again, and resumes from its disk")
 }
 
+test "a rollback to a release that's being installed goes through only once some node runs it" {
+  pair = List.filled(2, release_named("1.0"))
+  small = Scenario { ..example_scenario(1), running: pair, shard_count: 1 }
+  var answers = Set<Text>()
+  for at in 0..15 {
+    for name in ["2.1", "3.0"] {
+      scenario = Scenario { ..small, rollbacks: [Rollback { release: release_named(name), at }] }
+      var world = Simulation(scenario)
+      if world.run_audited(scenario).any(line => line.contains("refused: it's newer")) {
+        answers.add("{name} refused")
+        world.expect_end(scenario, scenario.target, 4, :finished_after_refusal)
+      } else {
+        answers.add("{name} accepted")
+        world.expect_end(scenario, release_named(name), 1)
+      }
+    }
+  }
+
+  expect answers == Set.of(["2.1 refused", "2.1 accepted", "3.0 refused"])
+}
+
 type History = List<Drawn> where 1 <= it.size <= 6
 type NodeCount = Size where 2 <= it <= 5
 type ShardCount = Size where 1 <= it <= 8
