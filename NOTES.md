@@ -13,6 +13,7 @@
 5. A node's shards are moved off it before it changes release.
 6. Once the faults stop, the upgrade finishes with nobody's help.
 7. The log tells the truth about the oldest release that a rollback can reach.
+8. A shard's format only goes up.
 
 ## Other rules
 - A release has to read each format that it writes. Its name may have letters, digits and `. - _ +`.

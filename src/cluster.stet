@@ -47,6 +47,20 @@ pub type Cluster {
     }
   }
 
+  // Formats only go up, even as a shard moves from one home to another.
+  claim every method {
+    every shard in 0..@ledger.shards.size {
+      @format_on_disk(shard) >= (old self).format_on_disk(shard)
+    }
+  }
+
+  // No spare copy is newer than the one that counts, so dropping it undoes no conversion.
+  claim every node in @nodes {
+    every shard, format in node.shards {
+      shard < @ledger.shards.size and format <= @format_on_disk(shard)
+    }
+  }
+
   // A node changes release only while it holds no shards.
   claim every method {
     every at, before in old @nodes {
@@ -65,6 +79,13 @@ pub type Cluster {
 
   claim every id, member in @ledger.members { knows_node(member, @nodes[id]) }
   claim every _, message in @in_flight { is_accounted_for(message, @ledger.members, @nodes) }
+
+// The format of the copy that counts, as it really is.
+spec fn Cluster.format_on_disk(self, shard: Int) -> Int {
+  placement = @ledger.shards.get(shard) else return -1
+  node = @nodes.get(placement.home) else return -1
+  node.shards.get(shard) else -1
+}
 
 spec fn holds(nodes: [Node], at: NodeId, shard: ShardId, format: Format) -> Bool {
   at < nodes.size and nodes[at].shards.get(shard) == format
@@ -109,6 +130,10 @@ pub fn Cluster.new(running: [Release], shards: [Placement]) -> Cluster {
     invariant every earlier in 0..shard {
       shards[earlier].home < nodes.size
         and nodes[shards[earlier].home].shards.get(earlier) == shards[earlier].format
+    }
+
+    invariant every node in nodes {
+      every held, format in node.shards { held < shard and shards[held].format == format }
     }
 
     // allow(slow-guard): a release reads only a few formats.

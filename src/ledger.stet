@@ -58,13 +58,15 @@ pub type Ledger {
       and every placement in @shards { release.reads.has(placement.format) }
   }
 
-// A home is never told to drop or replace its copy, and only a home converts.
+// A home is never told to drop or replace its copy. Only a home converts, and only to a newer
+// format.
 pub spec fn agrees_with_homes(shards: [Placement], id: Int, pending: Action?) -> Bool {
   match pending {
     some(:store(shard, format, _)) =>
       shard < shards.size and shards[shard].home != id and shards[shard].format == format
     some(:drop(shard)) => shard < shards.size and shards[shard].home != id
-    some(:convert(shard, _)) => shard < shards.size and shards[shard].home == id
+    some(:convert(shard, format)) =>
+      shard < shards.size and shards[shard].home == id and shards[shard].format < format
     else => true
   }
 }
@@ -95,6 +97,7 @@ pub fn Ledger.permits(self, to: NodeId, action: Action) -> Bool {
     :drop(shard) => @shards[shard].home != to
     :confirm(_) | :withdraw => not @is_converting()
     :convert(shard, format) => @shards[shard].home == to
+      and @shards[shard].format < format
       and @is_confirmed(format)
       and not @is_moving()
       and @rollback_to is none

@@ -84,3 +84,12 @@ test "a conversion and a move never overlap" {
     expect bench.ledger.issue(1, :store(0, 1, 0)) and not bench.ledger.permits(0, :convert(0, 2))
   }
 }
+
+test "a shard is only converted to a newer format" {
+  var bench = Bench(["2.0", "2.0"])
+  expect bench.complete(0, :confirm(2)) and bench.complete(1, :confirm(2))
+  expect bench.complete(0, :convert(0, 2))
+  expect not bench.ledger.permits(0, :convert(0, 2))
+  expect bench.complete(0, :confirm(1)) and bench.complete(1, :confirm(1))
+  expect not bench.ledger.permits(0, :convert(0, 1))
+}

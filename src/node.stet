@@ -49,11 +49,15 @@ pub fn Node.is_new(self, order: Order) -> Bool { order.number > @last_order }
 pub fn Node.allows(self, action: Action) -> Bool {
   match action {
     :report | :drop(_) | :withdraw => true
-    :store(_, format, _) | :confirm(format) => @release.reads.has(format)
+    :store(shard, format, _) =>
+      @release.reads.has(format) and (@shards.get(shard) is not some(held) or held <= format)
+    :confirm(format) => @release.reads.has(format)
     :install(release) =>
       @shards.is_empty() and (@confirmed is not some(format) or release.reads.has(format))
-    :convert(shard, format) =>
-      @shards.has(shard) and @confirmed == format and @release.writes.has(format)
+    :convert(shard, format) => @shards.get(shard) is some(held)
+      and held < format
+      and @confirmed == format
+      and @release.writes.has(format)
   }
 }
 
@@ -64,6 +68,11 @@ pub fn Node.obey(edit self, order: Order) -> Outcome {
 
   // A node changes release only while it holds no shards.
   claim @release == old @release or (old @shards).is_empty()
+
+  // It never replaces a copy with one in an older format.
+  claim every shard, held in old @shards {
+    @shards.get(shard) is not some(format) or held <= format
+  }
 
   if not @is_new(order) { return :stale }
   @last_order = order.number

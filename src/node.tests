@@ -38,9 +38,31 @@ test "a node converts only its own shards, to a format that it has confirmed and
   expect node.tell(:convert(0, 1)) is :refused
 }
 
+test "a node doesn't convert to a newer format that it reads but can't write" {
+  var node = Node(Release { position: 0, name: "reader", reads: [1, 2], writes: [1] })
+  node.preload(0, 1)
+  expect node.tell(:confirm(2)) is :done
+  expect node.tell(:convert(0, 2)) is :refused
+}
+
 test "a late or repeated order does nothing" {
   var node = Node(release_named("1.0"))
   expect node.obey(Order { to: 0, number: 2, action: :store(0, 1, 1) }) is :done
   expect node.obey(Order { to: 0, number: each(1, 2), action: :drop(0) }) is :stale
   expect node.shards.has(0)
+}
+
+test "a node never puts a shard back in an older format" {
+  var node = Node(release_named("2.0"))
+  node.preload(0, 2)
+  expect node.tell(:confirm(1)) is :done
+  expect node.tell(each(Action.convert(0, 1), :store(0, 1, 1))) is :refused
+  expect node.shards.get(0) == 2
+}
+
+test "a node replaces a leftover copy with one that's as new or newer" {
+  var node = Node(release_named("2.0"))
+  node.preload(0, 1)
+  format: Format = each(1, 2)
+  expect node.tell(:store(0, format, 1)) is :done and node.shards.get(0) == format
 }
