@@ -19,7 +19,7 @@
 - A release has to read each format that it writes. Its name may have letters, digits and `. - _ +`.
 - A cluster has at least two nodes and one shard. Each shard has one copy except during a move, and no clients write to it, so only a conversion writes a new format.
 - The data starts in the newest format that the oldest node's release writes, dealt out to the nodes that can read it.
-- Of equally short routes, the one with the later release wins, and then the one with the older format.
+- Of equally short routes, the one with the later release wins, and then the one with the older format. The first stop at which they differ decides.
 - At the target, the data is converted to the newest format that the target writes, unless it's already in a newer one.
 - Every node runs each stop's release, so one that starts on a later release steps back to it. It goes last, unless the others have nowhere else to put their shards.
 - The other nodes go on installing while one is offline, as long as a peer can take their shards.

@@ -60,9 +60,17 @@ pub proof fn a_route_can_be_followed(
 pub fn plan(format: Format, between: [Release], target: Release) -> List<Stop>? {
   claim if result is some(stops) { is_route(stops, format, between, target) }
 
+  // If there's any route at all, then one is found, and it's no longer.
+  claim every other: List<Stop> {
+    if is_route(other, format, between, target) {
+      result is some(stops) and stops.size <= other.size
+    }
+  }
+
   // For data in each format, this is the best route through the releases that have been tried.
   var onward = Map<Format, List<Stop>>()
-  for readable in target.reads {
+  for at, readable in target.reads {
+    invariant every given in target.reads[..at] { onward.has(given) }
     invariant every given, route in onward { route.size == 1 and route[0].finishes(given, target) }
 
     onward[readable] = [Stop { release: target, format: max(readable, target.newest_format()) }]
@@ -70,6 +78,9 @@ pub fn plan(format: Format, between: [Release], target: Release) -> List<Stop>? 
 
   for at, release in reverse between {
     invariant every given, route in onward { is_route(route, given, between[at..], target) }
+    invariant every given: Format, other: List<Stop> {
+      if is_route(other, given, between[at..], target) { is_within(onward, given, other.size) }
+    }
 
     add_routes_through(release, edit onward)
   }
@@ -91,28 +102,48 @@ spec fn goes_through(
     and route[1..] == rest
 }
 
+// There's a route for the given format that has at most this many stops.
+spec fn is_within(onward: Map<Format, List<Stop>>, given: Format, stops: Int) -> Bool {
+  onward.get(given) is some(route) and route.size <= stops
+}
+
+// No route that `before` had for the written format is missed as a way on from the release.
+spec fn has_tried(
+  onward: Map<Format, List<Stop>>,
+  before: Map<Format, List<Stop>>,
+  reads: [Format],
+  written: Format,
+) -> Bool {
+  every given in reads {
+    if given < written and before.get(written) is some(rest) {
+      is_within(onward, given, 1 + rest.size)
+    }
+  }
+}
+
 // Tries stopping at a release that's older than those which `onward` has so far.
 fn add_routes_through(release: Release, edit onward: Map<Format, List<Stop>>) {
   claim every given, route in onward {
     (old onward).get(given) == route or goes_through(route, given, release, old onward)
   }
 
+  claim every given, route in old onward { is_within(onward, given, route.size) }
+  claim every written in release.writes { has_tried(onward, old onward, release.reads, written) }
+
   formats = release.writes.sorted()
   for at, written in formats {
-    invariant every given, route in onward {
-      (old onward).get(given) == route or goes_through(route, given, release, old onward)
-    }
-
     invariant every later in at..formats.size {
       onward.get(formats[later]) == (old onward).get(formats[later])
     }
 
     rest = onward.get(written) else continue
     route = [Stop { release: copy release, format: written }] + rest
-    for readable in release.reads {
-      invariant every given, known in onward {
-        (old onward).get(given) == known or goes_through(known, given, release, old onward)
+    for done, readable in release.reads {
+      invariant every earlier in 0..at {
+        has_tried(onward, old onward, release.reads, formats[earlier])
       }
+
+      invariant has_tried(onward, old onward, release.reads[..done], written)
 
       invariant every later in at..formats.size {
         onward.get(formats[later]) == (old onward).get(formats[later])

@@ -1,3 +1,4 @@
+import random
 import ./helpers { Drawn, SmallFormat }
 
 fn route_text(format: Format, list: Str) -> Text {
@@ -14,6 +15,9 @@ test route_text {
   // Ties go to the later release, and then to the older format.
   1, "a reads 1 2 writes 2; b reads 1 2 writes 2; c reads 2 writes 2" => "b:2 c:2"
   1, "a reads 1 2 3 writes 3 2; b reads 2 3 writes 3" => "a:2 b:3"
+
+  // The first stop that differs decides, even if the other route has a later release after it.
+  1, "a reads 1 2 3 writes 2 3; b reads 2 4 writes 4; c reads 3 4 writes 4; d reads 4 writes 4" => "a:2 b:4 d:4"
 
   // The latest release that reads the data, b, is a dead end.
   1, "a reads 1 3 writes 3; b reads 1 2 writes 2; c reads 3 writes 3" => "a:3 c:3"
@@ -57,4 +61,55 @@ test "a route can be followed, and no shorter one can" (drawn: Few, first: Small
   }
 
   expect position == target.position and target.writes.all(written => written <= format)
+}
+
+fn all_routes(format: Format, between: [Release], target: Release) -> List<List<Stop>> {
+  var routes = List<List<Stop>>()
+  if target.reads.has(format) {
+    routes.push([Stop { release: target, format: (target.writes + [format]).max() else format }])
+  }
+
+  for at, release in between {
+    for written in release.writes {
+      if not release.reads.has(format) or written <= format { continue }
+      for rest in all_routes(written, between[at + 1..], target) {
+        routes.push([Stop { release, format: written }] + rest)
+      }
+    }
+  }
+
+  routes
+}
+
+// Each release knows a few formats near its place in the list, in any order and with repeats, so
+// routes are long and often tie.
+fn overlapping_history(edit rng: random.Rng) -> List<Release> {
+  var history = List<Release>()
+  for position in 0..9 {
+    var writes = List<Format>(), reads = List<Format>()
+    for _ in 0..2 {
+      writes.push(u32(position / 2 + rng.below(3)))
+      reads.push(u32(position / 2 + rng.below(2)))
+    }
+
+    history.push(Release { position, name: "r{position}", reads: reads + writes, writes })
+  }
+
+  history
+}
+
+test "of the shortest routes, the later release wins at each stop, and then the older format" (
+  seed: u64,
+) {
+  var rng = random.new(seed), ties = 0
+  while ties < 10 {
+    history = overlapping_history(edit rng)
+    routes = all_routes(0, history[..8], history[8])
+    best = routes.min_by(stops => {
+      (stops.size, stops.map(stop => (-stop.release.position, stop.format)))
+    })
+
+    expect plan(0, history[..8], history[8]) == best
+    if routes.count(stops => stops.size == best?.size) > 1 { ties += 1 }
+  }
 }
