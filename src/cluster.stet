@@ -179,6 +179,9 @@ pub fn Cluster.duplicate(edit self, id: MessageId) { @post(@in_flight[id]) }
 pub type Receipt = obeyed(Order) | refused(Order) | stale(Order) | heard_from(NodeId) | nothing
 
 pub fn Cluster.deliver(edit self, id: MessageId) -> Receipt {
+  // Only a conversion changes how far back a rollback can go.
+  claim result is :obeyed(Order { action: :convert(_, _), .. }) or @has_same_formats(old self)
+
   message = copy @in_flight[id]
   @lose(id)
   match message {
@@ -213,6 +216,21 @@ pub spec fn Cluster.would_strand(self, release: Release, shard: Int) -> Bool {
 
 pub spec fn Cluster.strands_nothing(self, release: Release) -> Bool {
   every shard in 0..@ledger.shards.size { not @would_strand(release, shard) }
+}
+
+pub spec fn Cluster.has_same_formats(self, other: Cluster) -> Bool {
+  @ledger.shards.size == other.ledger.shards.size and every shard in 0..@ledger.shards.size {
+    @format_on_disk(shard) == other.format_on_disk(shard)
+  }
+}
+
+// Of the releases in the list, this is the first that reads every shard.
+pub spec fn Cluster.is_oldest_reachable(self, history: [Release], release: Release) -> Bool {
+  any at in 0..history.size {
+    history[at] == release
+      and @strands_nothing(release)
+      and every older in 0..at { not @strands_nothing(history[older]) }
+  }
 }
 
 // Where in the list the first release is that reads every shard.

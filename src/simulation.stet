@@ -56,6 +56,8 @@ pub type Simulation {
   patience: Tick,
   quiet_from: Tick,  // the latest progress, or the last event that's scheduled if that's later
 }
+  // The log's rollback column is never out of date.
+  claim @cluster.is_oldest_reachable(@history, @journal.oldest)
 
 // The data starts in the newest format that the oldest node writes, dealt out to the nodes that can
 // read it.
@@ -87,6 +89,8 @@ pub fn Simulation.new(scenario: Scenario) -> Simulation {
 }
 
 fn oldest_reachable(running: Cluster, history: [Release]) -> Release {
+  claim running.is_oldest_reachable(history, result)
+
   history[running.oldest_reachable(history) else panic("the nodes' release reads all their data")]
 }
 
@@ -153,26 +157,27 @@ fn Simulation.arrive(edit self, id: MessageId) {
 }
 
 fn Simulation.deliver(edit self, id: MessageId) {
+  // A step's own line already shows its effect on the column.
+  claim every at in (old @journal).entries.size..@journal.entries.size {
+    @journal.entries[at].oldest == @journal.oldest.name
+  }
+
   match @cluster.deliver(id) {
     :obeyed(order) => {
       if order.action is not :report { @quiet_from = max(@quiet_from, @now) }
 
       // Installing a release ends with a restart.
       if order.to == coordinator_host and order.action is :install(_) { @coordinator.restart() }
-      @log_obeyed(order)
+
+      was = copy @journal.oldest
+      if order.action is :convert(_, _) { @journal.oldest = oldest_reachable(@cluster, @history) }
+      @journal.add(:obeyed(order))
+      if @journal.oldest.position != was.position {
+        @journal.add(:rollback_limit(was, @journal.oldest))
+      }
     }
     :refused(order) => @journal.add(:refused(order))
     :stale(order) => @journal.add(:ignored(order))
     :heard_from(_) | :nothing => {}
-  }
-}
-
-// Only a conversion changes how far back a rollback can go.
-fn Simulation.log_obeyed(edit self, order: Order) {
-  was = copy @journal.oldest
-  if order.action is :convert(_, _) { @journal.oldest = oldest_reachable(@cluster, @history) }
-  @journal.add(:obeyed(order))
-  if @journal.oldest.position != was.position {
-    @journal.add(:rollback_limit(was, @journal.oldest))
   }
 }
