@@ -115,6 +115,35 @@ test "the others upgrade while a node is offline, but the new format waits for i
   world.expect_end(scenario, scenario.target, 4)
 }
 
+test "the coordinator restarts when its own node installs, and has to find a silent member anew" (
+  seed: u64,
+) {
+  scenario = Scenario {
+    ..example_scenario(seed),
+    target: release_named("2.1"),
+    outages: [Outage { node: 2, from: 0, until: 900 }],
+  }
+
+  var world = Simulation(scenario)
+  log = world.run_audited(scenario)
+  silence = "the coordinator gets no answer from n3, and will keep asking"
+  expect log.filter(line => line == silence or line.contains("installs"))
+    == [silence, "n1 installs 2.1", silence, "n2 installs 2.1", "n3 installs 2.1"]
+}
+
+test "a power cut restarts the coordinator too, but only on its own node" {
+  (node, expected) = each((0, 2), (1, 1))
+
+  // By tick 500, the others have long been waiting for n3.
+  outages = [Outage { node: 2, from: 0, until: 900 }, Outage { node, from: 500, until: 501 }]
+  scenario = Scenario { ..example_scenario(1), target: release_named("2.1"), outages }
+  var world = Simulation(scenario)
+  log = world.run_audited(scenario)
+  since_install = log[position_of(log, "n1 installs 2.1")..]
+  expect since_install.count(line => line.contains("no answer from n3")) == expected
+  expect log.count(line => line.contains("is held back")) == 1
+}
+
 test "an outage that outlasts the simulation's patience is still waited out" {
   outages = [Outage { node: 1, from: 0, until: 1000 }]
   scenario = Scenario { ..example_scenario(1), outages, patience: 100 }
