@@ -8,17 +8,25 @@ pub data ModelNode {
   dropped: Set<(Text, u32)> = Set(),
   confirmed: u32? = none,
   is_on: Bool = true,
+  on_since: Int = 0,
 }
+
+data ModelStop { release: Release, format: u32 }
 
 pub type Audit {
   history: List<Release>,
   pub readonly nodes: Map<Text, ModelNode> = Map(),
-  is_rolling_back: Bool = false,
+  tick: Int = 0,
+  stop: ModelStop? = none,
+  announced: Set<u32> = Set(),      // the formats that the log has said may be written
+  requests: Deque<Text> = Deque(),  // the rollbacks that have no answer yet
+  rolling_back_to: Text? = none,
+  silent: Set<Text> = Set(),
+  holdups: Set<(Text, Text)> = Set(),
+  due_line: Text? = none,  // what the next line has to say
 }
 
 pub fn Audit.new(history: [Release]) -> Audit { Audit { history } }
-
-fn format_of(word: Str) -> u32 { u32(word.to_int() else panic("{word} isn't a format")) }
 
 fn Audit.release(self, name: Str) -> Release {
   @history.first_where(release => release.name == name) else panic("{name} isn't a release")
@@ -26,12 +34,16 @@ fn Audit.release(self, name: Str) -> Release {
 
 fn words_of(line: Str) -> List<Text> { line.replace(",", "").words().map(word => "{word}") }
 
+fn number_of(word: Str) -> Int { word.to_int() else panic("{word} isn't a number") }
+
 // Reads a line such as "n1 runs 1.0, and holds s1 s4 in format 1".
 pub fn Audit.add_node(edit self, line: Str) {
   words = words_of(line)
   var node = ModelNode { release: @release(words[2]) }
   if words[5] != "nothing" {
-    for shard in words[5..words.size - 3] { node.shards[shard] = format_of(words[words.size - 1]) }
+    for shard in words[5..words.size - 3] {
+      node.shards[shard] = u32(number_of(words[words.size - 1]))
+    }
   }
 
   expect node.shards.all((_, format) => node.release.reads.has(format))
@@ -40,8 +52,28 @@ pub fn Audit.add_node(edit self, line: Str) {
 
 pub fn Audit.read(edit self, line: Str) {
   columns = words_of(line)
-  @follow(columns[2..])
-  expect columns[1] == @history.first_where(release => @stranded_by(release).is_empty())?.name
+  expect number_of(columns[0]) >= @tick
+  @tick = number_of(columns[0])
+
+  was = @oldest_reachable()
+  if @due_line.take() is some(due) {
+    expect columns[2..].join(" ") == due
+  } else {
+    @follow(columns[2..])
+  }
+
+  oldest = @oldest_reachable()
+  expect columns[1] == oldest.name and not @is_newer_than_all(oldest.name)
+  if oldest.position > was.position {
+    @due_line = "== point of no return: nothing before {oldest.name} can read all the data now"
+  } else if oldest.position < was.position {
+    @due_line = "== {oldest.name} can read all the data now"
+  }
+}
+
+fn Audit.oldest_reachable(self) -> Release {
+  @history.first_where(release => @stranded_by(release).is_empty())
+    else panic("no release reads all the data")
 }
 
 // An old copy that's about to be dropped doesn't count, so each shard is judged by its newest.
@@ -58,15 +90,52 @@ fn Audit.is_newer_than_all(self, name: Str) -> Bool {
   @nodes.all((_, node) => node.release.position < @release(name).position)
 }
 
-fn Audit.follow(edit self, words: [Text]) {
-  if @nodes.get(words[0]) is some(actor) { expect actor.is_on }
-  if words[1] == "coordinator" { expect @nodes["n1"].is_on }
+fn Audit.current_stop(self) -> ModelStop { @stop else panic("no stop has been announced") }
 
+fn Audit.is_at(self, stop: ModelStop) -> Bool {
+  @nodes.all((_, node) => node.release == stop.release) and @is_all_in(stop.format)
+}
+
+fn Audit.is_all_in(self, format: u32) -> Bool {
+  @nodes.all((_, node) => node.shards.all((_, held) => held == format))
+}
+
+// A line that the model doesn't know fails the audit. That includes a node's refusal, since the
+// coordinator never asks for something that a node has to refuse.
+fn Audit.follow(edit self, words: [Text]) {
+  match words[0] {
+    "!!" => @follow_fault(words[1..])
+    "==" => @follow_milestone(words[1..])
+    "the" => @follow_coordinator(words[1..])
+    else => @follow_node(words[0], words[1..])
+  }
+}
+
+fn Audit.follow_fault(edit self, words: [Text]) {
   match words {
-    ["!!", name, "loses", "power", ..] => @nodes[name].is_on = false
-    ["!!", name, "has", "power", ..] => @nodes[name].is_on = true
-    [name, "takes", shard, "from", source, "in", "format", word] => {
-      format = format_of(word)
+    ["the", "network", "loses", ..] => {}
+    [name, "loses", "power", ..] => {
+      expect @nodes[name].is_on
+      @nodes[name].is_on = false
+      if name == "n1" { @silent.clear() }
+    }
+    [name, "has", "power", ..] => {
+      expect not @nodes[name].is_on
+      @nodes[name].is_on = true
+      @nodes[name].on_since = @tick
+    }
+    else => panic("unexpected: {words}")
+  }
+}
+
+fn Audit.follow_node(edit self, name: Str, words: [Text]) {
+  expect @nodes[name].is_on
+
+  // A slow step that a power cut interrupts has to be done again from its beginning.
+  uptime = @tick - @nodes[name].on_since
+  match words {
+    ["takes", shard, "from", source, "in", "format", word] => {
+      format = u32(number_of(word))
       expect @nodes[name].release.reads.has(format)
 
       // The source may have dropped its copy while this one was on the way.
@@ -75,37 +144,87 @@ fn Audit.follow(edit self, words: [Text]) {
       expect @nodes.any((_, node) => node.shards.get(shard) == format)
       @nodes[name].shards[shard] = format
     }
-    [name, "drops", "its", "spare", "copy", "of", shard] => {
+    ["drops", "its", "spare", "copy", "of", shard] => {
       format = @nodes[name].shards.swap_remove(shard) else panic("{name} doesn't have {shard}")
       @nodes[name].dropped.add((shard, format))
-      expect @nodes.any((_, node) => node.shards.has(shard))
+      expect @nodes.any((_, node) => node.shards.get(shard) is some(kept) and kept >= format)
     }
-    [name, "installs", release] => {
-      expect @nodes[name].shards.is_empty()
+    ["installs", release] => {
+      expect @nodes[name].shards.is_empty() and uptime >= 6
+      expect @rolling_back_to is not none or release == @current_stop().release.name
       @nodes[name].release = @release(release)
+      if name == "n1" { @silent.clear() }
     }
-    [name, "confirms", "support", "for", "format", word] => @nodes[name].confirmed = format_of(word)
-    [name, "withdraws", "its", "confirmation"] => @nodes[name].confirmed = none
-    [name, "converts", shard, "to", "format", word] => {
-      format = format_of(word)
+    ["confirms", "support", "for", "format", word] => {
+      format = u32(number_of(word))
+      expect @nodes[name].release.reads.has(format)
+      @nodes[name].confirmed = format
+    }
+    ["withdraws", "its", "confirmation"] => @nodes[name].confirmed = none
+    ["converts", shard, "to", "format", word] => {
+      format = u32(number_of(word))
       expect @nodes.all((_, node) => node.confirmed == format and node.release.reads.has(format))
-      expect not @is_rolling_back
+      expect @rolling_back_to is none and @announced.has(format) and uptime >= 3
       expect @nodes[name].release.writes.has(format) and @nodes[name].shards[shard] < format
       @nodes[name].shards[shard] = format
     }
-    ["==", "rolling", "back", "to", release, ..] => {
-      expect @stranded_by(@release(release)).is_empty() and not @is_newer_than_all(release)
-      @is_rolling_back = true
-    }
-    ["==", "rollback", "to", release, "refused:", "it", "would", "strand", _, ..] => {
-      expect Set.of(words[8..]) == @stranded_by(@release(release))
-      expect not @is_newer_than_all(release)
-    }
-    ["==", "rollback", "to", release, "refused:", ..] => expect @is_newer_than_all(release)
-    ["==", "done:", "every", "node", "runs", release] =>
-      expect @nodes.all((_, node) => node.release.name == release)
+    ["reports", "its", "state"] | ["ignores", "an", "old", "order", ..] => {}
+    else => panic("unexpected from {name}: {words}")
+  }
+}
 
-    // The coordinator never asks for something that a node has to refuse.
-    else => expect words[1] != "refuses"
+fn Audit.follow_coordinator(edit self, words: [Text]) {
+  expect @nodes["n1"].is_on
+  match words {
+    ["coordinator", "gets", "no", "answer", "from", name, ..] => expect @silent.add(name)
+    ["coordinator", "hears", "from", name, "again"] => expect @silent.swap_remove(name)
+    ["coordinator", "repeats" | "cancels", ..] => {}
+    else => panic("unexpected: {words}")
+  }
+}
+
+fn Audit.follow_milestone(edit self, words: [Text]) {
+  expect @nodes["n1"].is_on
+  match words {
+    ["next", "stop:", name, "with", "format", word] => {
+      release = @release(name)
+      expect @rolling_back_to is none and @stranded_by(release).is_empty()
+      if @stop is some(last) {
+        expect @is_at(last) and last.release.position < release.position
+      }
+
+      @stop = ModelStop { release, format: u32(number_of(word)) }
+    }
+    ["format", word, "is", "held", "back", "until", name, "confirms", "it"] => {
+      expect number_of(word) == @current_stop().format and not @is_all_in(@current_stop().format)
+      expect @rolling_back_to is none and @silent.has(name) and @holdups.add((word, name))
+    }
+    ["every", "member", "has", "confirmed", "format", word, ..] => {
+      stop = @current_stop()
+      expect number_of(word) == stop.format and not @is_all_in(stop.format)
+      expect @nodes.all((_, node) => node.confirmed == stop.format and node.release == stop.release)
+      expect @announced.add(stop.format)
+    }
+    ["a", "rollback", "to", release, "is", "requested"] => @requests.push_back(release)
+    ["rolling", "back", "to", release, ..] => {
+      expect @requests.pop_front() == release
+      expect @stranded_by(@release(release)).is_empty() and not @is_newer_than_all(release)
+      @rolling_back_to = release
+    }
+    ["rollback", "to", release, "refused:", "it", "would", "strand", _, ..] => {
+      expect @requests.pop_front() == release and not @is_newer_than_all(release)
+      expect words[7..].sorted() == @stranded_by(@release(release)).keys().sorted()
+    }
+    ["rollback", "to", release, "refused:", "it's", "newer", ..] =>
+      expect @requests.pop_front() == release and @is_newer_than_all(release)
+    ["done:", "every", "node", "runs", release] => {
+      expect @requests.is_empty() and @nodes.all((_, node) => node.release.name == release)
+      if @rolling_back_to is some(goal) {
+        expect release == goal
+      } else {
+        expect @is_at(@current_stop())
+      }
+    }
+    else => panic("unexpected: {words}")
   }
 }
