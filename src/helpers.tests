@@ -1,5 +1,7 @@
 // What the tests of several modules share.
+import random
 import ./releases { Format, Release }
+import ./route { Stop }
 
 const example_text: [u8] = embed "../examples/releases.txt"
 
@@ -26,6 +28,42 @@ pub fn history_of(drawn: [Drawn]) -> List<Release> {
     }
 
     history.push(Release { position, name: "r{position}", reads, writes })
+  }
+
+  history
+}
+
+// A slow model of the routes that there are to choose from.
+pub fn all_routes(format: Format, between: [Release], target: Release) -> List<List<Stop>> {
+  var routes = List<List<Stop>>()
+  if target.reads.has(format) {
+    routes.push([Stop { release: target, format: (target.writes + [format]).max() else format }])
+  }
+
+  for at, release in between {
+    for written in release.writes {
+      if not release.reads.has(format) or written <= format { continue }
+      for rest in all_routes(written, between[at + 1..], target) {
+        routes.push([Stop { release, format: written }] + rest)
+      }
+    }
+  }
+
+  routes
+}
+
+// Each release knows a few formats near its place in the list, in any order and with repeats, so
+// routes are long and often tie.
+pub fn overlapping_history(edit rng: random.Rng) -> List<Release> {
+  var history = List<Release>()
+  for position in 0..9 {
+    var writes = List<Format>(), reads = List<Format>()
+    for _ in 0..2 {
+      writes.push(u32(position / 2 + rng.below(3)))
+      reads.push(u32(position / 2 + rng.below(2)))
+    }
+
+    history.push(Release { position, name: "r{position}", reads: reads + writes, writes })
   }
 
   history

@@ -1,5 +1,5 @@
 import random
-import ./helpers { Drawn, SmallFormat }
+import ./helpers { Drawn, SmallFormat, all_routes, overlapping_history }
 
 fn route_text(format: Format, list: Str) -> Text {
   history = releases.parse(list.replace(";", "\n")) catch _ { panic("the list is valid") }
@@ -61,41 +61,6 @@ test "a route can be followed, and no shorter one can" (drawn: Few, first: Small
   }
 
   expect position == target.position and target.writes.all(written => written <= format)
-}
-
-fn all_routes(format: Format, between: [Release], target: Release) -> List<List<Stop>> {
-  var routes = List<List<Stop>>()
-  if target.reads.has(format) {
-    routes.push([Stop { release: target, format: (target.writes + [format]).max() else format }])
-  }
-
-  for at, release in between {
-    for written in release.writes {
-      if not release.reads.has(format) or written <= format { continue }
-      for rest in all_routes(written, between[at + 1..], target) {
-        routes.push([Stop { release, format: written }] + rest)
-      }
-    }
-  }
-
-  routes
-}
-
-// Each release knows a few formats near its place in the list, in any order and with repeats, so
-// routes are long and often tie.
-fn overlapping_history(edit rng: random.Rng) -> List<Release> {
-  var history = List<Release>()
-  for position in 0..9 {
-    var writes = List<Format>(), reads = List<Format>()
-    for _ in 0..2 {
-      writes.push(u32(position / 2 + rng.below(3)))
-      reads.push(u32(position / 2 + rng.below(2)))
-    }
-
-    history.push(Release { position, name: "r{position}", reads: reads + writes, writes })
-  }
-
-  history
 }
 
 test "of the shortest routes, the later release wins at each stop, and then the older format" (

@@ -1,3 +1,4 @@
+import random
 import ./audit { Audit }
 import ./helpers { Drawn, example, release_named }
 import ./network { Percent }
@@ -239,8 +240,9 @@ data Setup {
   outages: List<DrawnOutage>,
 }
 
-fn Setup.scenario(self) -> Scenario {
-  history = helpers.history_of(@drawn)
+fn Setup.scenario(self) -> Scenario { @scenario_over(helpers.history_of(@drawn)) }
+
+fn Setup.scenario_over(self, history: List<Release>) -> Scenario {
   var running = List.filled(@nodes, history[0])
   for (id, position) in @replacements {
     running[Int(id) % @nodes] = history[Int(position) % history.size]
@@ -281,20 +283,87 @@ test "whatever fails, a cluster ends on the last rollback that it accepted" (
     at: at.map(tick => Int(tick) * 3),
   })
 
-  scenario = Scenario { ..plain, rollbacks }
+  expect_last_rollback_wins(Scenario { ..plain, rollbacks })
+}
+
+fn expect_last_rollback_wins(scenario: Scenario) {
   var world = Simulation(scenario) catch _ { return }
   log = world.run_audited(scenario)
   accepted = log.filter(line => line.starts_with("== rolling back"))
   refusals = log.count(line => line.contains("refused"))
-  expect accepted.size + refusals == rollbacks.size
+  expect accepted.size + refusals == scenario.rollbacks.size
   expect world.ending() == if refusals > 0 { Ending.finished_after_refusal } else { :finished }
 
   goal = world.cluster.disks()[0].release
   expect world.cluster.disks().all(node => node.release == goal)
   expect world.cluster.disks().sum(node => node.shards.size) == scenario.shard_count
+  sizes = world.cluster.disks().map(node => node.shards.size)
+  expect sizes.all(size => sizes.all(other => size <= other + 1))
   if accepted.last() is some(line) {
     expect line.starts_with("== rolling back to {goal.name},")
   } else {
     expect goal == scenario.target
+  }
+}
+
+// Most drawn lists need only one stop. Here the first node needs three or more, and the target
+// isn't the last release, so other nodes may start beyond it.
+fn Setup.long_scenario(self) -> Scenario {
+  var rng = random.new(@seed)
+  loop {
+    history = helpers.overlapping_history(edit rng)
+    routes = helpers.all_routes(history[0].newest_format(), history[1..7], history[7])
+    if routes.is_empty() or routes.any(stops => stops.size < 3) { continue }
+
+    var scenario = Scenario { ..@scenario_over(history), target: history[7] }
+    scenario.running[0] = history[0]
+    return scenario
+  }
+}
+
+test "a long route is followed stop by stop, whatever fails" (setup: Setup) {
+  scenario = setup.long_scenario()
+  var world = Simulation(scenario)
+  log = world.run_audited(scenario)
+  expect log.filter(line => line.starts_with("== next stop")) == world.stops.map(stop => {
+    "== next stop: {stop.release.name}, with format {stop.format}"
+  })
+
+  world.expect_end(scenario, scenario.target, world.stops[world.stops.size - 1].format)
+}
+
+test "rollbacks along a long route are answered and carried out" (
+  setup: Setup,
+  requests: Requests,
+) {
+  plain = setup.long_scenario()
+  rollbacks = requests.map(((position, at)) => Rollback {
+    release: plain.history[Int(position) % plain.history.size],
+    at: at.map(tick => Int(tick) * 6),
+  })
+
+  expect_last_rollback_wins(Scenario { ..plain, rollbacks })
+}
+
+test "the data and the route start from the oldest node, wherever it is" (seed: u64) {
+  var rng = random.new(seed)
+  history = helpers.overlapping_history(edit rng)
+  for _ in 0..20 {
+    positions = List.filled_by(3, _ => rng.below(history.size))
+    running = positions.map(position => history[position])
+    from = positions.sorted()[0]
+    to = rng.between(from, history.size - 1)
+    format = history[from].writes.sorted()[history[from].writes.size - 1]
+    routes = helpers.all_routes(format, history[min(from + 1, to)..to], history[to])
+    world = Simulation(Scenario { history, running, target: history[to], shard_count: 3 }) catch _ {
+      expect routes.is_empty()
+      continue
+    }
+
+    expect routes.has(world.stops) and routes.all(other => world.stops.size <= other.size)
+    for node in world.cluster.disks() {
+      expect node.shards.all((_, held) => held == format)
+      expect node.shards.is_empty() != node.release.reads.has(format)
+    }
   }
 }
