@@ -78,6 +78,18 @@ fn position_of(log: [Text], line: Str) -> Int {
   log.find(line) else panic("the log has no '{line}'")
 }
 
+// When the line first appears in the scenario's log.
+fn tick_of(scenario: Scenario, line: Str) -> Tick {
+  var world = Simulation(scenario)
+  while world.ending() is none {
+    if world.tick().first_where(entry => entry.event.text() == line) is some(entry) {
+      return entry.tick
+    }
+  }
+
+  panic("the log has no '{line}'")
+}
+
 test "the upgrade resumes after a power cut on any node at any tick" {
   set_time_limit(120s)
   small = Scenario { ..example_scenario(1), target: release_named("2.1"), shard_count: 3 }
@@ -114,6 +126,55 @@ test "the others upgrade while a node is offline, but the new format waits for i
   expect in_order.is_sorted()
   expect position_of(log, "== format 2 is held back until n3 confirms it") < in_order[2]
   world.expect_end(scenario, scenario.target, 4)
+}
+
+test "whenever a node goes for good, the others install, and it's the one that's awaited" {
+  set_time_limit(120s)
+  nodes = each(3, 4)
+  small = Scenario {
+    ..example_scenario(1),
+    running: List.filled(nodes, release_named("1.0")),
+    target: release_named("2.1"),
+    patience: 300,
+  }
+
+  for gone in 1..nodes {
+    for from in 0..70 {
+      scenario = Scenario { ..small, outages: [Outage { node: gone, from, until: none }] }
+      var world = Simulation(scenario)
+      _ = world.run_audited(scenario)
+      expect world.ending() == :stalled([gone])
+      for id, node in world.cluster.disks() { expect id == gone or node.release == small.target }
+    }
+  }
+}
+
+test "a confirmation still counts after its node goes offline" {
+  small = Scenario { ..example_scenario(1), target: release_named("2.1"), patience: 300 }
+  confirmed_at = tick_of(small, "n3 confirms support for format 2")
+  scenario = Scenario {
+    ..small,
+    outages: [Outage { node: 2, from: confirmed_at + 1, until: none }],
+  }
+
+  var world = Simulation(scenario)
+  log = world.run_audited(scenario)
+  expect log[position_of(log, "!! n3 loses power")..].any(line => line.contains("converts"))
+}
+
+test "patience is counted from the last change to a disk, or from the last event that's scheduled" {
+  gone = Outage { node: 2, from: 0, until: none }
+  stuck = Scenario { ..example_scenario(1), outages: [gone], patience: 300 }
+  (scenario, quiet_from) = each(
+    (stuck, tick_of(stuck, "n2 installs 2.1")),
+    (Scenario { ..stuck, outages: [gone, Outage { node: 1, from: 900, until: 1000 }] }, 1000),
+    (Scenario { ..stuck, rollbacks: [Rollback { release: release_named("5.0"), at: 1000 }] }, 1000),
+  )
+
+  var world = Simulation(scenario)
+  _ = world.run_audited(scenario)
+  last_tick = world.now - 1
+  expect world.ending() == :stalled([2]) and last_tick == quiet_from + 300
 }
 
 test "the coordinator restarts when its own node installs, and has to find a silent member anew" (
