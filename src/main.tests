@@ -135,3 +135,60 @@ test "a replacement node that can't read the data is given none until it can" wi
     expect not before.contains("n3 takes") and after.contains("n3 takes") and ran.exit_code == 0
   })
 }
+
+test "the run in README.md prints its whole log" with scenarios {
+  with_tool(() => {
+    expect run_command("releases --to 2.1 --nodes 2 --shards 2 --rollback 1.0@48").stdout == """
+      route: 2.1
+      n1 runs 1.0, and holds s1 in format 1
+      n2 runs 1.0, and holds s2 in format 1
+
+        tick  rollback  step
+           0  1.0       == next stop: 2.1, with format 2
+           3  1.0       n2 takes s1 from n1, in format 1
+           7  1.0       n1 drops its spare copy of s1
+          16  1.0       n1 installs 2.1
+          19  1.0       n1 takes s2 from n2, in format 1
+          22  1.0       n2 drops its spare copy of s2
+          23  1.0       n1 takes s1 from n2, in format 1
+          26  1.0       n2 drops its spare copy of s1
+          35  1.0       n2 installs 2.1
+          38  1.0       n2 confirms support for format 2
+          39  1.0       n1 confirms support for format 2
+          41  1.0       == every member has confirmed format 2, so it may be written
+          46  2.0       n1 converts s2 to format 2
+          46  2.0       == point of no return: nothing before 2.0 can read all the data now
+          48  2.0       == a rollback to 1.0 is requested
+          48  2.0       the coordinator cancels the order for n1 to convert s1 to format 2
+          49  2.0       n1 reports its state
+          51  2.0       == rollback to 1.0 refused: it would strand s2
+          52  2.0       n1 ignores an old order to convert s1 to format 2
+          55  2.0       n1 converts s1 to format 2
+          61  2.0       n2 takes s2 from n1, in format 2
+          64  2.0       n1 drops its spare copy of s2
+          65  2.0       == done: every node runs 2.1
+
+      n1 runs 2.1, and holds s1 in format 2
+      n2 runs 2.1, and holds s2 in format 2
+
+      """
+  })
+}
+
+test "a rollback partway through a conversion leaves each shard in its own format" with scenarios {
+  with_tool(() => {
+    ran = run_command("releases --to 2.1 --nodes 2 --shards 4 --rollback 2.0@75")
+    expect ran.exit_code == 0 and ran.stdout.ends_with("""
+      n1 runs 2.0, and holds s2 s3 in format 2
+      n2 runs 2.0, and holds s1 in format 1, and s4 in format 2
+
+      """)
+  })
+}
+
+test "a target is too old only if it's older than every node's release" with scenarios {
+  with_tool(() => {
+    ran = run_command("releases --to 2.0 {each("--from 2.0", "--node n3=5.0")}")
+    expect ran.exit_code == 0 and ran.stdout.contains("== done: every node runs 2.0\n")
+  })
+}

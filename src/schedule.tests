@@ -66,3 +66,16 @@ test "shards are spread until no node has two more than another" {
   _ = follow(edit cluster, ledger => balance(ledger))
   expect cluster.disks().map(node => node.shards.size) == [3, 2, 2]
 }
+
+test "a shard that's on its way to one peer isn't sent to another" {
+  var cluster = cluster_of(["1.0", "2.0", "2.0"], [0, 0])
+  expect cluster.issue(1, :store(0, 1, 0))
+  expect roll(cluster.ledger, release_named("2.0"), Set())
+    == Proposal { to: 2, action: :store(1, 1, 0) }
+}
+
+test "shards aren't spread by counts that a move is about to change" {
+  var cluster = cluster_of(["1.0", "1.0", "1.0"], [0, 0, 0])
+  expect cluster.issue(1, :store(0, 1, 0))
+  expect balance(cluster.ledger) is none
+}

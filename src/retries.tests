@@ -1,0 +1,37 @@
+import ./helpers { release_named }
+import ./ledger { Placement }
+import ./node { Order }
+
+test "an unanswered order is repeated, and a move is given up on after four tries" {
+  release = release_named("1.0")
+  var cluster = Cluster([release, release], [Placement { home: 0, format: 1 }])
+  var retries = Retries(), journal = Journal { tick: 0, oldest: release }
+  expect cluster.issue(1, :store(0, 1, 0))
+  for now in 0..200 {
+    journal.tick = now
+    retries.chase(edit cluster, now, edit journal)
+  }
+
+  move = "the order for n2 to take s1 from n1, in format 1"
+  expect journal.entries
+      .filter(entry => entry.event is not :resent(Order { action: :report, .. }))
+      .map(entry => (entry.tick, entry.event.text()))
+    == [
+      (12, "the coordinator repeats {move}"),
+      (24, "the coordinator repeats {move}"),
+      (36, "the coordinator repeats {move}"),
+      (48, "the coordinator cancels {move}"),
+      (96, "the coordinator gets no answer from n1, and will keep asking"),
+      (96, "the coordinator gets no answer from n2, and will keep asking"),
+    ]
+}
+
+// A rollback that's waiting for its answer cancels the orders at every tick.
+test "canceling an order again does nothing" {
+  release = release_named("1.0")
+  var cluster = Cluster([release, release], [Placement { home: 0, format: 1 }])
+  var retries = Retries(), journal = Journal { tick: 0, oldest: release }
+  expect cluster.issue(1, :confirm(1))
+  for now in 0..5 { retries.cancel(edit cluster, 1, now, edit journal) }
+  expect journal.entries.size == 1 and cluster.in_flight.size == 2
+}
