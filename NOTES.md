@@ -29,6 +29,6 @@
 - A rollback may go straight to any listed release that reads every shard, even one that the cluster never ran. It's refused if that release is newer than what any node runs, and then no shards are named.
 - A rollback's answer waits until each conversion that's under way is known to have happened or not, so it may wait for an offline node. It waits for an install too, if that decides whether its release is newer than what any node runs. No new work starts in the meantime.
 - An accepted rollback ends the upgrade. After a refused one, the upgrade goes on.
-- `--patience` is counted from the last step that changed a disk, or from the last outage's end or timed rollback if that's later. Every tick up to then is simulated.
+- `--patience` is counted from the last step that changed a disk, or from the last outage's end or request for a rollback if that's later. Every tick up to then is simulated.
 - The coordinator restarts when its node loses power or installs a release. It then forgets how long it has waited and who was silent, so the log may report the same silence again.
 - The coordinator's orders to its own node cross the same network as the rest, and can be lost too.

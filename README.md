@@ -49,16 +49,29 @@ These hold for any number of nodes and shards, whatever orders the coordinator c
 - A node can read every shard that it holds.
 - A shard is written in a new format only while every member, offline or not, has confirmed that format and runs a release that reads it.
 - No shard is lost: some node always has a copy that it can read.
+- A shard's format only goes up, and no spare copy is newer than the one that counts.
 - A node changes release only while it holds no shards.
 - When a rollback is refused for stranding data, the shards that it names are exactly those that the release can't read. When one is accepted, it strands nothing, then or later.
-- The search for the oldest reachable release finds the first in the list that reads every shard.
+- A rollback's answer is "newer than what any node runs" exactly when that's so of the real nodes. An answer is put off only while a conversion or an install is under way.
 
-The proofs take a power cut to lose messages and unfinished work, and each of a node's steps to be one atomic write. They assume that messages aren't forged or garbled.
+These hold for any release list (src/route.stet, src/simulation.stet).
+- A route takes releases in the list's order, and its last stop is the target. Each stop reads the data that it's given, and writes any format that it converts to. The data ends in the target's newest format, unless it's already in a newer one.
+- No such route has fewer stops, and "no route" means that there's none.
+- The release that's kept for the log's rollback column is never out of date: it's the first in the list that reads every shard as it is on disk. A node's step is logged with the release that holds after that step.
+
+### Where the proofs stop
+- They take a power cut to lose messages and unfinished work, and each of a node's steps to be one atomic write. They assume that messages aren't forged or garbled.
+- The rules about the cluster say what can't happen, so a cluster that did nothing would keep them.
+- The route's claims are about the starting format and the releases that the planner is given. Choosing those, and then following the route, are only tested.
+- They end at a rollback's verdict and at the column's release. Wording and printing those are only tested.
+- They don't rule out a panic. It's checked at run time that some release reads all the data, that each shard starts on a node that can read it, and that indexes and sums are in range.
 
 ## What's only tested
-- That the upgrade finishes, and that a rollback is answered and carried out. The tests cut the power to each node at each of an upgrade's first 90 ticks, ask for a rollback at each tick, and run generated release lists under generated faults.
-- That the printed log is true, including its rollback column and the names in a refusal. A separate model reads each line of those runs, and checks it against the rules (src/audit.tests).
-- That the route is a shortest one, by comparing it with a search of every route.
+- That the upgrade finishes, and that a rollback is answered and carried out. The tests cut the power to each node at each of an upgrade's first 90 ticks, ask for a rollback at each tick, and run generated release lists, with short and long routes, under generated faults.
+- That the other nodes go on installing when one goes for good, at each of the first 70 ticks.
+- That the printed log is true. A separate model reads each line of those runs, checks it against the rules, and fails on a line that it doesn't know (src/audit.tests). It can't see messages, so it takes the lines about lost, repeated, canceled and ignored ones on trust.
+- Which of two equally short routes wins, by comparing the route with the best of all routes.
+- The coordinator's retries and restarts, `--patience`, and that the simulated faults are the ones asked for.
 - Reading the release list and the options, and the exit codes.
 
 ## Where things are
