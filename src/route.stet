@@ -145,10 +145,6 @@ fn add_routes_through(release: Release, edit onward: Map<Format, List<Stop>>) {
 
       invariant has_tried(onward, old onward, release.reads[..done], written)
 
-      invariant every later in at..formats.size {
-        onward.get(formats[later]) == (old onward).get(formats[later])
-      }
-
       is_beaten = onward.get(readable) is some(known) and known.size <= route.size
       if readable < written and not is_beaten { onward[readable] = route }
     }
