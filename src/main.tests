@@ -127,6 +127,15 @@ test "while the coordinator's node is off, it's the one that's awaited" with sce
   })
 }
 
+test "a node that's gone is the one that's awaited, even while the others have power cuts"
+    with scenarios {
+  with_tool(() => {
+    // When these runs stop, n1 is in a brief cut, or n2 has been told to take a shard from n3.
+    ran = run_command("releases --offline n3@0 --power-cuts 5 --seed {each(17, 3)}")
+    expect ran.stderr.ends_with("still waiting for n3\n")
+  })
+}
+
 test "a replacement node that can't read the data is given none until it can" with scenarios {
   with_tool(() => {
     ran = run_command("releases --node n3=4.0")
