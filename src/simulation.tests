@@ -332,6 +332,23 @@ test "any cluster that has a route reaches its target" (setup: Setup) {
   world.expect_end(scenario, scenario.target, world.stops[world.stops.size - 1].format)
 }
 
+type Departures = List<(u8, u8)> where 1 <= it.size <= 2
+
+test "whatever else fails, a cluster that has lost nodes for good waits only for those" (
+  setup: Setup,
+  departures: Departures,
+) {
+  var scenario = Scenario { ..setup.scenario(), patience: 3000 }
+  gone = departures.map(((id, from)) => Outage { node: Int(id) % setup.nodes, from, until: none })
+  scenario.outages.extend(gone)
+  var world = Simulation(scenario) catch _ { return }
+  _ = world.run_audited(scenario)
+
+  // A node may go after the cluster has finished with it.
+  some(:stalled(awaited)) = world.ending() else return
+  expect not awaited.is_empty() and awaited.all(id => gone.any(outage => outage.node == id))
+}
+
 type Requests = List<(u8, u8?)> where 1 <= it.size <= 3
 
 test "whatever fails, a cluster ends on the last rollback that it accepted" (
