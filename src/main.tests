@@ -136,6 +136,21 @@ test "a node that's gone is the one that's awaited, even while the others have p
   })
 }
 
+test "a node that's gone is still named when the coordinator's node goes too" with scenarios {
+  with_tool(() => {
+    ran = run_command("releases --offline n3@0 --offline n1@500 --patience 1000")
+    expect ran.stderr.ends_with("still waiting for n1 n3\n")
+  })
+}
+
+test "with no node gone, both ends of an unanswered move are awaited" with scenarios {
+  with_tool(() => {
+    // The run stops before n1 is due to go.
+    ran = run_command("releases --nodes 2 --shards 2 --loss 100 --patience 20 --offline n1@21")
+    expect ran.stderr.ends_with("still waiting for n1 n2\n")
+  })
+}
+
 test "a replacement node that can't read the data is given none until it can" with scenarios {
   with_tool(() => {
     ran = run_command("releases --node n3=4.0")

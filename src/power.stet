@@ -36,3 +36,8 @@ pub fn Power.is_supplied(edit self, id: NodeId, now: Tick) -> Bool {
 
   not @outages.any(outage => outage.covers(id, now))
 }
+
+// Whether the node went off for good at an earlier tick.
+pub fn Power.has_gone_before(self, id: NodeId, now: Tick) -> Bool {
+  @outages.any(outage => outage.node == id and outage.from < now and outage.until is none)
+}

@@ -102,14 +102,24 @@ pub fn Simulation.ending(self) -> Ending? {
   }
 
   if @now - @quiet_from <= @patience { return none }
-  if not @machines[coordinator_host].is_on { return :stalled([coordinator_host]) }
 
-  var awaited = List<NodeId>()
+  awaited = @awaited()
+  if awaited.is_empty() { none } else { :stalled(awaited) }
+}
+
+// The nodes that the work in hand needs. If some of those are gone for good, the rest are only
+// waiting for them, or are in a brief power cut.
+fn Simulation.awaited(self) -> List<NodeId> {
+  var needed = Set<NodeId>()
+  if not @machines[coordinator_host].is_on { needed.add(coordinator_host) }
   for id, member in @cluster.ledger.members {
-    if not member.is_idle() { awaited.push(id) }
+    if not member.is_idle() { needed.add(id) }
+    if member.pending is some(:store(_, _, source)) { needed.add(source) }
   }
 
-  if awaited.is_empty() { none } else { :stalled(awaited) }
+  ids = needed.keys().sorted()
+  gone = ids.filter(id => @power.has_gone_before(id, @now))
+  if gone.is_empty() { ids } else { gone }
 }
 
 // Runs one tick, and returns its part of the log.
