@@ -121,6 +121,15 @@ test "a rollback to a release that reads the data goes through, if it isn't newe
   })
 }
 
+test "a rollback for after the upgrade doesn't wait for one at a later tick" with scenarios {
+  with_tool(() => {
+    list = "a reads 1 writes 1\nb reads 1 writes 1\nc reads 1 writes 1"
+    ran = run_command("- --rollback b --rollback a@5000", input: list)
+    ends = ran.stdout.lines().filter_map(line => line.cut_text("== done: every node runs ").1)
+    expect ends == ["c", "b", "a"] and ran.exit_code == 0
+  })
+}
+
 test "while the coordinator's node is off, it's the one that's awaited" with scenarios {
   with_tool(() => {
     expect run_command("releases --offline n1@0 --patience 50").stderr.ends_with("waiting for n1\n")
