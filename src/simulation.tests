@@ -1,5 +1,6 @@
 import random
 import ./audit { Audit }
+import ./events { Event }
 import ./helpers { Drawn, example, release_named }
 import ./network { Percent }
 
@@ -351,17 +352,48 @@ test "whatever else fails, a cluster that has lost nodes for good waits only for
 
 type Requests = List<(u8, u8?)> where 1 <= it.size <= 3
 
+// A drawn tick is at most 255, so it's multiplied by `spacing` to cover a longer run.
+fn Scenario.with_requests(self, requests: Requests, spacing: Int) -> Scenario {
+  rollbacks = requests.map(((position, at)) => Rollback {
+    release: @history[Int(position) % @history.size],
+    at: at.map(tick => Int(tick) * spacing),
+  })
+
+  Scenario { ..self, rollbacks }
+}
+
+test "a rollback is requested at its tick, or with none as soon as the cluster is done" (
+  setup: Setup,
+  requests: Requests,
+) {
+  scenario = setup.scenario().with_requests(requests, 3)
+  var world = Simulation(scenario) catch _ { return }
+  var timed = scenario.rollbacks.filter(one => one.at is not none).sorted_by(one => one.at else 0)
+  var untimed = scenario.rollbacks.filter(one => one.at is none)
+  while world.ending() is none {
+    now = world.now
+    was_done = world.coordinator.is_finished()
+    requested =
+      world.tick().map(entry => entry.event).filter(event => event is :rollback_requested(_))
+
+    // A request waits for the coordinator's node to have power.
+    var due = List<Rollback>()
+    if world.machines[0].is_on {
+      while timed.first()?.at is some(at) and at <= now { due.push(timed.remove(0)) }
+      if was_done and due.is_empty() and not untimed.is_empty() { due.push(untimed.remove(0)) }
+    }
+
+    expect requested == due.map(one => Event.rollback_requested(one.release))
+  }
+
+  expect timed.is_empty() and untimed.is_empty()
+}
+
 test "whatever fails, a cluster ends on the last rollback that it accepted" (
   setup: Setup,
   requests: Requests,
 ) {
-  plain = setup.scenario()
-  rollbacks = requests.map(((position, at)) => Rollback {
-    release: plain.history[Int(position) % plain.history.size],
-    at: at.map(tick => Int(tick) * 3),
-  })
-
-  expect_last_rollback_wins(Scenario { ..plain, rollbacks })
+  expect_last_rollback_wins(setup.scenario().with_requests(requests, 3))
 }
 
 fn expect_last_rollback_wins(scenario: Scenario) {
@@ -414,13 +446,7 @@ test "rollbacks along a long route are answered and carried out" (
   setup: Setup,
   requests: Requests,
 ) {
-  plain = setup.long_scenario()
-  rollbacks = requests.map(((position, at)) => Rollback {
-    release: plain.history[Int(position) % plain.history.size],
-    at: at.map(tick => Int(tick) * 6),
-  })
-
-  expect_last_rollback_wins(Scenario { ..plain, rollbacks })
+  expect_last_rollback_wins(setup.long_scenario().with_requests(requests, 6))
 }
 
 test "the data and the route start from the oldest node, wherever it is" (seed: u64) {
