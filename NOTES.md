@@ -26,6 +26,7 @@
 - A confirmation is kept on disk, so it still counts if the node goes offline afterward.
 - A step that a power cut interrupts starts again from its beginning.
 - At the end, the shards are spread until no node has two more than another.
+- A rollback is requested at its tick, or when the coordinator's node next has power. Those with no tick are requested one at a time, whenever the cluster is done, even if another is set for a later tick.
 - A rollback may go straight to any listed release that reads every shard, even one that the cluster never ran. It's refused if that release is newer than what any node runs, and then no shards are named.
 - A rollback's answer waits until each conversion that's under way is known to have happened or not, so it may wait for an offline node. It waits for an install too, if that decides whether its release is newer than what any node runs. No new work starts in the meantime.
 - An accepted rollback ends the upgrade. After a refused one, the upgrade goes on.

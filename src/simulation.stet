@@ -52,7 +52,7 @@ pub type Simulation {
   network: Network,
   machines: List<Machine>,
   power: Power,
-  rollbacks: List<Rollback>,  // those still to be requested, in order
+  rollbacks: List<Rollback>,  // those still to be requested, by tick and then those with none
   patience: Tick,
   quiet_from: Tick,  // the latest progress, or the last event that's scheduled if that's later
 }
@@ -144,12 +144,13 @@ pub fn Simulation.tick(edit self) -> List<Entry> {
   replace(edit @journal.entries, [])
 }
 
-fn Simulation.request_rollbacks(edit self) {
-  while @rollbacks.first() is some(next) {
-    is_due = if next.at is some(at) { at <= @now } else { @coordinator.is_finished() }
-    if not is_due { return }
+fn Simulation.is_due(self, rollback: Rollback) -> Bool {
+  if rollback.at is some(at) { at <= @now } else { @coordinator.is_finished() }
+}
 
-    release = @rollbacks.remove(0).release
+fn Simulation.request_rollbacks(edit self) {
+  while @rollbacks.find_where(rollback => @is_due(rollback)) is some(next) {
+    release = @rollbacks.remove(next).release
     @journal.add(:rollback_requested(release))
     @coordinator.request_rollback(release)
     @quiet_from = max(@quiet_from, @now)
