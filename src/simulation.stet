@@ -104,7 +104,11 @@ pub fn Simulation.ending(self) -> Ending? {
   if @now - @quiet_from <= @patience { return none }
 
   awaited = @awaited()
-  if awaited.is_empty() { none } else { :stalled(awaited) }
+  if not awaited.is_empty() { return :stalled(awaited) }
+
+  // All that can be left is a rollback that the next tick requests.
+  if not @coordinator.is_finished() { panic("a coordinator with work left has an order out") }
+  none
 }
 
 // The nodes that the work in hand needs. If some of those are gone for good, the rest are only

@@ -14,6 +14,8 @@ fn Simulation.run_audited(edit self, scenario: Scenario) -> List<Text> {
       audit.read(entry.text())
       log.push(entry.event.text())
     }
+
+    expect @coordinator.is_finished() or not @awaited().is_empty()
   }
 
   // The log left nothing out.
@@ -213,6 +215,16 @@ test "an outage that outlasts the simulation's patience is still waited out" {
   var world = Simulation(scenario)
   _ = world.run_audited(scenario)
   world.expect_end(scenario, scenario.target, 4)
+}
+
+test "patience doesn't run out between the end of the upgrade and the rollback that follows it" {
+  small = Scenario { ..example_scenario(1), target: release_named("2.1") }
+  scenario = Scenario { ..small, rollbacks: [Rollback { release: release_named("2.0"), at: none }] }
+  done_at = tick_of(scenario, "== done: every node runs 2.1")
+  var world = Simulation(scenario)
+  while world.now <= done_at { _ = world.tick() }
+  world.patience = 1
+  expect world.ending() is none
 }
 
 test "a rollback at any tick either goes through or is refused, and then the upgrade goes on" {
