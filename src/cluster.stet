@@ -71,6 +71,13 @@ pub type Cluster {
   // An accepted rollback never comes to strand a shard, whatever orders are still on their way.
   claim if @ledger.rollback_to is some(release) { @strands_nothing(release) }
 
+  // Nor is it forgotten: from then on there's always a rollback in force, and no format changes.
+  claim every method {
+    if (old @ledger).rollback_to is not none {
+      @ledger.rollback_to is not none and @has_same_formats(old self)
+    }
+  }
+
   // The rest say how the ledger and the messages relate to the disks, which is why those rules
   // hold.
   claim every shard, placement in @ledger.shards {
