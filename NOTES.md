@@ -4,6 +4,9 @@
 - **May a rollback convert data back?** Taken as no. The spec speaks of rollback becoming impossible, so a rollback only changes releases, and formats only go up.
 - **What if a member never comes back?** The spec wants every member's confirmation, so the cluster waits for it. Nothing evicts a member.
 - **Who gives the orders?** The first node also runs a coordinator, which keeps its records on disk. There's no election, so the upgrade pauses while that node is off.
+- **May a rollback move some nodes forward?** Taken as yes, if one node already runs that release or a later one. So `--to 1.1 --node n3=5.0 --rollback 2.1@0` takes two nodes from 1.0 to 2.1, which is past the target. It could instead be refused unless every node has reached the release.
+- **Should one old node take the whole cluster back?** Taken as yes. With `--from 5.0 --node n3=1.0`, the data starts in format 1 on n3, and the others step back to 2.1. The data could instead start in the format of `--from`, with only n3 catching up.
+- **How large a run has to be quick?** The spec gives no sizes, so no limit is set, and README.md gives the costs. At that rate, 100,000 shards or a rollback at tick 10,000,000,000 would take about a quarter of an hour.
 
 ## Rules that must always hold
 1. A shard never lands on a node that can't read it.
@@ -23,7 +26,7 @@
 - At the target, the data is converted to the newest format that the target writes, unless it's already in a newer one.
 - Every node runs each stop's release, so one that starts on a later release steps back to it. It goes last, unless the others have nowhere else to put their shards.
 - The other nodes go on installing while one is offline, as long as a peer can take their shards.
-- A confirmation is kept on disk, so it still counts if the node goes offline afterward.
+- A confirmation counts once the coordinator has heard of it, and still does if the node goes offline afterward. If the report is lost, the log may say that the format is held back for a node that has already confirmed it.
 - A step that a power cut interrupts starts again from its beginning.
 - At the end, the shards are spread until no node has two more than another.
 - A rollback is requested at its tick, or when the coordinator's node next has power. Those with no tick are requested one at a time, whenever the cluster is done, even if another is set for a later tick.

@@ -41,8 +41,13 @@ Here are some more to try. `--help` lists every option, and the same options alw
 | 1 | No route leads to the target, or the cluster was still waiting after `--patience` ticks with no progress |
 | 2 | The release list or an option is wrong |
 | 3 | The cluster finished, but it refused a rollback |
+| 101 | The log couldn't be written, or the program has a bug |
+| 102 | Memory ran out, as it does for billions of nodes or shards |
 
-A route of 2,000 releases takes under a second, and 100 nodes with 10,000 shards take about 3 seconds. The time grows with the square of the number of shards.
+Large runs cost more than their size suggests. These were measured on the example list, apart from the long route.
+- Time grows with the square of the number of shards or of nodes. 10,000 shards take 7 to 9 seconds and 20,000 about 35, and 2,000 nodes take 4.
+- Memory grows with the square of the route's length. A route with 2,000 stops takes under a second, and 330 MB.
+- Ticks in which nothing happens are simulated too, so waiting for a rollback at tick 100,000,000 takes about 9 seconds.
 
 ## What's proved
 These hold for any number of nodes and shards, whatever orders the coordinator chooses, and however messages are lost, delayed or repeated (src/node.stet, src/cluster.stet).
@@ -52,7 +57,7 @@ These hold for any number of nodes and shards, whatever orders the coordinator c
 - A shard's format only goes up, and no spare copy is newer than the one that counts.
 - A node changes release only while it holds no shards.
 - When a rollback is refused for stranding data, the shards that it names are exactly those that the release can't read. When one is accepted, it strands nothing, then or later.
-- A rollback's answer is "newer than what any node runs" exactly when that's so of the real nodes. An answer is put off only while a conversion or an install is under way.
+- A rollback's answer is "newer than what any node runs" exactly when that's so of the real nodes. An answer is put off only while the coordinator is waiting to hear about a conversion or an install.
 
 These hold for any release list (src/route.stet, src/simulation.stet).
 - A route takes releases in the list's order, and its last stop is the target. Each stop reads the data that it's given, and writes any format that it converts to. The data ends in the target's newest format, unless it's already in a newer one.
@@ -71,7 +76,7 @@ These hold for any release list (src/route.stet, src/simulation.stet).
 - That the other nodes go on installing when one goes for good, at each of the first 70 ticks.
 - That the printed log is true. A separate model reads each line of those runs, checks it against the rules, and fails on a line that it doesn't know (src/audit.tests). It can't see messages, so it takes the lines about lost, repeated, canceled and ignored ones on trust.
 - Which of two equally short routes wins, by comparing the route with the best of all routes.
-- The coordinator's retries and restarts, `--patience`, and that the simulated faults are the ones asked for.
+- The coordinator's retries and restarts, when each rollback is requested, `--patience`, which nodes a stalled run names, and that the simulated faults are the ones asked for.
 - Reading the release list and the options, and the exit codes.
 
 ## Where things are
