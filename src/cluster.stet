@@ -195,6 +195,12 @@ pub fn Cluster.deliver(edit self, id: MessageId) -> Receipt {
     :order(order) => {
       outcome = @nodes[order.to].obey(order)
 
+      // No order takes a shard from its home. Saying so here spares the prover a long search.
+      prove every shard, placement in @ledger.shards {
+        @nodes[placement.home].shards.get(shard) is some(format)
+          and @nodes[placement.home].release.reads.has(format)
+      }
+
       // A stale order is answered too, in case the first answer was lost.
       @post(:report(order.to, @nodes[order.to]))
       match outcome {
