@@ -1,12 +1,7 @@
 # Notes
 
 ## Open questions about the spec
-- **May a rollback convert data back?** Taken as no. The spec speaks of rollback becoming impossible, so a rollback only changes releases, and formats only go up.
-- **What if a member never comes back?** The spec wants every member's confirmation, so the cluster waits for it. Nothing evicts a member.
-- **Who gives the orders?** The first node also runs a coordinator, which keeps its records on disk. There's no election, so the upgrade pauses while that node is off.
-- **May a rollback move some nodes forward?** Taken as yes, if one node already runs that release or a later one. So `--to 1.1 --node n3=5.0 --rollback 2.1@0` takes two nodes from 1.0 to 2.1, which is past the target. It could instead be refused unless every node has reached the release.
-- **Should one old node take the whole cluster back?** Taken as yes. With `--from 5.0 --node n3=1.0`, the data starts in format 1 on n3, and the others step back to 2.1. The data could instead start in the format of `--from`, with only n3 catching up.
-- **How large a run has to be quick?** The spec gives no sizes, so no limit is set, and README.md gives the costs. At that rate, 100,000 shards or a rollback at tick 10,000,000,000 would take about a quarter of an hour.
+- **How does a node learn that a rollback has ended its trial?** The ticket ends every trial at once, but a node can only be told by a message. Taken at its word: the simulation stops every trial's clock when a rollback is accepted, and the coordinator then tells each node. A real node could reach a result before it's told, and a failure would then reject its release.
 
 ## Rules that must always hold
 1. A shard never lands on a node that can't read it.
@@ -14,14 +9,19 @@
 3. A rollback that would strand data is refused, with exactly those shards named.
 4. No shard is ever lost, whichever messages are lost, late or repeated, and whenever the power fails.
 5. A node's shards are moved off it before it changes release.
-6. Once the faults stop, the upgrade finishes with nobody's help.
-7. The log tells the truth about the oldest release that a rollback can reach.
-8. A shard's format only goes up.
+6. Once the faults stop, the cluster ends, with nobody's help, on one release that isn't rejected and reads all the data.
+7. The log tells the truth about the oldest release that a rollback can reach, which is never a rejected one.
+8. A shard's format only goes up. A rollback never converts data back.
+9. No shard lands on a node that has failed its trial or has yet to pass it, and a stop's format isn't written until every trial there is passed.
+10. Once a release is rejected, no new install of it is ordered, whichever messages are lost and whenever the power fails.
 
 ## Other rules
 - A release has to read each format that it writes. Its name may have letters, digits and `. - _ +`.
 - A cluster has at least two nodes and one shard. Each shard has one copy except during a move, and no clients write to it, so only a conversion writes a new format.
-- The data starts in the newest format that the oldest node's release writes, dealt out to the nodes that can read it.
+- The first node also runs the coordinator, which keeps its records on disk. There's no election, so the upgrade pauses while that node is off.
+- A missing member is waited for, however long it takes. Nothing evicts it.
+- Ten seconds for 10,000 shards is quick enough. No size is refused for being slow.
+- The data starts in the newest format that the oldest node's release writes, dealt out to the nodes that can read it. So one old node takes the whole cluster back, as with `--from 5.0 --node n3=1.0`.
 - Of equally short routes, the one with the later release wins, and then the one with the older format. The first stop at which they differ decides.
 - At the target, the data is converted to the newest format that the target writes, unless it's already in a newer one.
 - Every node runs each stop's release, so one that starts on a later release steps back to it. It goes last, unless the others have nowhere else to put their shards.
@@ -30,10 +30,27 @@
 - A step that a power cut interrupts starts again from its beginning.
 - At the end, the shards are spread until no node has two more than another.
 - A rollback is requested at its tick, or when the coordinator's node next has power. Those with no tick are requested one at a time, whenever the cluster is done, even if another is set for a later tick.
-- A rollback may go straight to any listed release that reads every shard, even one that the cluster never ran. It's refused if that release is newer than what any node runs, and then no shards are named.
+- A rollback may go straight to any listed release that reads every shard, even one that the cluster never ran. It's refused if that release is newer than what any node runs, and then no shards are named. It may move some nodes forward, even past the target, as with `--to 1.1 --node n3=5.0 --rollback 2.1@0`.
 - A rollback's answer waits until each conversion that's under way is known to have happened or not, so it may wait for an offline node. It waits for an install too, if that decides whether its release is newer than what any node runs. No new work starts in the meantime.
 - An accepted rollback ends the upgrade. After a refused one, the upgrade goes on.
-- `--patience` is counted from the last step that changed a disk, or from the last outage's end or request for a rollback if that's later. Every tick up to then is simulated.
-- A run that stops for lack of progress names the nodes that it's waiting for: each that has an order to answer or a shard to send, and the coordinator's node if it's off. If any of those is off for good, it names only the ones that are.
+- `--patience`, with the soak added, is counted from the last step that changed a disk, such as a trial's result, or from the last outage's end or request for a rollback if that's later. Every tick up to then is simulated.
+- A run that stops for lack of progress names the nodes that it's waiting for: each that has an order to answer, a trial to finish or a shard to send, and the coordinator's node if it's off. If any of those is off for good, it names only the ones that are.
 - The coordinator restarts when its node loses power or installs a release. It then forgets how long it has waited and who was silent, so the log may report the same silence again. If its power fails very often, as with `--power-cuts 100`, it may take longer than `--patience` to work around an offline node.
 - The coordinator's orders to its own node cross the same network as the rest, and can be lost too.
+
+### Trials
+- With `--soak`, a node goes on trial when it installs a stop's release, unless that's the last good release. A node that already runs the release has no trial, and a rollback starts none.
+- The last good release is the last completed stop's, or at first the oldest that any node starts on. A stop is complete only when all its trials are passed.
+- A trial's ticks are counted from the install, or from when the power last came back. It fails at the earliest tick that `--bad` gives for its node and release, even if that's the soak's last, and otherwise passes at the soak's end. A result survives a power cut.
+- Until it passes, a node takes no shard and confirms no format. A failed node still obeys other orders.
+- The next install, and the moves that lead to it, wait for a trial's result unless the node on trial goes silent. That holds even if the release has been rejected in the meantime.
+- The coordinator keeps asking a node on trial for a report, so a trial alone never makes it silent. The log leaves out those reports until there's a result.
+- If a node goes silent over an order to install on trial, the order is canceled, so that it isn't repeated during another node's trial.
+
+### Going around a bad release
+- A release is rejected, once, when the coordinator hears that a node has failed its trial. The orders that are out are canceled. An install that was already on its way may still happen.
+- The new route starts from the last good release and the format that the data is in, and leaves out every rejected release. A failed node installs first, unless it's silent.
+- With no route left, the cluster rolls back to the last good release at once, ahead of any rollback that's waiting for an answer. If that run finishes, it exits with 4, whatever rollbacks are accepted or refused.
+- A rollback to a release that's on trial, or that a node may have installed on trial, waits for the result, even from an offline node. One to a rejected release doesn't wait. It's refused for failing its trial, unless it's too new or would strand data.
+- An accepted rollback ends every trial without a result. Such a node takes no shard until it has installed again, and goes first.
+- A failure that came before a rollback was accepted, and is heard of after, still rejects its release. There's no new route then, since the upgrade is over.
