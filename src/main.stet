@@ -2,7 +2,7 @@
 import cli
 import io
 import system
-import ./events
+import ./events { Entry }
 import ./options { BadInput, Options }
 import ./releases { Release }
 import ./simulation { Ending, Scenario, Simulation }
@@ -32,16 +32,28 @@ fn exit_code(ending: Ending) -> u8 {
   }
 }
 
-fn run(scenario: Scenario) -> u8 {
+fn print_entry(entry: Entry, is_summary: Bool) {
+  if not is_summary { return Console.print(entry.text()) }
+  step = entry.event.text()
+  if step.starts_with("==") { Console.print(step) }
+}
+
+fn run(scenario: Scenario, is_summary: Bool) -> u8 {
   var world = Simulation(scenario) catch e { return report(1, e.message()) }
   Console.print("route: {world.stops.map(stop => stop.release.name).join(" -> ")}")
-  print_nodes(world)
-  Console.print("\n{events.heading}")
-  loop {
-    for entry in world.tick() { Console.print(entry.text()) }
-    ending = world.ending() else continue
-    Console.print("")
+  if not is_summary {
     print_nodes(world)
+    Console.print("\n{events.heading}")
+  }
+
+  loop {
+    for entry in world.tick() { print_entry(entry, is_summary) }
+    ending = world.ending() else continue
+    if not is_summary {
+      Console.print("")
+      print_nodes(world)
+    }
+
     return exit_code(ending)
   }
 }
@@ -49,5 +61,5 @@ fn run(scenario: Scenario) -> u8 {
 fn main() -> u8 {
   given = cli.read<Options>("upgrader") catch e { return cli.report(e) }
   scenario = given.scenario(read_releases(given.file)) catch e { return report(2, e.message) }
-  run(scenario)
+  run(scenario, given.summary)
 }

@@ -225,3 +225,14 @@ test "a target is too old only if it's older than every node's release" with sce
     expect ran.exit_code == 0 and ran.stdout.contains("== done: every node runs 2.0\n")
   })
 }
+
+test "a summary has the route and the milestones, and ends as the whole log does" with scenarios {
+  with_tool(() => {
+    args = each("--loss 30", "--rollback 1.0", "--offline n3@0 --patience 200")
+    whole = run_command("releases {args}")
+    milestones = whole.stdout.lines().filter_map(line => line.cut_text("  == ").1)
+    stdout = "route: 2.1 -> 3.1 -> 5.0\n" + milestones.map(line => "== {line}\n").join("")
+    expect milestones.size > 1
+    expect run_command("releases {args} --summary") == CommandResult { ..whole, stdout }
+  })
+}

@@ -28,6 +28,7 @@ pub data Options {
   offline: List<Text>,  // turn a node off, as in n3@20-200, or n3@20 for good
   rollback: List<Text>,  // ask for a rollback, as in 1.0@50, or 1.0 for after the upgrade
   patience: Positive = simulation.default_patience,  // stop after this long with no progress
+  summary: Bool,  // print only the route and the lines that begin with ==
 }
 
 pub Options is cli.Cli {
