@@ -110,7 +110,8 @@ spec fn knows_node(member: Member, node: Node) -> Bool {
   node.last_order <= member.issued
     and (not member.is_idle() or node.last_order == member.issued)
     and (member.may_change_promise() or node.confirmed == member.seen.confirmed)
-    and (node.release == member.seen.release or member.pending == :install(node.release))
+    and (node.release == member.seen.release
+      or (member.pending is some(:install(release, _)) and release == node.release))
 }
 
 // An order that could still take effect is one that the ledger is waiting on, and a report that
@@ -277,7 +278,7 @@ spec fn Cluster.runs_only_older(self, release: Release) -> Bool {
 pub fn Cluster.roll_back(edit self, release: Release) -> Verdict {
   // The answer is put off only while a conversion or an install is under way.
   claim if result is :undecided {
-    any member in @ledger.members { member.pending is some(:convert(_, _) | :install(_)) }
+    any member in @ledger.members { member.pending is some(:convert(_, _) | :install(_, _)) }
   }
 
   claim if (old @ledger).is_converting() { result is :undecided | :too_new }

@@ -25,7 +25,7 @@ test "a shard travels from its holder to the peer, which reports it" {
 
 test "an order whose answer was lost is answered again, and obeyed once" {
   var cluster = pair("1.0")
-  expect cluster.issue(1, :install(release_named("2.0")))
+  expect cluster.issue(1, :install(release_named("2.0"), false))
   expect cluster.deliver_latest() is :obeyed(_)
   cluster.lose(cluster.next_id - 1)
   cluster.resend(1)
@@ -87,7 +87,7 @@ test "a format that's confirmed but not yet written doesn't stop a rollback, and
 test "a rollback to a release that only one node may have installed waits to learn whether it did" {
   var cluster = pair("1.0")
   has_installed = each(true, false)
-  expect cluster.issue(1, :install(release_named("2.0")))
+  expect cluster.issue(1, :install(release_named("2.0"), false))
   if has_installed { expect cluster.deliver_latest() is :obeyed(_) }
   expect cluster.roll_back(release_named("2.1")) is :too_new
   expect cluster.roll_back(release_named("2.0")) is :undecided
@@ -100,13 +100,13 @@ test "a rollback to a release that only one node may have installed waits to lea
 
 test "a rollback also waits if the only node on its release may have stepped back" {
   var cluster = pair("1.0")
-  cluster.complete(1, :install(release_named("2.0")))
-  expect cluster.issue(1, :install(release_named("1.0")))
+  cluster.complete(1, :install(release_named("2.0"), false))
+  expect cluster.issue(1, :install(release_named("1.0"), false))
   expect cluster.roll_back(release_named("2.0")) is :undecided
 }
 
 test "a rollback doesn't wait for an install that can't change its answer" {
   var cluster = pair("2.0")
-  expect cluster.issue(1, :install(release_named(each("1.0", "2.1"))))
+  expect cluster.issue(1, :install(release_named(each("1.0", "2.1")), false))
   expect cluster.roll_back(release_named("2.0")) is :accepted
 }

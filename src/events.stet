@@ -48,7 +48,8 @@ fn wording(action: Action) -> (Str, Text) {
     :store(shard, format, source) =>
       ("take", "{shard_names([shard])} from {node_name(source)}, in format {format}")
     :drop(shard) => ("drop", "its spare copy of {shard_names([shard])}")
-    :install(release) => ("install", release.name)
+    :install(release, _) => ("install", release.name)
+    :call_off => ("abandon", "any trial that it hasn't finished")
     :confirm(format) => ("confirm", "support for format {format}")
     :withdraw => ("withdraw", "its confirmation")
     :convert(shard, format) => ("convert", "{shard_names([shard])} to format {format}")

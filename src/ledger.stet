@@ -28,7 +28,7 @@ pub fn Member.has_confirmed(self, format: Format) -> Bool {
 // not have happened.
 fn Member.has_reached(self, release: Release) -> Bool? {
   had_reached = @seen.release.position >= release.position
-  some(:install(next)) = @pending else return had_reached
+  some(:install(next, _)) = @pending else return had_reached
   if (next.position >= release.position) == had_reached { had_reached } else { none }
 }
 
@@ -89,7 +89,7 @@ pub fn Ledger.permits(self, to: NodeId, action: Action) -> Bool {
   member = @members[to]
   if not member.is_idle() { return false }
   match action {
-    :report | :install(_) => true
+    :report | :install(_, _) | :call_off => true
     :store(shard, format, source) => source != to
       and @shards[shard] == Placement { home: source, format }
       and member.seen.release.reads.has(format)
@@ -147,7 +147,7 @@ pub fn Ledger.settle(edit self, from: NodeId, report: Node) -> Bool {
     :convert(shard, format) => if report.shards.get(shard) == format {
       @shards[shard].format = format
     }
-    :report | :drop(_) | :install(_) | :confirm(_) | :withdraw => {}
+    :report | :drop(_) | :install(_, _) | :call_off | :confirm(_) | :withdraw => {}
   }
 
   @members[from] = Member { seen: report, issued: report.last_order }

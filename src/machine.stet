@@ -22,7 +22,7 @@ pub fn recipient(message: Message) -> NodeId {
 }
 
 table ticks_needed(action: Action) -> Tick {
-  :install(_)    => 6
+  :install(_, _) => 6
   :convert(_, _) => 3
   else           => 0
 }

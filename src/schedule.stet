@@ -8,7 +8,7 @@ import ./releases { Format, Release }
 pub data Proposal { to: NodeId, action: Action }
 
 fn runs(member: Member, release: Release) -> Bool {
-  member.seen.release.position == release.position and member.pending is not some(:install(_))
+  member.seen.release.position == release.position and member.pending is not some(:install(_, _))
 }
 
 pub fn all_run(ledger: Ledger, release: Release) -> Bool {
@@ -51,7 +51,10 @@ pub fn roll(ledger: Ledger, release: Release, silent: Set<NodeId>) -> Proposal? 
     seen = ledger.members[id].seen
     if seen.shards.is_empty() {
       is_bound = seen.confirmed is some(format) and not release.reads.has(format)
-      return Proposal { to: id, action: if is_bound { :withdraw } else { :install(release) } }
+      return Proposal {
+        to: id,
+        action: if is_bound { :withdraw } else { :install(release, false) },
+      }
     }
 
     shard = try next_to_move(ledger, id)

@@ -20,7 +20,8 @@ fn follow(edit cluster: Cluster, propose: fn(Ledger) -> Proposal?) -> Text {
     steps.push(match proposal.action {
       :store(shard, _, _) => "{proposal.to} takes {shard}"
       :drop(shard) => "{proposal.to} drops {shard}"
-      :install(_) => "{proposal.to} installs"
+      :install(_, _) => "{proposal.to} installs"
+      :call_off => "{proposal.to} abandons its trial"
       :confirm(_) => "{proposal.to} confirms"
       :withdraw => "{proposal.to} withdraws"
       :convert(shard, _) => "{proposal.to} converts {shard}"

@@ -182,7 +182,7 @@ fn Simulation.deliver(edit self, id: MessageId) {
       if order.action is not :report { @quiet_from = max(@quiet_from, @now) }
 
       // Installing a release ends with a restart.
-      if order.to == coordinator_host and order.action is :install(_) { @coordinator.restart() }
+      if order.to == coordinator_host and order.action is :install(_, _) { @coordinator.restart() }
 
       was = copy @journal.oldest
       if order.action is :convert(_, _) { @journal.oldest = oldest_reachable(@cluster, @history) }
