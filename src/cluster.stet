@@ -180,6 +180,11 @@ pub fn Cluster.resend(edit self, to: NodeId) {
   )
 }
 
+// The coordinator learns the result from the node's next report.
+pub fn Cluster.end_trial(edit self, id: NodeId, has_passed: Bool) {
+  @nodes[id].end_trial(has_passed)
+}
+
 pub fn Cluster.lose(edit self, id: MessageId) { _ = @in_flight.swap_remove(id) }
 
 pub fn Cluster.duplicate(edit self, id: MessageId) { @post(@in_flight[id]) }

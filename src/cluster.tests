@@ -110,3 +110,61 @@ test "a rollback doesn't wait for an install that can't change its answer" {
   expect cluster.issue(1, :install(release_named(each("1.0", "2.1")), false))
   expect cluster.roll_back(release_named("2.0")) is :accepted
 }
+
+// Node 1 is on trial with the release, and the ledger has heard so.
+fn pair_trying(name: Str) -> Cluster {
+  var cluster = pair("2.0")
+  for id in 0..2 { cluster.complete(id, :confirm(2)) }
+  cluster.complete(1, :install(release_named(name), true))
+  cluster
+}
+
+test "shards, confirmations and conversions wait until a pass has been heard of" {
+  var cluster = pair_trying("2.1")
+  has_passed = each(true, false)
+  (to, action) = each((1, Action.store(0, 1, 0)), (1, :confirm(2)), (0, :convert(0, 2)))
+  cluster.end_trial(1, has_passed)
+  expect not cluster.ledger.permits(to, action)
+  cluster.complete(1, :report)
+  expect cluster.ledger.permits(to, action) == has_passed
+}
+
+test "a conversion and an install on trial never overlap" {
+  var cluster = pair("2.0")
+  for id in 0..2 { cluster.complete(id, :confirm(2)) }
+  install = Action.install(release_named("2.1"), true)
+  if each(true, false) {
+    expect cluster.issue(0, :convert(0, 2)) and not cluster.issue(1, install)
+  } else {
+    expect cluster.issue(1, install) and not cluster.issue(0, :convert(0, 2))
+  }
+}
+
+test "a node installs nothing else until the end of its trial has been heard of" {
+  var cluster = pair_trying("2.1")
+  install = Action.install(release_named("2.0"), false)
+  expect not cluster.ledger.permits(1, install)
+  cluster.complete(1, :call_off)
+  expect cluster.ledger.permits(1, install)
+}
+
+test "a rollback to a release that's on trial waits for the result" {
+  var cluster = pair_trying("2.1")
+  cluster.end_trial(1, true)
+  expect cluster.roll_back(release_named("2.1")) is :undecided
+  cluster.complete(1, :report)
+  expect cluster.roll_back(release_named("2.1")) is :accepted
+}
+
+test "a rollback also waits if a node may have installed its release on trial" {
+  var cluster = pair("2.1")
+  expect cluster.issue(1, :install(release_named("2.0"), true))
+  expect cluster.roll_back(release_named("2.0")) is :undecided
+}
+
+test "a rollback doesn't wait for another release's trial, and no trial starts after it" {
+  var cluster = pair_trying("2.1")
+  expect cluster.roll_back(release_named("2.0")) is :accepted
+  cluster.complete(1, :call_off)
+  expect not cluster.issue(1, :install(release_named("2.1"), true))
+}

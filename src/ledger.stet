@@ -1,7 +1,7 @@
 // What the coordinator keeps on its disk, and the rules about which orders it may give.
 //
-// A member has at most one order outstanding, so the last report of an idle member is still true.
-// Each rule relies on that, and on nothing about timing.
+// A member has at most one order outstanding, so the last report of an idle member is still true,
+// except that a trial may have ended since. Each rule relies on that, and on nothing about timing.
 import ./node { Action, Node, NodeId, Order, ShardId }
 import ./releases { Format, Release }
 
@@ -23,6 +23,14 @@ pub fn Member.may_change_promise(self) -> Bool { @pending is some(:confirm(_) | 
 pub fn Member.has_confirmed(self, format: Format) -> Bool {
   @seen.confirmed == format and not @may_change_promise()
 }
+
+// The release whose trial it may have begun, and whose result hasn't been heard.
+pub fn Member.on_trial_of(self) -> read Release? {
+  if @pending is some(:install(release, true)) { return release }
+  if @seen.trial is :running { @seen.release } else { none }
+}
+
+pub fn Member.is_cleared(self) -> Bool { @seen.trial is :cleared and @on_trial_of() is none }
 
 // Whether it runs this release or a later one, or none if that hangs on an install that may or may
 // not have happened.
@@ -89,16 +97,23 @@ pub fn Ledger.permits(self, to: NodeId, action: Action) -> Bool {
   member = @members[to]
   if not member.is_idle() { return false }
   match action {
-    :report | :install(_, _) | :call_off => true
+    :report | :call_off => true
+
+    // An install would wipe out a result that hasn't been heard.
+    :install(_, on_trial) => member.seen.trial is not :running
+      and (not on_trial or (@rollback_to is none and not @is_converting()))
     :store(shard, format, source) => source != to
       and @shards[shard] == Placement { home: source, format }
+      and member.is_cleared()
       and member.seen.release.reads.has(format)
       and not @is_converting()
     :drop(shard) => @shards[shard].home != to
-    :confirm(_) | :withdraw => not @is_converting()
+    :confirm(_) => member.is_cleared() and not @is_converting()
+    :withdraw => not @is_converting()
     :convert(shard, format) => @shards[shard].home == to
       and @shards[shard].format < format
       and @is_confirmed(format)
+      and @members.all(other => other.is_cleared())
       and not @is_moving()
       and @rollback_to is none
   }
@@ -157,7 +172,8 @@ pub fn Ledger.settle(edit self, from: NodeId, report: Node) -> Bool {
 pub type Verdict = accepted | strands(List<ShardId>) | too_new | undecided
 
 // A shard's format isn't known while it's being converted, nor a node's release while it installs.
-// If the verdict depends on either, there's none until that's over.
+// If the verdict depends on either, there's none until that's over. Nor is there while the release
+// is on trial.
 pub fn Ledger.roll_back(edit self, release: Release) -> Verdict {
   if @members.all(member => member.has_reached(release) == false) { return :too_new }
   if not @members.any(member => member.has_reached(release) == true) { return :undecided }
@@ -173,6 +189,7 @@ pub fn Ledger.roll_back(edit self, release: Release) -> Verdict {
   }
 
   if not stranded.is_empty() { return :strands(stranded) }
+  if @members.any(member => member.on_trial_of() == release) { return :undecided }
   @rollback_to = release
   :accepted
 }
