@@ -1,6 +1,9 @@
 // A plain model that follows a run by reading its printed log, and checks each line against the
 // rules in NOTES.md. It shares none of the cluster's code.
 import ./releases { Release }
+import ./trials { Trials }
+
+pub type Standing = trusted | on_trial(since: Int) | barred
 
 pub data ModelNode {
   release: Release,
@@ -9,24 +12,29 @@ pub data ModelNode {
   confirmed: u32? = none,
   is_on: Bool = true,
   on_since: Int = 0,
+  standing: Standing = :trusted,
+  silent_since_install: Set<Text> = Set(),  // who has been silent since this node last installed
 }
 
 data ModelStop { release: Release, format: u32 }
 
 pub type Audit {
   history: List<Release>,
+  trials: Trials,
+  last_good: Release? = none,
   pub readonly nodes: Map<Text, ModelNode> = Map(),
   tick: Int = 0,
   stop: ModelStop? = none,
   announced: Set<u32> = Set(),      // the formats that the log has said may be written
   requests: Deque<Text> = Deque(),  // the rollbacks that have no answer yet
   rolling_back_to: Text? = none,
+  rolled_back_to: Set<Text> = Set(),
   silent: Set<Text> = Set(),
   holdups: Set<(Text, Text)> = Set(),
   due_line: Text? = none,  // what the next line has to say
 }
 
-pub fn Audit.new(history: [Release]) -> Audit { Audit { history } }
+pub fn Audit.new(history: [Release], trials: Trials) -> Audit { Audit { history, trials } }
 
 fn Audit.release(self, name: Str) -> Release {
   @history.first_where(release => release.name == name) else panic("{name} isn't a release")
@@ -47,6 +55,10 @@ pub fn Audit.add_node(edit self, line: Str) {
   }
 
   expect node.shards.all((_, format) => node.release.reads.has(format))
+  if @last_good is not some(oldest) or node.release.position < oldest.position {
+    @last_good = node.release
+  }
+
   @nodes[words[0]] = node
 }
 
@@ -54,6 +66,11 @@ pub fn Audit.read(edit self, line: Str) {
   columns = words_of(line)
   expect number_of(columns[0]) >= @tick
   @tick = number_of(columns[0])
+
+  // No trial's result is overdue.
+  for _, node in @nodes {
+    if node.is_on and node.standing is :on_trial(since) { expect @tick - since <= @trials.soak }
+  }
 
   was = @oldest_reachable()
   if @due_line.take() is some(due) {
@@ -93,8 +110,12 @@ fn Audit.is_newer_than_all(self, name: Str) -> Bool {
 fn Audit.current_stop(self) -> ModelStop { @stop else panic("no stop has been announced") }
 
 fn Audit.is_at(self, stop: ModelStop) -> Bool {
-  @nodes.all((_, node) => node.release == stop.release) and @is_all_in(stop.format)
+  @nodes.all((_, node) => node.release == stop.release)
+    and @is_all_in(stop.format)
+    and @is_all_trusted()
 }
+
+fn Audit.is_all_trusted(self) -> Bool { @nodes.all((_, node) => node.standing is :trusted) }
 
 fn Audit.is_all_in(self, format: u32) -> Bool {
   @nodes.all((_, node) => node.shards.all((_, held) => held == format))
@@ -123,6 +144,7 @@ fn Audit.follow_fault(edit self, words: [Text]) {
       expect not @nodes[name].is_on
       @nodes[name].is_on = true
       @nodes[name].on_since = @tick
+      if @nodes[name].standing is :on_trial(_) { @nodes[name].standing = :on_trial(@tick) }
     }
     else => panic("unexpected: {words}")
   }
@@ -136,7 +158,7 @@ fn Audit.follow_node(edit self, name: Str, words: [Text]) {
   match words {
     ["takes", shard, "from", source, "in", "format", word] => {
       format = u32(number_of(word))
-      expect @nodes[name].release.reads.has(format)
+      expect @nodes[name].release.reads.has(format) and @nodes[name].standing is :trusted
 
       // The source may have dropped its copy while this one was on the way.
       expect @nodes[source].shards.get(shard) == format
@@ -153,11 +175,18 @@ fn Audit.follow_node(edit self, name: Str, words: [Text]) {
       expect @nodes[name].shards.is_empty() and uptime >= 6
       expect @rolling_back_to is not none or release == @current_stop().release.name
       @nodes[name].release = @release(release)
+      @follow_install(name, release)
       if name == "n1" { @silent.clear() }
     }
+    ["passes", "its", "trial", "of", release] => {
+      expect @nodes[name].release.name == release
+      expect @nodes[name].standing == :on_trial(@tick - @trials.soak)
+      @nodes[name].standing = :trusted
+    }
+    ["abandons", "any", "trial", ..] => expect @rolling_back_to is not none
     ["confirms", "support", "for", "format", word] => {
       format = u32(number_of(word))
-      expect @nodes[name].release.reads.has(format)
+      expect @nodes[name].release.reads.has(format) and @nodes[name].standing is :trusted
       @nodes[name].confirmed = format
     }
     ["withdraws", "its", "confirmation"] => @nodes[name].confirmed = none
@@ -165,6 +194,7 @@ fn Audit.follow_node(edit self, name: Str, words: [Text]) {
       format = u32(number_of(word))
       expect @nodes.all((_, node) => node.confirmed == format and node.release.reads.has(format))
       expect @rolling_back_to is none and @announced.has(format) and uptime >= 3
+      expect @is_all_trusted()
       expect @nodes[name].release.writes.has(format) and @nodes[name].shards[shard] < format
       @nodes[name].shards[shard] = format
     }
@@ -173,10 +203,33 @@ fn Audit.follow_node(edit self, name: Str, words: [Text]) {
   }
 }
 
+fn Audit.follow_install(edit self, name: Str, release: Str) {
+  // An install waits for every trial, unless the coordinator had lost touch with one of the two.
+  excused = @nodes[name].silent_since_install
+  for other, node in @nodes {
+    if node.standing is :on_trial(_) {
+      expect other != name and (excused.has(other) or excused.has(name))
+    }
+  }
+
+  needs_none = @trials.soak == 0 or @last_good?.name == release or @rolled_back_to.has(release)
+  @nodes[name].silent_since_install = @silent
+  @nodes[name].standing = if needs_none {
+    :trusted
+  } else if @rolling_back_to is none {
+    :on_trial(@tick)
+  } else {
+    :barred
+  }
+}
+
 fn Audit.follow_coordinator(edit self, words: [Text]) {
   expect @nodes["n1"].is_on
   match words {
-    ["coordinator", "gets", "no", "answer", "from", name, ..] => expect @silent.add(name)
+    ["coordinator", "gets", "no", "answer", "from", name, ..] => {
+      expect @silent.add(name)
+      for _, edit node in @nodes { node.silent_since_install.add(name) }
+    }
     ["coordinator", "hears", "from", name, "again"] => expect @silent.swap_remove(name)
     ["coordinator", "repeats" | "cancels", ..] => {}
     else => panic("unexpected: {words}")
@@ -191,6 +244,7 @@ fn Audit.follow_milestone(edit self, words: [Text]) {
       expect @rolling_back_to is none and @stranded_by(release).is_empty()
       if @stop is some(last) {
         expect @is_at(last) and last.release.position < release.position
+        @last_good = last.release
       }
 
       @stop = ModelStop { release, format: u32(number_of(word)) }
@@ -203,13 +257,20 @@ fn Audit.follow_milestone(edit self, words: [Text]) {
       stop = @current_stop()
       expect number_of(word) == stop.format and not @is_all_in(stop.format)
       expect @nodes.all((_, node) => node.confirmed == stop.format and node.release == stop.release)
-      expect @announced.add(stop.format)
+      expect @is_all_trusted() and @announced.add(stop.format)
     }
     ["a", "rollback", "to", release, "is", "requested"] => @requests.push_back(release)
     ["rolling", "back", "to", release, ..] => {
       expect @requests.pop_front() == release
       expect @stranded_by(@release(release)).is_empty() and not @is_newer_than_all(release)
       @rolling_back_to = release
+      @rolled_back_to.add(release)
+      for _, edit node in @nodes {
+        if node.standing is :on_trial(_) {
+          expect node.release.name != release
+          node.standing = :barred
+        }
+      }
     }
     ["rollback", "to", release, "refused:", "it", "would", "strand", _, ..] => {
       expect @requests.pop_front() == release and not @is_newer_than_all(release)
@@ -219,6 +280,7 @@ fn Audit.follow_milestone(edit self, words: [Text]) {
       expect @requests.pop_front() == release and @is_newer_than_all(release)
     ["done:", "every", "node", "runs", release] => {
       expect @requests.is_empty() and @nodes.all((_, node) => node.release.name == release)
+      expect @is_all_trusted()
       if @rolling_back_to is some(goal) {
         expect release == goal
       } else {

@@ -2,7 +2,7 @@
 import ./cluster { Cluster }
 import ./events { Journal, Tick }
 import ./ledger { Ledger }
-import ./node { NodeId }
+import ./node { Action, NodeId }
 import ./releases { Format, Release }
 import ./retries { Retries }
 import ./route { Stop }
@@ -12,6 +12,8 @@ type Phase = starting | rolling | confirming | converting | finishing | finished
 
 // All but `retries` is on disk, beside the ledger.
 pub type Coordinator {
+  has_trials: Bool,
+  last_good: Stop,  // the last one that was completed, or else where the oldest node started
   stops: List<Stop>,
   at: Size = 0,
   phase: Phase = :starting,
@@ -21,10 +23,10 @@ pub type Coordinator {
   reported_holdups: Set<(Format, NodeId)> = Set(),
 }
 
-pub fn Coordinator.new(stops: [Stop]) -> Coordinator {
+pub fn Coordinator.new(start: Stop, stops: [Stop], has_trials: Bool) -> Coordinator {
   require stops.size > 0
 
-  Coordinator { stops, retries: Retries() }
+  Coordinator { has_trials, last_good: start, stops, retries: Retries() }
 }
 
 pub fn Coordinator.is_finished(self) -> Bool {
@@ -40,6 +42,7 @@ pub fn Coordinator.restart(edit self) { @retries = Retries() }
 // Gives every order that can be given now.
 pub fn Coordinator.step(edit self, edit cluster: Cluster, now: Tick, edit journal: Journal) {
   @retries.chase(edit cluster, now, edit journal)
+  @watch_trials(edit cluster, now)
   while @rollback_requests.first() is some(release) {
     // No new work starts until the request has its answer.
     if not @answer_rollback(copy release, edit cluster, now, edit journal) { return }
@@ -52,6 +55,16 @@ pub fn Coordinator.step(edit self, edit cluster: Cluster, now: Tick, edit journa
     // The ledger turns an order down while its member is busy, and then it's proposed again later.
     if not cluster.issue(proposal.to, proposal.action) { return }
     @retries.note_sent(proposal.to, now)
+  }
+}
+
+// A node on trial always has an order to answer. That's how its result is heard, and how a node
+// that has gone silent is told from one that's only taking its time.
+fn Coordinator.watch_trials(edit self, edit cluster: Cluster, now: Tick) {
+  for id in 0..cluster.ledger.members.size {
+    if cluster.ledger.members[id].seen.trial is not :running { continue }
+    action: Action = if cluster.ledger.rollback_to is none { :report } else { :call_off }
+    if cluster.issue(id, action) { @retries.note_sent(id, now) }
   }
 }
 
@@ -101,6 +114,10 @@ fn Coordinator.report_holdups(edit self, ledger: Ledger, edit journal: Journal) 
 
 fn Coordinator.goal(self, ledger: Ledger) -> Release { ledger.rollback_to else @stops[@at].release }
 
+fn Coordinator.needs_trial(self, ledger: Ledger) -> Bool {
+  @has_trials and ledger.rollback_to is none and @stops[@at].release != @last_good.release
+}
+
 // Moves to the next phase, if the ledger shows that this one is complete.
 fn Coordinator.advance(edit self, ledger: Ledger, edit journal: Journal) -> Bool {
   stop = @stops[@at]
@@ -121,11 +138,14 @@ fn Coordinator.advance(edit self, ledger: Ledger, edit journal: Journal) -> Bool
       journal.add(:all_confirmed(stop.format))
       @phase = :converting
     }
-    :converting if schedule.all_converted(ledger, stop.format) => if @at + 1 < @stops.size {
-      @at += 1
-      @phase = :starting
-    } else {
-      @phase = :finishing
+    :converting if schedule.all_converted(ledger, stop.format) => {
+      @last_good = stop
+      if @at + 1 < @stops.size {
+        @at += 1
+        @phase = :starting
+      } else {
+        @phase = :finishing
+      }
     }
     :finishing if ledger.members.all(member => member.is_idle()) and @propose(ledger) is none => {
       journal.add(:finished(@goal(ledger)))
@@ -139,7 +159,7 @@ fn Coordinator.advance(edit self, ledger: Ledger, edit journal: Journal) -> Bool
 
 fn Coordinator.propose(self, ledger: Ledger) -> Proposal? {
   schedule.tidy(ledger) else match @phase {
-    :rolling => schedule.roll(ledger, @goal(ledger), @retries.silent)
+    :rolling => schedule.roll(ledger, @goal(ledger), @retries.silent, @needs_trial(ledger))
     :confirming | :converting => schedule.convert(ledger, @stops[@at].format)
     :finishing => schedule.balance(ledger)
     :starting | :finished => none

@@ -16,6 +16,7 @@ pub type Event =
   | rollback_strands(Release, List<ShardId>)
   | rollback_not_older(Release)
   | rollback_limit(was: Release, oldest: Release)
+  | trial_ended(NodeId, Release, has_passed: Bool)
   | obeyed(Order)
   | refused(Order)
   | ignored(Order)
@@ -82,6 +83,8 @@ pub fn Event.text(self) -> Text {
     } else {
       "== {oldest.name} can read all the data now"
     }
+    :trial_ended(id, release, has_passed) =>
+      "{node_name(id)} {if has_passed { "passes" } else { "fails" }} its trial of {release.name}"
     :obeyed(order) => {
       (verb, rest) = wording(order.action)
       "{node_name(order.to)} {verb}s {rest}"

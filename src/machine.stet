@@ -8,7 +8,12 @@ pub const coordinator_host = 0
 
 data Job { order: MessageId, action: Action, done_at: Tick }
 
-pub type Machine { id: NodeId, pub readonly is_on: Bool = true, job: Job? = none }
+pub type Machine {
+  id: NodeId,
+  pub readonly is_on: Bool = true,
+  pub readonly started_at: Tick = 0,
+  job: Job? = none,
+}
 
 pub fn Machine.new(id: NodeId) -> Machine { Machine { id } }
 
@@ -27,9 +32,13 @@ table ticks_needed(action: Action) -> Tick {
   else           => 0
 }
 
+// It starts when its power comes back, and again after each install.
+pub fn Machine.start(edit self, now: Tick) { @started_at = now }
+
 pub fn Machine.set_power(edit self, is_on: Bool, edit cluster: Cluster, edit journal: Journal) {
   if is_on == @is_on { return }
   @is_on = is_on
+  if is_on { @start(journal.tick) }
   job = @job.take()
   if job is some(lost) { cluster.lose(lost.order) }
   journal.add(if is_on { :power_back(@id) } else { :power_cut(@id, job?.action) })

@@ -236,3 +236,12 @@ test "a summary has the route and the milestones, and ends as the whole log does
     expect run_command("releases {args} --summary") == CommandResult { ..whole, stdout }
   })
 }
+
+test "a soak is any number of ticks from 0, which gives no trials" with scenarios {
+  with_tool(() => {
+    expect run_command("releases --soak 0") == run_command("releases")
+    expect run_command("releases --soak 1").stdout.contains("  n1 passes its trial of 3.1\n")
+    expect run_command("releases --soak -1").exit_code == 2
+    expect run_command("releases --soak 9223372036854775807 --rollback 1.0@99").exit_code == 0
+  })
+}

@@ -6,11 +6,13 @@ import ./node { NodeId }
 import ./power { Outage, PerThousand }
 import ./releases { Release }
 import ./simulation { Rollback, Scenario }
+import ./trials { Trials }
 
 // A node's shards need somewhere to go while it's upgraded. The upper ends only keep out counts
 // that no list could hold.
 type NodeCount = Int where 2 <= it <= 4_294_967_295
 type ShardCount = Int where 1 <= it <= 4_294_967_295
+type Soak = Int where it >= 0
 type Positive = Int where it >= 1
 
 // Simulates a cluster that upgrades itself through a list of releases.
@@ -27,7 +29,9 @@ pub data Options {
   power_cuts: PerThousand = 0,  // how often each node loses power, in a thousand ticks
   offline: List<Text>,  // turn a node off, as in n3@20-200, or n3@20 for good
   rollback: List<Text>,  // ask for a rollback, as in 1.0@50, or 1.0 for after the upgrade
-  patience: Positive = simulation.default_patience,  // stop after this long with no progress
+  soak: Soak = 0,  // how long a node is on trial after it installs a release, or 0 for no trials
+  // stop after the soak and this long with no progress
+  patience: Positive = simulation.default_patience,
   summary: Bool,  // print only the route and the lines that begin with ==
 }
 
@@ -41,6 +45,7 @@ pub Options is cli.Cli {
   power_cuts as "--power-cuts N",
   offline as "--offline NODE@TICKS",
   rollback as "--rollback RELEASE@TICK",
+  soak as "--soak TICKS",
   patience as "--patience TICKS"
 }
 
@@ -117,6 +122,7 @@ pub fn Options.scenario(self, history: [Release]) -> Scenario {
     power_cuts: @power_cuts,
     outages: @offline.map(text => parse_outage(text, @nodes)),
     rollbacks: @rollback.map(text => parse_rollback(text, history)),
+    trials: Trials { soak: @soak },
     patience: @patience,
   }
 }

@@ -23,7 +23,7 @@ pub fn Retries.cancel(
   edit journal: Journal,
 ) {
   order = cluster.ledger.outstanding(id) else return
-  if order.action is :report { return }
+  if order.action is :report | :call_off { return }
 
   journal.add(:canceled(order))
   cluster.cancel(id)
@@ -57,7 +57,13 @@ pub fn Retries.chase(edit self, edit cluster: Cluster, now: Tick, edit journal: 
       journal.add(:silent(id))
     }
 
-    cluster.resend(id)
+    if @silent.has(id) and order.action is :install(_, true) {
+      // The others go on without it, so a repeat could reach it in the middle of their trials.
+      @cancel(edit cluster, id, now, edit journal)
+    } else {
+      cluster.resend(id)
+    }
+
     @waits[id] = Wait { sent_at: now, tries: wait.tries + 1 }
   }
 }

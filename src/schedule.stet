@@ -7,8 +7,11 @@ import ./releases { Format, Release }
 
 pub data Proposal { to: NodeId, action: Action }
 
+// A node that's on trial doesn't count until it has passed.
 fn runs(member: Member, release: Release) -> Bool {
-  member.seen.release.position == release.position and member.pending is not some(:install(_, _))
+  member.seen.release.position == release.position
+    and member.seen.trial is :cleared
+    and member.pending is not some(:install(_, _))
 }
 
 pub fn all_run(ledger: Ledger, release: Release) -> Bool {
@@ -37,14 +40,20 @@ pub fn tidy(ledger: Ledger) -> Proposal? {
 }
 
 // Brings the nodes to a release one at a time, and works around those that are silent.
-pub fn roll(ledger: Ledger, release: Release, silent: Set<NodeId>) -> Proposal? {
+pub fn roll(
+  ledger: Ledger,
+  release: Release,
+  silent: Set<NodeId>,
+  on_trial: Bool = false,
+) -> Proposal? {
   answering = ids(ledger).filter(id => not silent.has(id))
+  if answering.any(id => ledger.members[id].on_trial_of() is not none) { return none }
 
-  // A node that has to step back goes last. Otherwise the emptiest goes first, so the one that's
-  // being drained stays at the front.
+  // A node whose trial ended without a pass goes first, and any other that has to step back goes
+  // last. Otherwise the emptiest goes first, so the one that's being drained stays at the front.
   queue = answering.filter(id => not runs(ledger.members[id], release)).sorted_by(id => {
     seen = ledger.members[id].seen
-    (seen.release.position > release.position, seen.shards.size)
+    (seen.trial is :cleared, seen.release.position > release.position, seen.shards.size)
   })
 
   for id in queue {
@@ -53,14 +62,15 @@ pub fn roll(ledger: Ledger, release: Release, silent: Set<NodeId>) -> Proposal? 
       is_bound = seen.confirmed is some(format) and not release.reads.has(format)
       return Proposal {
         to: id,
-        action: if is_bound { :withdraw } else { :install(release, false) },
+        action: if is_bound { :withdraw } else { :install(release, on_trial) },
       }
     }
 
     shard = try next_to_move(ledger, id)
     format = ledger.shards[shard].format
     peers = answering.filter(peer => {
-      peer != id and ledger.members[peer].seen.release.reads.has(format)
+      member = ledger.members[peer]
+      peer != id and member.is_cleared() and member.seen.release.reads.has(format)
     })
 
     // A shard on a peer that already runs the release won't have to move again.

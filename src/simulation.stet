@@ -9,6 +9,7 @@ import ./node { NodeId, Order }
 import ./power { Outage, PerThousand, Power }
 import ./releases { Release }
 import ./route { Stop }
+import ./trials { Trials }
 
 // The cluster never gives up, so the simulation stops after this many ticks with no progress.
 pub const default_patience = 10_000
@@ -26,6 +27,7 @@ pub data Scenario {
   power_cuts: PerThousand = 0,
   outages: List<Outage> = [],
   rollbacks: List<Rollback> = [],
+  trials: Trials = Trials {},
   patience: Tick = default_patience,
 }
 
@@ -52,6 +54,7 @@ pub type Simulation {
   network: Network,
   machines: List<Machine>,
   power: Power,
+  trials: Trials,
   rollbacks: List<Rollback>,  // those still to be requested, by tick and then those with none
   patience: Tick,
   quiet_from: Tick,  // the latest progress, or the last event that's scheduled if that's later
@@ -77,12 +80,13 @@ pub fn Simulation.new(scenario: Scenario) -> Simulation {
     journal: Journal { tick: 0, oldest: oldest_reachable(started, history) },
     cluster: started,
     history,
-    coordinator: Coordinator(stops),
+    coordinator: Coordinator(Stop { release: oldest, format }, stops, scenario.trials.soak > 0),
     stops,
     network: Network(scenario.faults, scenario.seed),
     machines: List.filled_by(running.size, id => Machine(id)),
     power: Power(scenario.outages, scenario.power_cuts, scenario.seed),
     rollbacks: scenario.rollbacks.sorted_by(rollback => (rollback.at is none, rollback.at else 0)),
+    trials: scenario.trials,
     patience: scenario.patience,
     quiet_from: scenario.last_scheduled_tick(),
   }
@@ -101,7 +105,7 @@ pub fn Simulation.ending(self) -> Ending? {
     return if @coordinator.has_refused { :finished_after_refusal } else { :finished }
   }
 
-  if @now - @quiet_from <= @patience { return none }
+  if i128(@now - @quiet_from) <= i128(@patience) + @trials.soak { return none }
 
   awaited = @awaited()
   if not awaited.is_empty() { return :stalled(awaited) }
@@ -132,6 +136,7 @@ pub fn Simulation.tick(edit self) -> List<Entry> {
   for id in 0..@machines.size {
     @machines[id].set_power(@power.is_supplied(id, @now), edit @cluster, edit @journal)
     if @machines[id].finish_job(@now) is some(order) { @deliver(order) }
+    @run_trial(id)
   }
 
   for id in @network.take_arrivals(@now) { @arrive(id) }
@@ -146,6 +151,18 @@ pub fn Simulation.tick(edit self) -> List<Entry> {
 
   @now += 1
   replace(edit @journal.entries, [])
+}
+
+// Ends a node's trial if its time has come. After an accepted rollback, no trial has a result.
+fn Simulation.run_trial(edit self, id: NodeId) {
+  disk = @cluster.disks()[id]
+  is_running = disk.trial is :running and @machines[id].is_on
+  if not is_running or @cluster.ledger.rollback_to is not none { return }
+
+  has_passed = @trials.result(@now - @machines[id].started_at) else return
+  @journal.add(:trial_ended(id, disk.release, has_passed))
+  @cluster.end_trial(id, has_passed)
+  @quiet_from = max(@quiet_from, @now)
 }
 
 fn Simulation.is_due(self, rollback: Rollback) -> Bool {
@@ -181,8 +198,14 @@ fn Simulation.deliver(edit self, id: MessageId) {
     :obeyed(order) => {
       if order.action is not :report { @quiet_from = max(@quiet_from, @now) }
 
+      // A node on trial reports every few ticks, which would swamp the log.
+      if order.action is :report and @cluster.disks()[order.to].trial is :running { return }
+
       // Installing a release ends with a restart.
-      if order.to == coordinator_host and order.action is :install(_, _) { @coordinator.restart() }
+      if order.action is :install(_, _) {
+        @machines[order.to].start(@now)
+        if order.to == coordinator_host { @coordinator.restart() }
+      }
 
       was = copy @journal.oldest
       if order.action is :convert(_, _) { @journal.oldest = oldest_reachable(@cluster, @history) }

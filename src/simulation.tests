@@ -6,7 +6,7 @@ import ./network { Percent }
 
 // Runs to the end while an audit checks every line, and returns the lines without their columns.
 fn Simulation.run_audited(edit self, scenario: Scenario) -> List<Text> {
-  var audit = Audit(scenario.history), log = List<Text>()
+  var audit = Audit(scenario.history, scenario.trials), log = List<Text>()
   for id, node in @cluster.disks() { audit.add_node(events.describe_node(id, node)) }
   while @ending() is none {
     expect @now < 50_000
@@ -482,4 +482,94 @@ test "the data and the route start from the oldest node, wherever it is" (seed: 
       expect node.shards.is_empty() != node.release.reads.has(format)
     }
   }
+}
+
+fn soaked(soak: Tick, seed: u64 = 1) -> Scenario {
+  Scenario { ..example_scenario(seed), target: release_named("2.1"), trials: Trials { soak } }
+}
+
+// The lines that say who installs what, and how each trial ends.
+fn installs_and_trials(log: [Text]) -> Text {
+  log.filter(line => line.contains(" installs ") or line.contains(" its trial of ")).join(", ")
+}
+
+test "each node passes its trial before the next installs, and none is taken for silent" (
+  seed: u64,
+) {
+  // The patience alone wouldn't last through the longer trial.
+  scenario = Scenario { ..soaked(each(1, 300), seed), patience: 30 }
+  var world = Simulation(scenario)
+  log = world.run_audited(scenario)
+  expect installs_and_trials(log)
+    == ["n1", "n2", "n3"]
+      .map(name => "{name} installs 2.1, {name} passes its trial of 2.1")
+      .join(", ")
+  expect not log.any(line => line.starts_with("the coordinator"))
+  expect log.count(line => line.contains("reports")) <= 3
+  world.expect_end(scenario, scenario.target, 2)
+}
+
+test "a power cut restarts an unfinished trial, and a result survives one" {
+  pass = "n2 passes its trial of 2.1"
+  due = tick_of(soaked(50), pass)
+  (from, expected) = each((due - 49, due + 11), (due, due + 60), (due + 1, due))
+  scenario = Scenario { ..soaked(50), outages: [Outage { node: 1, from, until: from + 10 }] }
+  var world = Simulation(scenario)
+  expect world.run_audited(scenario).count(line => line == pass) == 1
+  expect tick_of(scenario, pass) == expected
+}
+
+test "the others go on when a node on trial goes silent, but the format waits for its result" {
+  from = tick_of(soaked(50), "n2 installs 2.1") + 20
+  scenario = Scenario { ..soaked(50), outages: [Outage { node: 1, from, until: 900 }] }
+  var world = Simulation(scenario)
+  expect installs_and_trials(world.run_audited(scenario)).ends_with(
+    "n2 installs 2.1, n3 installs 2.1, n3 passes its trial of 2.1, n2 passes its trial of 2.1"
+  )
+  world.expect_end(scenario, scenario.target, 2)
+}
+
+test "a node that missed its order to install waits for the trial that began without it" {
+  outages = [Outage { node: 1, from: 0, until: 100 }]
+  scenario = Scenario { ..soaked(200), shard_count: 1, outages }
+  var world = Simulation(scenario)
+  expect installs_and_trials(world.run_audited(scenario))
+    .starts_with("n3 installs 2.1, n3 passes its trial of 2.1, n2 installs 2.1")
+}
+
+test "the last good release needs no trial, and nor does a node that starts on the stop's" {
+  running = ["1.0", "2.1", "2.1"].map(name => release_named(name))
+  (target, expected) = each(
+    ("1.0", "n2 installs 1.0, n3 installs 1.0"),
+    ("2.1", "n1 installs 2.1, n1 passes its trial of 2.1"),
+  )
+
+  scenario = Scenario { ..soaked(50), running, target: release_named(target) }
+  var world = Simulation(scenario)
+  expect installs_and_trials(world.run_audited(scenario)) == expected
+}
+
+test "the soak is added to the patience" {
+  gone = Outage { node: 2, from: 0, until: none }
+  scenario = Scenario { ..soaked(50), outages: [gone], patience: 300 }
+  var world = Simulation(scenario)
+  _ = world.run_audited(scenario)
+  expect world.ending() == :stalled([2])
+  expect world.now - 1 == tick_of(scenario, "n2 passes its trial of 2.1") + 350
+}
+
+test "a rollback ends a trial, unless it's to the release on trial, and starts none" {
+  (names, expected) = each(
+    (["1.0"][..], "n1 installs 1.0"),
+    (["2.1"][..], "n1 passes its trial of 2.1, n2 installs 2.1, n3 installs 2.1"),
+    (["1.0", "2.1"][..], "n1 installs 2.1, n2 installs 2.1, n3 installs 2.1"),
+  )
+
+  // The trial has one tick to go.
+  at = tick_of(soaked(50), "n1 passes its trial of 2.1") - 1
+  rollbacks = names.map(name => Rollback { release: release_named(name), at })
+  scenario = Scenario { ..soaked(50), rollbacks }
+  var world = Simulation(scenario)
+  expect installs_and_trials(world.run_audited(scenario)) == "n1 installs 2.1, {expected}"
+  world.expect_end(scenario, rollbacks[rollbacks.size - 1].release, 1)
 }
