@@ -175,6 +175,7 @@ pub fn Cluster.cancel(edit self, to: NodeId) {
 
 pub fn Cluster.resend(edit self, to: NodeId) {
   order = @ledger.outstanding(to) else return
+  if order.action is :install(release, _) and @ledger.rejected.has(release) { return }
   @post(
     if order.action is :store(_, _, source) { :hand_over(source, order) } else { :order(order) }
   )
@@ -243,19 +244,23 @@ pub spec fn Cluster.has_same_formats(self, other: Cluster) -> Bool {
   }
 }
 
-// Of the releases in the list, this is the first that reads every shard.
+spec fn Cluster.can_reach(self, release: Release) -> Bool {
+  @strands_nothing(release) and not @ledger.rejected.has(release)
+}
+
+// Of the releases in the list, this is the first that reads every shard and isn't rejected.
 pub spec fn Cluster.is_oldest_reachable(self, history: [Release], release: Release) -> Bool {
   any at in 0..history.size {
     history[at] == release
-      and @strands_nothing(release)
-      and every older in 0..at { not @strands_nothing(history[older]) }
+      and @can_reach(release)
+      and every older in 0..at { not @can_reach(history[older]) }
   }
 }
 
-// Where in the list the first release is that reads every shard.
+// Where in the list the first release is that reads every shard and isn't rejected.
 pub fn Cluster.oldest_reachable(self, history: [Release]) -> Size? {
-  claim if result is some(at) { at < history.size and @strands_nothing(history[at]) }
-  claim every older in 0..(result else history.size) { not @strands_nothing(history[older]) }
+  claim if result is some(at) { at < history.size and @can_reach(history[at]) }
+  claim every older in 0..(result else history.size) { not @can_reach(history[older]) }
 
   var formats = List<Format>()
   for shard, placement in @ledger.shards {
@@ -272,7 +277,9 @@ pub fn Cluster.oldest_reachable(self, history: [Release]) -> Size? {
     formats.push_unique(@nodes[placement.home].shards[shard])
   }
 
-  history.find_where(release => formats.all(format => release.reads.has(format)))
+  history.find_where(release => {
+    formats.all(format => release.reads.has(format)) and not @ledger.rejected.has(release)
+  })
 }
 
 spec fn Cluster.runs_only_older(self, release: Release) -> Bool {

@@ -168,3 +168,48 @@ test "a rollback doesn't wait for another release's trial, and no trial starts a
   cluster.complete(1, :call_off)
   expect not cluster.issue(1, :install(release_named("2.1"), true))
 }
+
+// Node 1 has failed its trial of the release, and the ledger has heard so.
+fn Cluster.fail_trial(edit self, name: Str) {
+  @complete(1, :install(release_named(name), true))
+  @end_trial(1, false)
+  @complete(1, :report)
+}
+
+test "a failure rejects its release once, and then no install of it is ordered or repeated" {
+  var cluster = pair("1.0")
+  bad = release_named("2.1")
+  expect cluster.issue(0, :install(bad, true))
+  cluster.fail_trial("2.1")
+  cluster.complete(1, :report)
+  expect cluster.ledger.rejected == [bad]
+
+  sent = cluster.next_id
+  cluster.resend(0)
+  expect not cluster.issue(1, :install(bad, each(true, false))) and cluster.next_id == sent
+}
+
+test "a rollback to a rejected release is refused, unless an older rule refuses it first" {
+  var cluster = pair("1.0")
+  cluster.fail_trial("2.1")
+  expect cluster.roll_back(release_named("2.1")) is :rejected
+  cluster.fail_trial("3.0")
+  expect cluster.roll_back(release_named("3.0")) == :strands([0])
+  cluster.complete(1, :install(release_named("1.0"), false))
+  expect cluster.roll_back(release_named("2.1")) is :too_new
+}
+
+test "a failure that a rollback overtook is still heard of, before any rollback to its release" {
+  var cluster = pair_trying("2.1")
+  cluster.end_trial(1, false)
+  expect cluster.roll_back(release_named("2.0")) is :accepted
+  expect cluster.roll_back(release_named("2.1")) is :undecided
+  cluster.complete(1, :call_off)
+  expect cluster.roll_back(release_named("2.1")) is :rejected
+}
+
+test "the oldest release that a rollback can reach isn't a rejected one" {
+  var cluster = pair("2.0")
+  cluster.fail_trial("1.0")
+  expect cluster.oldest_reachable(helpers.example()) == 1
+}

@@ -88,6 +88,11 @@ fn Coordinator.answer_rollback(
       @has_refused = true
       return true
     }
+    :rejected => {
+      journal.add(:rollback_rejected(release))
+      @has_refused = true
+      return true
+    }
     :accepted => {
       journal.add(:rollback_accepted(release))
       @phase = :rolling

@@ -15,6 +15,7 @@ pub type Event =
   | rollback_accepted(Release)
   | rollback_strands(Release, List<ShardId>)
   | rollback_not_older(Release)
+  | rollback_rejected(Release)
   | rollback_limit(was: Release, oldest: Release)
   | trial_ended(NodeId, Release, has_passed: Bool)
   | obeyed(Order)
@@ -78,6 +79,7 @@ pub fn Event.text(self) -> Text {
       "== rollback to {release.name} refused: it would strand {shard_names(shards)}"
     :rollback_not_older(release) =>
       "== rollback to {release.name} refused: it's newer than what any node runs"
+    :rollback_rejected(release) => "== rollback to {release.name} refused: it failed its trial"
     :rollback_limit(was, oldest) => if oldest.position > was.position {
       "== point of no return: nothing before {oldest.name} can read all the data now"
     } else {

@@ -47,6 +47,7 @@ pub type Ledger {
   pub readonly members: List<Member>,
   pub readonly shards: List<Placement>,
   pub readonly rollback_to: Release? = none,
+  pub readonly rejected: List<Release> = [],  // in the order that their failures were heard of
 }
   claim every placement in @shards { placement.home < @members.size }
   claim every id, member in @members { agrees_with_homes(@shards, id, member.pending) }
@@ -100,7 +101,8 @@ pub fn Ledger.permits(self, to: NodeId, action: Action) -> Bool {
     :report | :call_off => true
 
     // An install would wipe out a result that hasn't been heard.
-    :install(_, on_trial) => member.seen.trial is not :running
+    :install(release, on_trial) => member.seen.trial is not :running
+      and not @rejected.has(release)
       and (not on_trial or (@rollback_to is none and not @is_converting()))
     :store(shard, format, source) => source != to
       and @shards[shard] == Placement { home: source, format }
@@ -165,11 +167,12 @@ pub fn Ledger.settle(edit self, from: NodeId, report: Node) -> Bool {
     :report | :drop(_) | :install(_, _) | :call_off | :confirm(_) | :withdraw => {}
   }
 
+  if report.trial is :failed { @rejected.push_unique(report.release) }
   @members[from] = Member { seen: report, issued: report.last_order }
   true
 }
 
-pub type Verdict = accepted | strands(List<ShardId>) | too_new | undecided
+pub type Verdict = accepted | strands(List<ShardId>) | too_new | rejected | undecided
 
 // A shard's format isn't known while it's being converted, nor a node's release while it installs.
 // If the verdict depends on either, there's none until that's over. Nor is there while the release
@@ -189,6 +192,7 @@ pub fn Ledger.roll_back(edit self, release: Release) -> Verdict {
   }
 
   if not stranded.is_empty() { return :strands(stranded) }
+  if @rejected.has(release) { return :rejected }
   if @members.any(member => member.on_trial_of() == release) { return :undecided }
   @rollback_to = release
   :accepted

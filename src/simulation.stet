@@ -194,6 +194,7 @@ fn Simulation.deliver(edit self, id: MessageId) {
     @journal.entries[at].oldest == @journal.oldest.name
   }
 
+  rejections = @cluster.ledger.rejected.size
   match @cluster.deliver(id) {
     :obeyed(order) => {
       if order.action is not :report { @quiet_from = max(@quiet_from, @now) }
@@ -216,6 +217,9 @@ fn Simulation.deliver(edit self, id: MessageId) {
     }
     :refused(order) => @journal.add(:refused(order))
     :stale(order) => @journal.add(:ignored(order))
-    :heard_from(_) | :nothing => {}
+    :heard_from(_) => if @cluster.ledger.rejected.size != rejections {
+      @journal.oldest = oldest_reachable(@cluster, @history)
+    }
+    :nothing => {}
   }
 }
