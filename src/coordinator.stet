@@ -12,6 +12,7 @@ type Phase = starting | rolling | confirming | converting | finishing | finished
 
 // All but `retries` is on disk, beside the ledger.
 pub type Coordinator {
+  history: List<Release>,
   has_trials: Bool,
   last_good: Stop,  // the last one that was completed, or else where the oldest node started
   stops: List<Stop>,
@@ -19,14 +20,21 @@ pub type Coordinator {
   phase: Phase = :starting,
   rollback_requests: Deque<Release> = Deque(),
   pub readonly has_refused: Bool = false,
+  pub readonly has_given_up: Bool = false,
+  handled_rejections: Size = 0,
   retries: Retries,
   reported_holdups: Set<(Format, NodeId)> = Set(),
 }
 
-pub fn Coordinator.new(start: Stop, stops: [Stop], has_trials: Bool) -> Coordinator {
+pub fn Coordinator.new(
+  history: [Release],
+  start: Stop,
+  stops: [Stop],
+  has_trials: Bool,
+) -> Coordinator {
   require stops.size > 0
 
-  Coordinator { has_trials, last_good: start, stops, retries: Retries() }
+  Coordinator { history, has_trials, last_good: start, stops, retries: Retries() }
 }
 
 pub fn Coordinator.is_finished(self) -> Bool {
@@ -41,6 +49,12 @@ pub fn Coordinator.restart(edit self) { @retries = Retries() }
 
 // Gives every order that can be given now.
 pub fn Coordinator.step(edit self, edit cluster: Cluster, now: Tick, edit journal: Journal) {
+  while cluster.ledger.rejected.get(@handled_rejections) is some(release) {
+    journal.add(:rejected(release))
+    @handled_rejections += 1
+    if cluster.ledger.rollback_to is none { @go_around(edit cluster, now, edit journal) }
+  }
+
   @retries.chase(edit cluster, now, edit journal)
   @watch_trials(edit cluster, now)
   while @rollback_requests.first() is some(release) {
@@ -56,6 +70,29 @@ pub fn Coordinator.step(edit self, edit cluster: Cluster, now: Tick, edit journa
     if not cluster.issue(proposal.to, proposal.action) { return }
     @retries.note_sent(proposal.to, now)
   }
+}
+
+// Nothing is converted until a stop's trials are passed, so the data is as the last good stop left
+// it.
+fn Coordinator.go_around(edit self, edit cluster: Cluster, now: Tick, edit journal: Journal) {
+  target = @stops[@stops.size - 1].release
+  stops = route.plan_from(@last_good, @history, target, cluster.ledger.rejected) else {
+    journal.add(:no_route_left)
+    @has_given_up = true
+    _ = @answer_rollback(@last_good.release, edit cluster, now, edit journal)
+    if cluster.ledger.rollback_to is none { panic("the last good release can be gone back to") }
+    return
+  }
+
+  journal.add(:new_route(stops))
+  @stops = stops
+  @at = 0
+  @phase = :starting
+  @cancel_orders(edit cluster, now, edit journal)
+}
+
+fn Coordinator.cancel_orders(edit self, edit cluster: Cluster, now: Tick, edit journal: Journal) {
+  for id in 0..cluster.ledger.members.size { @retries.cancel(edit cluster, id, now, edit journal) }
 }
 
 // A node on trial always has an order to answer. That's how its result is heard, and how a node
@@ -101,7 +138,7 @@ fn Coordinator.answer_rollback(
   }
 
   // The orders that are still out were meant for the upgrade.
-  for id in 0..cluster.ledger.members.size { @retries.cancel(edit cluster, id, now, edit journal) }
+  @cancel_orders(edit cluster, now, edit journal)
   verdict is :accepted
 }
 

@@ -10,6 +10,9 @@ pub type Event =
   | heading_for(Stop)
   | held_back(Format, NodeId)
   | all_confirmed(Format)
+  | rejected(Release)
+  | new_route(List<Stop>)
+  | no_route_left
   | finished(Release)
   | rollback_requested(Release)
   | rollback_accepted(Release)
@@ -72,6 +75,9 @@ pub fn Event.text(self) -> Text {
     :heading_for(stop) => "== next stop: {stop.release.name}, with format {stop.format}"
     :held_back(format, id) => "== format {format} is held back until {node_name(id)} confirms it"
     :all_confirmed(format) => "== every member has confirmed format {format}, so it may be written"
+    :rejected(release) => "== {release.name} is rejected"
+    :new_route(stops) => "== new route: {route.text(stops)}"
+    :no_route_left => "== no route is left"
     :finished(release) => "== done: every node runs {release.name}"
     :rollback_requested(release) => "== a rollback to {release.name} is requested"
     :rollback_accepted(release) => "== rolling back to {release.name}, which reads every shard"

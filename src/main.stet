@@ -5,6 +5,7 @@ import system
 import ./events { Entry }
 import ./options { BadInput, Options }
 import ./releases { Release }
+import ./route
 import ./simulation { Ending, Scenario, Simulation }
 
 fn read_releases(file: cli.FileOrDash) -> List<Release> {
@@ -25,6 +26,7 @@ fn exit_code(ending: Ending) -> u8 {
   match ending {
     :finished => 0
     :finished_after_refusal => report(3, "a rollback was refused")
+    :gave_up => report(4, "the cluster gave up on the upgrade, since no route is left")
     :stalled(awaited) => {
       names = awaited.map(id => events.node_name(id)).join(" ")
       report(1, "the simulation stopped while the cluster was still waiting for {names}")
@@ -40,7 +42,7 @@ fn print_entry(entry: Entry, is_summary: Bool) {
 
 fn run(scenario: Scenario, is_summary: Bool) -> u8 {
   var world = Simulation(scenario) catch e { return report(1, e.message()) }
-  Console.print("route: {world.stops.map(stop => stop.release.name).join(" -> ")}")
+  Console.print("route: {route.text(world.stops)}")
   if not is_summary {
     print_nodes(world)
     Console.print("\n{events.heading}")

@@ -245,3 +245,188 @@ test "a soak is any number of ticks from 0, which gives no trials" with scenario
     expect run_command("releases --soak 9223372036854775807 --rollback 1.0@99").exit_code == 0
   })
 }
+
+// Runs with --summary on the example list, or on the one that's given.
+fn summary(args: Str, list: Str = "") -> CommandResult {
+  run_command("{if list.is_empty() { "releases" } else { "-" }} --summary {args}", input: list)
+}
+
+const gave_up = "upgrader: the cluster gave up on the upgrade, since no route is left\n"
+
+test "the cluster goes around a release that fails its trial" with scenarios {
+  with_tool(() => {
+    ran = summary("--soak 50 --bad 3.1@40")
+    expect ran.exit_code == 0 and ran.stderr == ""
+    expect ran.stdout == """
+      route: 2.1 -> 3.1 -> 5.0
+      == next stop: 2.1, with format 2
+      == every member has confirmed format 2, so it may be written
+      == point of no return: nothing before 2.0 can read all the data now
+      == next stop: 3.1, with format 3
+      == 3.1 is rejected
+      == new route: 3.0 -> 5.0
+      == next stop: 3.0, with format 3
+      == every member has confirmed format 3, so it may be written
+      == point of no return: nothing before 3.0 can read all the data now
+      == next stop: 5.0, with format 4
+      == every member has confirmed format 4, so it may be written
+      == point of no return: nothing before 4.0 can read all the data now
+      == done: every node runs 5.0
+
+      """
+  })
+}
+
+test "a soak that's shorter than the fault misses it" with scenarios {
+  with_tool(() => {
+    ran = summary("--soak 20000 --bad 3.1@20001")
+    expect ran.exit_code == 0 and ran.stderr == ""
+    expect ran.stdout == """
+      route: 2.1 -> 3.1 -> 5.0
+      == next stop: 2.1, with format 2
+      == every member has confirmed format 2, so it may be written
+      == point of no return: nothing before 2.0 can read all the data now
+      == next stop: 3.1, with format 3
+      == every member has confirmed format 3, so it may be written
+      == point of no return: nothing before 3.0 can read all the data now
+      == next stop: 5.0, with format 4
+      == every member has confirmed format 4, so it may be written
+      == point of no return: nothing before 4.0 can read all the data now
+      == done: every node runs 5.0
+
+      """
+  })
+}
+
+test "the cluster gives up when the target is rejected" with scenarios {
+  with_tool(() => {
+    ran = summary("--soak 40 --bad 5.0@900 --bad n3=5.0@40")
+    expect ran.exit_code == 4 and ran.stderr == gave_up
+    expect ran.stdout == """
+      route: 2.1 -> 3.1 -> 5.0
+      == next stop: 2.1, with format 2
+      == every member has confirmed format 2, so it may be written
+      == point of no return: nothing before 2.0 can read all the data now
+      == next stop: 3.1, with format 3
+      == every member has confirmed format 3, so it may be written
+      == point of no return: nothing before 3.0 can read all the data now
+      == next stop: 5.0, with format 4
+      == 5.0 is rejected
+      == no route is left
+      == rolling back to 3.1, which reads every shard
+      == done: every node runs 3.1
+
+      """
+  })
+}
+
+test "giving up outranks a refused rollback" with scenarios {
+  with_tool(() => {
+    ran = summary("--nodes 2 --soak 30 --bad n2=2.1@5 --bad n1=2.0@30 --rollback 5.0")
+    expect ran.exit_code == 4 and ran.stderr == gave_up
+    expect ran.stdout == """
+      route: 2.1 -> 3.1 -> 5.0
+      == next stop: 2.1, with format 2
+      == 2.1 is rejected
+      == new route: 2.0 -> 3.1 -> 5.0
+      == next stop: 2.0, with format 2
+      == 2.0 is rejected
+      == no route is left
+      == rolling back to 1.0, which reads every shard
+      == done: every node runs 1.0
+      == a rollback to 5.0 is requested
+      == rollback to 5.0 refused: it's newer than what any node runs
+
+      """
+  })
+}
+
+test "rollbacks and their limit ignore a rejected release" with scenarios {
+  with_tool(() => {
+    list = """
+      a reads 1 writes 1
+      b reads 1 2 3 writes 3
+      c reads 1 2 writes 2
+      d reads 2 3 writes 3
+      e reads 3 writes 3
+      """
+
+    ran = summary("--soak 10 --bad b@1 --rollback b", list)
+    expect ran.exit_code == 3 and ran.stderr == "upgrader: a rollback was refused\n"
+    expect ran.stdout == """
+      route: b -> e
+      == next stop: b, with format 3
+      == b is rejected
+      == new route: c -> d -> e
+      == next stop: c, with format 2
+      == every member has confirmed format 2, so it may be written
+      == point of no return: nothing before c can read all the data now
+      == next stop: d, with format 3
+      == every member has confirmed format 3, so it may be written
+      == point of no return: nothing before d can read all the data now
+      == next stop: e, with format 3
+      == done: every node runs e
+      == a rollback to b is requested
+      == rollback to b refused: it failed its trial
+
+      """
+  })
+}
+
+test "a rollback ends a trial that would have failed" with scenarios {
+  with_tool(() => {
+    ran = summary("--soak 500 --bad 2.1@400 --rollback 1.0@200")
+    expect ran.exit_code == 0 and ran.stderr == ""
+    expect ran.stdout == """
+      route: 2.1 -> 3.1 -> 5.0
+      == next stop: 2.1, with format 2
+      == a rollback to 1.0 is requested
+      == rolling back to 1.0, which reads every shard
+      == done: every node runs 1.0
+
+      """
+  })
+}
+
+test "a node that comes back can still reject a release that the others passed" with scenarios {
+  with_tool(() => {
+    ran = summary("--to 3.0 --offline n3@0-2000 --soak 50 --bad n3=2.1@10")
+    expect ran.exit_code == 0 and ran.stderr == ""
+    expect ran.stdout == """
+      route: 2.1 -> 3.0
+      == next stop: 2.1, with format 2
+      == format 2 is held back until n3 confirms it
+      == 2.1 is rejected
+      == new route: 2.0 -> 3.0
+      == next stop: 2.0, with format 2
+      == every member has confirmed format 2, so it may be written
+      == point of no return: nothing before 2.0 can read all the data now
+      == next stop: 3.0, with format 3
+      == every member has confirmed format 3, so it may be written
+      == point of no return: nothing before 3.0 can read all the data now
+      == done: every node runs 3.0
+
+      """
+  })
+}
+
+test "a fault has to name a release, any node, and a tick from 1" with scenarios {
+  with_tool(() => {
+    (fault, message) = each(
+      ("3.5@10", "3.5 isn't in the release list"),
+      ("n2=3.5@10", "3.5 isn't in the release list"),
+      ("n4=3.1@10", "n4 isn't one of the nodes, which are n1 to n3"),
+      ("3.1", "--bad takes RELEASE@TICK or NODE=RELEASE@TICK, and not 3.1"),
+      ("n2=3.1@", "'' isn't a tick, which is a whole number below 2^63"),
+      ("3.1@0", "a trial's first tick is 1, so 3.1@0 can't happen"),
+    )
+
+    expect run_command("releases --soak {each(0, 50)} --bad {fault}") == bad_input(message)
+  })
+}
+
+test "with no soak, a fault changes nothing" with scenarios {
+  with_tool(() => {
+    expect run_command("releases --bad 3.1@1") == run_command("releases")
+  })
+}

@@ -6,7 +6,7 @@ import ./node { NodeId }
 import ./power { Outage, PerThousand }
 import ./releases { Release }
 import ./simulation { Rollback, Scenario }
-import ./trials { Trials }
+import ./trials { Defect, Trials }
 
 // A node's shards need somewhere to go while it's upgraded. The upper ends only keep out counts
 // that no list could hold.
@@ -31,6 +31,7 @@ pub data Options {
   rollback: List<Text>,  // ask for a rollback, as in 1.0@50, or 1.0 for after the upgrade
   soak: Soak = 0,  // how long a node is on trial after it installs a release, or 0 for no trials
   // stop after the soak and this long with no progress
+  bad: List<Text>,  // fail a release's trials at a tick, as in 3.1@40, or n2=3.1@40 for one node's
   patience: Positive = simulation.default_patience,
   summary: Bool,  // print only the route and the lines that begin with ==
 }
@@ -46,6 +47,7 @@ pub Options is cli.Cli {
   offline as "--offline NODE@TICKS",
   rollback as "--rollback RELEASE@TICK",
   soak as "--soak TICKS",
+  bad as "--bad RELEASE@TICK",
   patience as "--patience TICKS"
 }
 
@@ -97,6 +99,23 @@ fn parse_rollback(text: Str, history: [Release]) -> Rollback {
   Rollback { release: find_release(history, name), at }
 }
 
+fn parse_defect(text: Str, history: [Release], node_count: Size) -> Defect {
+  (subject, some(tick)) = text.cut('@')
+    else fail BadInput { message: "--bad takes RELEASE@TICK or NODE=RELEASE@TICK, and not {text}" }
+
+  at = parse_tick(tick)
+  if at == 0 {
+    fail BadInput { message: "a trial's first tick is 1, so {text} can't happen" }
+  }
+
+  if not subject.has('=') {
+    return Defect { node: none, release: find_release(history, subject), at }
+  }
+
+  (id, release) = parse_exception(subject, history, node_count)
+  Defect { node: id, release, at }
+}
+
 pub fn Options.scenario(self, history: [Release]) -> Scenario {
   from = if @from is some(name) { find_release(history, name) } else { history[0] }
   target = if @to is some(name) { find_release(history, name) } else { history[history.size - 1] }
@@ -122,7 +141,7 @@ pub fn Options.scenario(self, history: [Release]) -> Scenario {
     power_cuts: @power_cuts,
     outages: @offline.map(text => parse_outage(text, @nodes)),
     rollbacks: @rollback.map(text => parse_rollback(text, history)),
-    trials: Trials { soak: @soak },
+    trials: Trials { soak: @soak, defects: @bad.map(text => parse_defect(text, history, @nodes)) },
     patience: @patience,
   }
 }

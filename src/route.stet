@@ -88,6 +88,23 @@ pub fn plan(format: Format, between: [Release], target: Release) -> List<Stop>? 
   onward.swap_remove(format)
 }
 
+// Plans from a release and the data's format, by way of the later releases that aren't rejected.
+pub fn plan_from(
+  start: Stop,
+  history: [Release],
+  target: Release,
+  rejected: [Release],
+) -> List<Stop>? {
+  if rejected.has(target) { return none }
+  between = history.filter(release => {
+    start.release.position < release.position < target.position and not rejected.has(release)
+  })
+
+  plan(start.format, between, target)
+}
+
+pub fn text(stops: [Stop]) -> Text { stops.map(stop => stop.release.name).join(" -> ") }
+
 // The route converts the data at the release, and goes on by one of the routes in `onward`.
 spec fn goes_through(
   route: [Stop],

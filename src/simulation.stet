@@ -46,7 +46,7 @@ pub fn NoRoute.message(self) -> Text {
 
 pub type Simulation {
   pub readonly cluster: Cluster,
-  pub readonly stops: List<Stop>,
+  pub readonly stops: List<Stop>,  // the route that it sets out on
   pub readonly now: Tick = 0,
   history: List<Release>,
   journal: Journal,
@@ -68,8 +68,8 @@ pub fn Simulation.new(scenario: Scenario) -> Simulation {
   Scenario { history, running, target, .. } = scenario
   oldest = running.min_by(release => release.position) else panic("a cluster has nodes")
   format = oldest.newest_format()
-  between = history.filter(release => oldest.position < release.position < target.position)
-  stops = route.plan(format, between, target) else fail NoRoute { from: oldest, target }
+  start = Stop { release: oldest, format }
+  stops = route.plan_from(start, history, target, []) else fail NoRoute { from: oldest, target }
   readers = List.filled_by(running.size, id => id).filter(id => running[id].reads.has(format))
   shards = List.filled_by(scenario.shard_count, shard => {
     Placement { home: readers[shard % readers.size], format }
@@ -80,7 +80,7 @@ pub fn Simulation.new(scenario: Scenario) -> Simulation {
     journal: Journal { tick: 0, oldest: oldest_reachable(started, history) },
     cluster: started,
     history,
-    coordinator: Coordinator(Stop { release: oldest, format }, stops, scenario.trials.soak > 0),
+    coordinator: Coordinator(history, start, stops, scenario.trials.soak > 0),
     stops,
     network: Network(scenario.faults, scenario.seed),
     machines: List.filled_by(running.size, id => Machine(id)),
@@ -98,10 +98,11 @@ fn oldest_reachable(running: Cluster, history: [Release]) -> Release {
   history[running.oldest_reachable(history) else panic("the nodes' release reads all their data")]
 }
 
-pub type Ending = finished | finished_after_refusal | stalled(awaited: List<NodeId>)
+pub type Ending = finished | finished_after_refusal | gave_up | stalled(awaited: List<NodeId>)
 
 pub fn Simulation.ending(self) -> Ending? {
   if @coordinator.is_finished() and @rollbacks.is_empty() {
+    if @coordinator.has_given_up { return :gave_up }
     return if @coordinator.has_refused { :finished_after_refusal } else { :finished }
   }
 
@@ -159,7 +160,7 @@ fn Simulation.run_trial(edit self, id: NodeId) {
   is_running = disk.trial is :running and @machines[id].is_on
   if not is_running or @cluster.ledger.rollback_to is not none { return }
 
-  has_passed = @trials.result(@now - @machines[id].started_at) else return
+  has_passed = @trials.result(id, disk.release, @now - @machines[id].started_at) else return
   @journal.add(:trial_ended(id, disk.release, has_passed))
   @cluster.end_trial(id, has_passed)
   @quiet_from = max(@quiet_from, @now)
