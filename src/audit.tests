@@ -1,5 +1,6 @@
 // A plain model that follows a run by reading its printed log, and checks each line against the
 // rules in NOTES.md. It shares none of the cluster's code.
+import ./helpers
 import ./releases { Release }
 import ./trials { Trials }
 
@@ -13,6 +14,7 @@ pub data ModelNode {
   is_on: Bool = true,
   on_since: Int = 0,
   standing: Standing = :trusted,
+  canceled_install: Text? = none,  // it may still arrive, until the node obeys a later order
   silent_since_install: Set<Text> = Set(),  // who has been silent since this node last installed
 }
 
@@ -20,8 +22,13 @@ data ModelStop { release: Release, format: u32 }
 
 pub type Audit {
   history: List<Release>,
+  target: Release,
   trials: Trials,
   last_good: Release? = none,
+  failed: Set<Text> = Set(),
+  rejected: Set<Text> = Set(),
+  needs_route: Bool = false,
+  new_route: List<ModelStop>? = none,  // what's left of it
   pub readonly nodes: Map<Text, ModelNode> = Map(),
   tick: Int = 0,
   stop: ModelStop? = none,
@@ -34,7 +41,9 @@ pub type Audit {
   due_line: Text? = none,  // what the next line has to say
 }
 
-pub fn Audit.new(history: [Release], trials: Trials) -> Audit { Audit { history, trials } }
+pub fn Audit.new(history: [Release], target: Release, trials: Trials) -> Audit {
+  Audit { history, target, trials }
+}
 
 fn Audit.release(self, name: Str) -> Release {
   @history.first_where(release => release.name == name) else panic("{name} isn't a release")
@@ -68,9 +77,13 @@ pub fn Audit.read(edit self, line: Str) {
   @tick = number_of(columns[0])
 
   // No trial's result is overdue.
-  for _, node in @nodes {
-    if node.is_on and node.standing is :on_trial(since) { expect @tick - since <= @trials.soak }
+  for name, node in @nodes {
+    if node.is_on and node.standing is :on_trial(since) {
+      expect @tick - since <= (@failing_tick(name) else @trials.soak)
+    }
   }
+
+  if @needs_route { expect columns[3] is "new" | "no" }
 
   was = @oldest_reachable()
   if @due_line.take() is some(due) {
@@ -88,8 +101,34 @@ pub fn Audit.read(edit self, line: Str) {
   }
 }
 
+// The tick at which the node fails a trial of the release that it runs, if that's within the soak.
+fn Audit.failing_tick(self, name: Str) -> Int? {
+  @trials.defects
+    .filter(defect => defect.release.name == @nodes[name].release.name)
+    .filter(defect => defect.node is not some(id) or "n{id + 1}" == name)
+    .map(defect => defect.at)
+    .filter(at => at <= @trials.soak)
+    .min()
+}
+
+// The best of all the routes from the last good release that leave out the rejected ones.
+fn Audit.best_route(self) -> List<ModelStop>? {
+  if @rejected.has(@target.name) { return none }
+  from = @last_good else panic("a cluster has nodes")
+  format = @nodes.values().flat_map(node => node.shards.values())[0]
+  expect @is_all_in(format)
+
+  between = @history[from.position + 1..@target.position].filter(one => not @rejected.has(one.name))
+  routes = helpers.all_routes(format, between, @target)
+  best = try routes.min_by(stops => {
+    (stops.size, stops.map(stop => (-stop.release.position, stop.format)))
+  })
+
+  best.map(stop => ModelStop { release: stop.release, format: stop.format })
+}
+
 fn Audit.oldest_reachable(self) -> Release {
-  @history.first_where(release => @stranded_by(release).is_empty())
+  @history.first_where(one => @stranded_by(one).is_empty() and not @rejected.has(one.name))
     else panic("no release reads all the data")
 }
 
@@ -134,6 +173,8 @@ fn Audit.follow(edit self, words: [Text]) {
 
 fn Audit.follow_fault(edit self, words: [Text]) {
   match words {
+    ["the", "network", "loses", "the", "order", "for", _, "to", "install", release] =>
+      expect not @rejected.has(release)
     ["the", "network", "loses", ..] => {}
     [name, "loses", "power", ..] => {
       expect @nodes[name].is_on
@@ -173,15 +214,23 @@ fn Audit.follow_node(edit self, name: Str, words: [Text]) {
     }
     ["installs", release] => {
       expect @nodes[name].shards.is_empty() and uptime >= 6
-      expect @rolling_back_to is not none or release == @current_stop().release.name
+      was_canceled = @nodes[name].canceled_install.take() == release
+      expect was_canceled or not @rejected.has(release)
+      expect was_canceled or release == (@rolling_back_to else @current_stop().release.name)
       @nodes[name].release = @release(release)
       @follow_install(name, release)
       if name == "n1" { @silent.clear() }
     }
     ["passes", "its", "trial", "of", release] => {
-      expect @nodes[name].release.name == release
+      expect @nodes[name].release.name == release and @failing_tick(name) is none
       expect @nodes[name].standing == :on_trial(@tick - @trials.soak)
       @nodes[name].standing = :trusted
+    }
+    ["fails", "its", "trial", "of", release] => {
+      at = @failing_tick(name) else panic("{name} has no reason to fail")
+      expect @nodes[name].release.name == release and @nodes[name].standing == :on_trial(@tick - at)
+      @nodes[name].standing = :barred
+      @failed.add(release)
     }
     ["abandons", "any", "trial", ..] => expect @rolling_back_to is not none
     ["confirms", "support", "for", "format", word] => {
@@ -198,16 +247,21 @@ fn Audit.follow_node(edit self, name: Str, words: [Text]) {
       expect @nodes[name].release.writes.has(format) and @nodes[name].shards[shard] < format
       @nodes[name].shards[shard] = format
     }
-    ["reports", "its", "state"] | ["ignores", "an", "old", "order", ..] => {}
+    ["reports", "its", "state"] => @nodes[name].canceled_install = none
+    ["ignores", "an", "old", "order", ..] => {}
     else => panic("unexpected from {name}: {words}")
   }
 }
 
 fn Audit.follow_install(edit self, name: Str, release: Str) {
-  // An install waits for every trial, unless the coordinator had lost touch with one of the two.
+  // An install waits for every trial, and for a failed node's install, unless the coordinator had
+  // lost touch with one of the two nodes.
   excused = @nodes[name].silent_since_install
   for other, node in @nodes {
-    if node.standing is :on_trial(_) {
+    goes_first = node.standing is :on_trial(_)
+      or (node.standing is :barred and @nodes[name].standing is :trusted)
+
+    if goes_first {
       expect other != name and (excused.has(other) or excused.has(name))
     }
   }
@@ -231,6 +285,10 @@ fn Audit.follow_coordinator(edit self, words: [Text]) {
       for _, edit node in @nodes { node.silent_since_install.add(name) }
     }
     ["coordinator", "hears", "from", name, "again"] => expect @silent.swap_remove(name)
+    ["coordinator", "repeats", "the", "order", "for", _, "to", "install", release] =>
+      expect not @rejected.has(release)
+    ["coordinator", "cancels", "the", "order", "for", name, "to", "install", release] =>
+      @nodes[name].canceled_install = release
     ["coordinator", "repeats" | "cancels", ..] => {}
     else => panic("unexpected: {words}")
   }
@@ -242,12 +300,27 @@ fn Audit.follow_milestone(edit self, words: [Text]) {
     ["next", "stop:", name, "with", "format", word] => {
       release = @release(name)
       expect @rolling_back_to is none and @stranded_by(release).is_empty()
-      if @stop is some(last) {
+      if @stop is some(last) and not @rejected.has(last.release.name) {
         expect @is_at(last) and last.release.position < release.position
         @last_good = last.release
       }
 
       @stop = ModelStop { release, format: u32(number_of(word)) }
+      if edit @new_route is some(stops) { expect @stop == stops.remove(0) }
+    }
+    [release, "is", "rejected"] => {
+      expect @failed.has(release) and @rejected.add(release)
+      @needs_route = @rolling_back_to is none
+    }
+    ["new", "route:", ..] => {
+      stops = @best_route() else panic("there's no route")
+      expect replace(edit @needs_route, false)
+      expect words[2..].join(" ") == stops.map(stop => stop.release.name).join(" -> ")
+      @new_route = stops
+    }
+    ["no", "route", "is", "left"] => {
+      expect replace(edit @needs_route, false) and @best_route() is none
+      @requests.push_front(@last_good?.name else panic("a cluster has nodes"))
     }
     ["format", word, "is", "held", "back", "until", name, "confirms", "it"] => {
       expect number_of(word) == @current_stop().format and not @is_all_in(@current_stop().format)
@@ -261,7 +334,7 @@ fn Audit.follow_milestone(edit self, words: [Text]) {
     }
     ["a", "rollback", "to", release, "is", "requested"] => @requests.push_back(release)
     ["rolling", "back", "to", release, ..] => {
-      expect @requests.pop_front() == release
+      expect @requests.pop_front() == release and not @rejected.has(release)
       expect @stranded_by(@release(release)).is_empty() and not @is_newer_than_all(release)
       @rolling_back_to = release
       @rolled_back_to.add(release)
@@ -278,13 +351,17 @@ fn Audit.follow_milestone(edit self, words: [Text]) {
     }
     ["rollback", "to", release, "refused:", "it's", "newer", ..] =>
       expect @requests.pop_front() == release and @is_newer_than_all(release)
+    ["rollback", "to", release, "refused:", "it", "failed", "its", "trial"] => {
+      expect @requests.pop_front() == release and @rejected.has(release)
+      expect @stranded_by(@release(release)).is_empty() and not @is_newer_than_all(release)
+    }
     ["done:", "every", "node", "runs", release] => {
       expect @requests.is_empty() and @nodes.all((_, node) => node.release.name == release)
-      expect @is_all_trusted()
+      expect @is_all_trusted() and @rejected == @failed and not @rejected.has(release)
       if @rolling_back_to is some(goal) {
         expect release == goal
       } else {
-        expect @is_at(@current_stop())
+        expect @is_at(@current_stop()) and release == @target.name
       }
     }
     else => panic("unexpected: {words}")

@@ -3,10 +3,11 @@ import ./audit { Audit }
 import ./events { Event }
 import ./helpers { Drawn, example, release_named }
 import ./network { Percent }
+import ./trials { Defect }
 
 // Runs to the end while an audit checks every line, and returns the lines without their columns.
 fn Simulation.run_audited(edit self, scenario: Scenario) -> List<Text> {
-  var audit = Audit(scenario.history, scenario.trials), log = List<Text>()
+  var audit = Audit(scenario.history, scenario.target, scenario.trials), log = List<Text>()
   for id, node in @cluster.disks() { audit.add_node(events.describe_node(id, node)) }
   while @ending() is none {
     expect @now < 50_000
@@ -413,8 +414,12 @@ fn expect_last_rollback_wins(scenario: Scenario) {
   log = world.run_audited(scenario)
   accepted = log.filter(line => line.starts_with("== rolling back"))
   refusals = log.count(line => line.contains("refused"))
-  expect accepted.size + refusals == scenario.rollbacks.size
-  expect world.ending() == if refusals > 0 { Ending.finished_after_refusal } else { :finished }
+  if log.has("== no route is left") {
+    expect accepted.size + refusals == scenario.rollbacks.size + 1 and world.ending() == :gave_up
+  } else {
+    expect accepted.size + refusals == scenario.rollbacks.size
+    expect world.ending() == if refusals > 0 { Ending.finished_after_refusal } else { :finished }
+  }
 
   goal = world.cluster.disks()[0].release
   expect world.cluster.disks().all(node => node.release == goal)
@@ -572,4 +577,107 @@ test "a rollback ends a trial, unless it's to the release on trial, and starts n
   var world = Simulation(scenario)
   expect installs_and_trials(world.run_audited(scenario)) == "n1 installs 2.1, {expected}"
   world.expect_end(scenario, rollbacks[rollbacks.size - 1].release, 1)
+}
+
+// Release 2.1 is bad on the node, and the way around it is 2.0.
+fn with_bad_release(node: NodeId?) -> Scenario {
+  defects = [30, 10, 20].map(at => Defect { node, release: release_named("2.1"), at })
+  Scenario { ..soaked(20), target: release_named("3.0"), trials: Trials { soak: 20, defects } }
+}
+
+test "a trial fails at the earliest tick that applies, and the failed node installs first" {
+  scenario = with_bad_release(1)
+  var world = Simulation(scenario)
+  expect installs_and_trials(world.run_audited(scenario)).starts_with(
+    "n1 installs 2.1, n1 passes its trial of 2.1, n2 installs 2.1, n2 fails its trial of 2.1, "
+      + "n2 installs 2.0, n2 passes its trial of 2.0, n3 installs 2.0"
+  )
+  expect tick_of(scenario, "n2 fails its trial of 2.1") == tick_of(scenario, "n2 installs 2.1") + 10
+  world.expect_end(scenario, scenario.target, 3)
+}
+
+test "a bad release is gone around after a power cut on any node at any tick" {
+  set_time_limit(120s)
+  (node, length) = (each(0..3), each(5, 120))
+  for from in 0..110 {
+    outages = [Outage { node, from, until: from + length }]
+    scenario = Scenario { ..with_bad_release(1), shard_count: 2, outages }
+    var world = Simulation(scenario)
+    expect world.run_audited(scenario).has("== new route: 2.0 -> 3.0")
+    world.expect_end(scenario, scenario.target, 3)
+  }
+}
+
+test "a release that two nodes fail is rejected once" {
+  // n2 goes silent during its trial, so n3 has one too.
+  small = Scenario { ..with_bad_release(none), shard_count: 1 }
+  from = tick_of(small, "n2 installs 2.1") + 1
+  scenario = Scenario { ..small, outages: [Outage { node: 1, from, until: 300 }] }
+  var world = Simulation(scenario)
+  expect world.run_audited(scenario)
+      .filter(line => line.contains("fails") or line.contains("reject"))
+    == ["n3 fails its trial of 2.1", "== 2.1 is rejected", "n2 fails its trial of 2.1"]
+  world.expect_end(scenario, scenario.target, 3)
+}
+
+test "a rollback to the release on trial is answered once the trial has failed" {
+  at = tick_of(with_bad_release(none), "n1 installs 2.1")
+  rollbacks = [Rollback { release: release_named("2.1"), at }]
+  scenario = Scenario { ..with_bad_release(none), rollbacks }
+  var world = Simulation(scenario)
+  expect world.run_audited(scenario).filter(line => line.starts_with("=="))[1..6] == [
+    "== a rollback to 2.1 is requested",
+    "== 2.1 is rejected",
+    "== new route: 2.0 -> 3.0",
+    "== rollback to 2.1 refused: it failed its trial",
+    "== next stop: 2.0, with format 2",
+  ]
+
+  world.expect_end(scenario, scenario.target, 3, :finished_after_refusal)
+}
+
+test "rollbacks at any tick around a failure end on a release that isn't rejected" {
+  set_time_limit(120s)
+  names = each(["1.0"][..], ["2.1"][..], ["1.0", "2.1"][..])
+  for at in 0..110 {
+    rollbacks = names.map(name => Rollback { release: release_named(name), at })
+    expect_last_rollback_wins(Scenario { ..with_bad_release(1), shard_count: 2, rollbacks })
+  }
+}
+
+type Soak = Int where 1 <= it <= 80
+type Defects = List<(u8?, u8, Soak)> where 1 <= it.size <= 4
+
+// The first defect is in one of the route's releases, so that most runs meet it.
+fn Scenario.with_trials(self, soak: Soak, drawn: Defects) -> Scenario {
+  var defects = drawn.map(((node, position, at)) => Defect {
+    node: node.map(id => Int(id) % @running.size),
+    release: @history[Int(position) % @history.size],
+    at,
+  })
+
+  stops = Simulation(self).stops catch _ { return self }
+  defects[0].release = stops[Int(drawn[0].1) % stops.size].release
+  defects[0].at = 1 + defects[0].at % soak
+  Scenario { ..self, trials: Trials { soak, defects } }
+}
+
+test "whatever fails, a cluster with bad releases reaches its target or goes back to a good one" (
+  setup: Setup,
+  is_long: Bool,
+  soak: Soak,
+  defects: Defects,
+) {
+  scenario = if is_long { setup.long_scenario() } else { setup.scenario() }
+  expect_last_rollback_wins(scenario.with_trials(soak, defects))
+}
+
+test "whatever fails, rollbacks among trials are answered and carried out" (
+  setup: Setup,
+  soak: Soak,
+  defects: Defects,
+  requests: Requests,
+) {
+  scenario = setup.long_scenario().with_trials(soak, defects)
+  expect_last_rollback_wins(scenario.with_requests(requests, 6))
 }
