@@ -35,13 +35,15 @@ pub type Cluster {
   }
 
   // A shard appears in a format only as a copy of one that a node had already, or else while every
-  // member has confirmed that format, and runs a release that reads it.
+  // member has confirmed that format, runs a release that reads it, and has passed any trial of it.
   claim every method {
     every at: NodeId, shard: ShardId, format: Format {
       if holds(@nodes, at, shard, format) {
         (any source: NodeId { holds(old @nodes, source, shard, format) })
           or every member in old @nodes {
-            member.confirmed == format and member.release.reads.has(format)
+            member.confirmed == format
+              and member.release.reads.has(format)
+              and member.trial is :cleared
           }
       }
     }
@@ -78,6 +80,40 @@ pub type Cluster {
     }
   }
 
+  // A release stays rejected, and is only rejected while some node has really failed its trial.
+  claim every method {
+    (every release in (old @ledger).rejected { @ledger.rejected.has(release) })
+      and every release in @ledger.rejected {
+        (old @ledger).rejected.has(release)
+          or any node in old @nodes { node.trial is :failed and node.release == release }
+      }
+  }
+
+  // A node's failure stays on its disk until its release has been rejected.
+  claim every method {
+    every at, before in old @nodes {
+      if before.trial is :failed and not @ledger.rejected.has(before.release) {
+        @nodes[at].trial is :failed and @nodes[at].release == before.release
+      }
+    }
+  }
+
+  // An order to install a rejected release can only be a copy of one that was already on its way.
+  claim every method {
+    every _, message in @in_flight {
+      if installs_any(message, (old @ledger).rejected) { is_among(message, old @in_flight) }
+    }
+  }
+
+  // An accepted rollback's release isn't rejected, and no node has failed it or still could.
+  claim if @ledger.rollback_to is some(release) {
+    not @ledger.rejected.has(release)
+      and (every member in @ledger.members { member.on_trial_of() != release })
+      and every node in @nodes {
+        node.release != release or node.trial is :cleared | :called_off
+      }
+  }
+
   // The rest say how the ledger and the messages relate to the disks, which is why those rules
   // hold.
   claim every shard, placement in @ledger.shards {
@@ -85,6 +121,10 @@ pub type Cluster {
   }
 
   claim every id, member in @ledger.members { knows_node(member, @nodes[id]) }
+  claim every id, member in @ledger.members { knows_trial(member, @nodes[id], @ledger.rejected) }
+  claim if @ledger.is_converting() {
+    every member in @ledger.members { member.is_cleared() }
+  }
   claim every _, message in @in_flight { is_accounted_for(message, @ledger.members, @nodes) }
 
 // The format of the copy that counts, as it really is.
@@ -96,6 +136,14 @@ spec fn Cluster.format_on_disk(self, shard: Int) -> Int {
 
 spec fn holds(nodes: [Node], at: NodeId, shard: ShardId, format: Format) -> Bool {
   at < nodes.size and nodes[at].shards.get(shard) == format
+}
+
+spec fn installs_any(message: Message, releases: [Release]) -> Bool {
+  message is :order(order) and order.action is :install(release, _) and releases.has(release)
+}
+
+spec fn is_among(message: Message, messages: Map<MessageId, Message>) -> Bool {
+  any _, other in messages { other == message }
 }
 
 // The ledger has a shard's true format, unless it's waiting to hear of the conversion.
@@ -114,8 +162,28 @@ spec fn knows_node(member: Member, node: Node) -> Bool {
       or (member.pending is some(:install(release, _)) and release == node.release))
 }
 
+// The number that a member's pending action was ordered with.
+spec fn pending_number(member: Member) -> Int {
+  if member.is_canceled { member.issued - 1 } else { member.issued }
+}
+
+// No trial and no failure is hidden from the ledger, and no install that's still to come can wipe
+// one out.
+spec fn knows_trial(member: Member, node: Node, rejected: [Release]) -> Bool {
+  is_awaited = member.on_trial_of() == node.release
+    and (member.seen.trial is :running or node.last_order >= pending_number(member))
+
+  (member.seen.trial is not :running or member.pending is not some(:install(_, _)))
+    and match node.trial {
+      :cleared => true
+      :running => is_awaited
+      :failed => is_awaited or (rejected.has(node.release) and not member.is_cleared())
+      :called_off => not member.is_cleared()
+    }
+}
+
 // An order that could still take effect is one that the ledger is waiting on, and a report that
-// could still be believed is true.
+// could still be believed is true, except that a trial may have ended since.
 spec fn is_accounted_for(message: Message, members: [Member], nodes: [Node]) -> Bool {
   match message {
     :order(order) | :hand_over(_, order) => order.to < members.size
@@ -123,9 +191,15 @@ spec fn is_accounted_for(message: Message, members: [Member], nodes: [Node]) -> 
       and order.number <= members[order.to].issued
       and (order.number <= nodes[order.to].last_order
         or order.action is :report
-        or members[order.to].pending == order.action)
+        or (members[order.to].pending == order.action
+          and order.number == pending_number(members[order.to])))
     :report(from, state) => from < nodes.size
-      and (state.last_order < nodes[from].last_order or identical(state, nodes[from]))
+      and from < members.size
+      and (state.trial is not :running
+        or state.last_order < members[from].issued
+        or members[from].is_idle()
+        or members[from].on_trial_of() == state.release)
+      and (state.last_order < nodes[from].last_order or nodes[from].follows_from(state))
   }
 }
 
@@ -156,6 +230,7 @@ pub fn Cluster.disks(self) -> [Node] { @nodes }
 
 fn Cluster.post(edit self, take message: Message) {
   proved require is_accounted_for(message, @ledger.members, @nodes)
+  proved require not installs_any(message, @ledger.rejected) or is_among(message, @in_flight)
 
   @in_flight[@next_id] = message
   @next_id += 1
@@ -175,6 +250,8 @@ pub fn Cluster.cancel(edit self, to: NodeId) {
 
 pub fn Cluster.resend(edit self, to: NodeId) {
   order = @ledger.outstanding(to) else return
+
+  // Once its release is rejected, an install is only waiting to be canceled.
   if order.action is :install(release, _) and @ledger.rejected.has(release) { return }
   @post(
     if order.action is :store(_, _, source) { :hand_over(source, order) } else { :order(order) }
@@ -193,8 +270,10 @@ pub fn Cluster.duplicate(edit self, id: MessageId) { @post(@in_flight[id]) }
 pub type Receipt = obeyed(Order) | refused(Order) | stale(Order) | heard_from(NodeId) | nothing
 
 pub fn Cluster.deliver(edit self, id: MessageId) -> Receipt {
-  // Only a conversion changes how far back a rollback can go.
+  // Only a conversion or a rejection changes how far back a rollback can go.
   claim result is :obeyed(Order { action: :convert(_, _), .. }) or @has_same_formats(old self)
+  claim @ledger.rejected == (old @ledger).rejected
+    or (result is :heard_from(_) and @ledger.rejected.size > (old @ledger).rejected.size)
 
   message = copy @in_flight[id]
   @lose(id)
@@ -288,9 +367,11 @@ spec fn Cluster.runs_only_older(self, release: Release) -> Bool {
 
 // The ledger decides from the reports that it has had, and these claims are about the real disks.
 pub fn Cluster.roll_back(edit self, release: Release) -> Verdict {
-  // The answer is put off only while a conversion or an install is under way.
+  // The answer is put off only while a conversion, an install or the release's trial is under way.
   claim if result is :undecided {
-    any member in @ledger.members { member.pending is some(:convert(_, _) | :install(_, _)) }
+    any member in @ledger.members {
+      member.pending is some(:convert(_, _) | :install(_, _)) or member.on_trial_of() == release
+    }
   }
 
   claim if (old @ledger).is_converting() { result is :undecided | :too_new }
@@ -299,6 +380,7 @@ pub fn Cluster.roll_back(edit self, release: Release) -> Verdict {
     named.size > 0 and every shard: ShardId { named.has(shard) == @would_strand(release, shard) }
   }
 
+  claim if result is :rejected { @ledger.rejected.has(release) and @strands_nothing(release) }
   claim if result is :accepted { @strands_nothing(release) and @ledger.rollback_to == release }
   claim result is :accepted or identical(self, old self)
 

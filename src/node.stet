@@ -114,3 +114,12 @@ pub fn Node.end_trial(edit self, has_passed: Bool) {
 
   @trial = if has_passed { :cleared } else { :failed }
 }
+
+// The node is as it was, except that its trial may have had a result since.
+pub spec fn Node.follows_from(self, earlier: Node) -> Bool {
+  @release == earlier.release
+    and identical(@shards, earlier.shards)
+    and @confirmed == earlier.confirmed
+    and @last_order == earlier.last_order
+    and (@trial == earlier.trial or earlier.trial is :running)
+}
