@@ -27,6 +27,22 @@ for seed in $(seq 200); do
     --loss 40 --duplicates 40 --power-cuts 10 --offline "n1@$seed-$((seed * 3))"
 done
 
+# Each release has a twin, which the route prefers and which turns out to be bad.
+twins() { chain "$1" | awk '{ print } NR > 1 { $1 = $1 "b"; print }'; }
+
+twins 200 | sed '$d' > long
+expect_done r200 long --soak 20 $(seq -f '--bad n3=r%gb@20' 2 199)
+[ "$(grep -c 'is rejected$' log)" = 198 ]
+
+twins 4 | sed '$d' > twins
+expect_done r4 twins --shards 10000 --soak 1000 --bad n3=r3b@1000
+
+for seed in $(seq 200); do
+  expect_done r4 twins --seed "$seed" --nodes $((2 + seed % 5)) --soak 40 --bad n2=r2b@30 \
+    --bad r3b@5 --loss 40 --duplicates 40 --power-cuts 10 --offline "n1@$seed-$((seed * 3))"
+  [ "$(grep -c 'is rejected$' log)" = 2 ]
+done
+
 # The same seed gives the same log.
 "$PROGRAM" short --loss 30 --power-cuts 5 --seed 7 > first
 "$PROGRAM" short --loss 30 --power-cuts 5 --seed 7 | cmp - first
