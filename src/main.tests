@@ -430,3 +430,29 @@ test "with no soak, a fault changes nothing" with scenarios {
     expect run_command("releases --bad 3.1@1") == run_command("releases")
   })
 }
+
+test "a new route starts from the data's format, and not the last good release's newest"
+    with scenarios {
+  with_tool(() => {
+    list = """
+      a reads 1 writes 1
+      b reads 1 2 3 writes 2 3
+      c reads 2 3 writes 3
+      d reads 2 3 4 writes 4
+      e reads 3 4 writes 4
+      f reads 4 writes 4
+      """
+
+    ran = summary("--soak 5 --bad d@5", list)
+    expect ran.stdout.starts_with("route: b -> d -> f\n== next stop: b, with format 2\n")
+    expect ran.stdout.contains("== new route: c -> e -> f\n") and ran.exit_code == 0
+  })
+}
+
+test "a run that gives up but can't finish ends with 1" with scenarios {
+  with_tool(() => {
+    ran = summary("--to 2.1 --soak 5 --bad 2.1@5 --offline n3@0 --node n3=2.0 --patience 300")
+    expect ran.stdout.contains("== no route is left\n")
+    expect ran.exit_code == 1 and ran.stderr.ends_with("still waiting for n3\n")
+  })
+}

@@ -352,8 +352,13 @@ test "whatever else fails, a cluster that has lost nodes for good waits only for
   setup: Setup,
   departures: Departures,
 ) {
-  var scenario = Scenario { ..setup.scenario(), patience: 3000 }
-  gone = departures.map(((id, from)) => Outage { node: Int(id) % setup.nodes, from, until: none })
+  expect_only_the_gone_are_awaited(setup.scenario(), departures)
+}
+
+fn expect_only_the_gone_are_awaited(given: Scenario, departures: Departures) {
+  var scenario = Scenario { ..given, patience: 3000 }
+  nodes = scenario.running.size
+  gone = departures.map(((id, from)) => Outage { node: Int(id) % nodes, from, until: none })
   scenario.outages.extend(gone)
   var world = Simulation(scenario) catch _ { return }
   _ = world.run_audited(scenario)
@@ -680,4 +685,27 @@ test "whatever fails, rollbacks among trials are answered and carried out" (
 ) {
   scenario = setup.long_scenario().with_trials(soak, defects)
   expect_last_rollback_wins(scenario.with_requests(requests, 6))
+}
+
+test "with trials too, a cluster that has lost nodes for good waits only for those" (
+  setup: Setup,
+  soak: Soak,
+  defects: Defects,
+  departures: Departures,
+) {
+  expect_only_the_gone_are_awaited(setup.long_scenario().with_trials(soak, defects), departures)
+}
+
+test "a failure that's heard of after a rollback rejects its release, and plans nothing" {
+  at = tick_of(with_bad_release(none), "n1 fails its trial of 2.1")
+  rollbacks = [Rollback { release: release_named("1.0"), at }]
+  scenario = Scenario { ..with_bad_release(none), rollbacks }
+  var world = Simulation(scenario)
+  expect world.run_audited(scenario).filter(line => line.starts_with("=="))[2..] == [
+    "== rolling back to 1.0, which reads every shard",
+    "== 2.1 is rejected",
+    "== done: every node runs 1.0",
+  ]
+
+  world.expect_end(scenario, release_named("1.0"), 1)
 }
