@@ -56,7 +56,7 @@ pub fn Coordinator.step(edit self, edit cluster: Cluster, now: Tick, edit journa
   }
 
   @retries.chase(edit cluster, now, edit journal)
-  @watch_trials(edit cluster, now)
+  if @has_trials { @watch_trials(edit cluster, now) }
   while @rollback_requests.first() is some(release) {
     // No new work starts until the request has its answer.
     if not @answer_rollback(copy release, edit cluster, now, edit journal) { return }

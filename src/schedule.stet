@@ -47,11 +47,12 @@ pub fn roll(
   on_trial: Bool = false,
 ) -> Proposal? {
   answering = ids(ledger).filter(id => not silent.has(id))
-  if answering.any(id => ledger.members[id].on_trial_of() is not none) { return none }
+  behind = answering.filter(id => not runs(ledger.members[id], release))
+  if behind.any(id => ledger.members[id].on_trial_of() is not none) { return none }
 
   // A node whose trial ended without a pass goes first, and any other that has to step back goes
   // last. Otherwise the emptiest goes first, so the one that's being drained stays at the front.
-  queue = answering.filter(id => not runs(ledger.members[id], release)).sorted_by(id => {
+  queue = behind.sorted_by(id => {
     seen = ledger.members[id].seen
     (seen.trial is :cleared, seen.release.position > release.position, seen.shards.size)
   })
