@@ -2,6 +2,7 @@
 
 ## Open questions about the spec
 - **How does a node learn that a rollback has ended its trial?** The ticket ends every trial at once, but a node can only be told by a message. Taken at its word: the simulation stops every trial's clock when a rollback is accepted, and the coordinator then tells each node. A real node could reach a result before it's told, and a failure would then reject its release.
+- **May a new route stop at the last good release itself?** Taken as no, since a route's stops come after the release that it starts from. It matters only if that release writes a newer format than the route chose there. Converting to that might reach the target, where today the cluster takes a longer route or gives up.
 
 ## Rules that must always hold
 1. A shard never lands on a node that can't read it.
@@ -49,7 +50,7 @@
 
 ### Going around a bad release
 - A release is rejected, once, when the coordinator hears that a node has failed its trial. The orders that are out are canceled. An install that was already on its way may still happen.
-- The new route starts from the last good release and the format that the data is in, and leaves out every rejected release. A failed node installs first, unless it's silent.
+- The new route starts after the last good release, from the format that the data is in, and leaves out every rejected release. A failed node installs first, unless it's silent.
 - With no route left, the cluster rolls back to the last good release at once, ahead of any rollback that's waiting for an answer. If that run finishes, it exits with 4, whatever rollbacks are accepted or refused.
 - A rollback to a release that's on trial, or that a node may have installed on trial, waits for the result, even from an offline node. One to a rejected release doesn't wait. It's refused for failing its trial, unless it's too new or would strand data.
 - An accepted rollback ends every trial without a result. Such a node takes no shard until it has installed again, and goes first.

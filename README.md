@@ -1,6 +1,6 @@
 # upgrader
 
-Simulates an appliance cluster that upgrades itself, with nobody to help, through as few intermediate releases as it can. At each stop the nodes take turns to hand their shards to peers that can read them, and install the release. Then every member confirms the new format, and the shards are converted. The network may lose, delay and repeat messages, and any node may lose power.
+Simulates an appliance cluster that upgrades itself, with nobody to help, through as few intermediate releases as it can. At each stop the nodes take turns to hand their shards to peers that can read them, and install the release. Then every member confirms the new format, and the shards are converted. The network may lose, delay and repeat messages, and any node may lose power. With `--soak`, each node tries a release before it's trusted with data, and the cluster goes around a release that fails.
 
 ## Running it
 Build it with `stet build`, which writes tmp/main. Its input is a release list, oldest first, such as examples/releases.txt. Formats are whole numbers, and a higher one is newer.
@@ -35,49 +35,74 @@ Here are some more to try. `--help` lists every option, and the same options alw
     tmp/main examples/releases.txt --node n3=4.0        # n3 can't read the data at first
     tmp/main examples/releases.txt --rollback 1.0@60    # in time, so it goes through
 
+### Trials
+`--soak TICKS` puts a node on trial when it installs a stop's release. It takes no shard, and the next install waits, until it has run that release for that many ticks in a row. `--bad 3.1@40` makes every trial of 3.1 fail at its 40th tick, and `--bad n2=3.1@40` only n2's. `--summary` prints just the route and the `==` lines.
+
+    $ tmp/main examples/releases.txt --summary --soak 50 --bad 3.1@40
+    route: 2.1 -> 3.1 -> 5.0
+    ...
+    == next stop: 3.1, with format 3
+    == 3.1 is rejected
+    == new route: 3.0 -> 5.0
+    ...
+    == done: every node runs 5.0
+
+If no route is left, the cluster gives up, and rolls back to the last stop that it completed, or else to the oldest release that a node started on. The rollback column ignores rejected releases.
+
+**A soak that's shorter than the fault misses it.** With `--soak 39 --bad 3.1@40`, every node passes, and 3.1 gets all the data and converts it. Nor is a fault caught where there's no trial: with the default soak of 0, on a node that starts on the release, or in a rollback.
+
+### Exit codes and costs
 | Exit code | Meaning |
 |-|-|
-| 0 | The upgrade finished, or the rollback that replaced it |
-| 1 | No route leads to the target, or the cluster was still waiting after `--patience` ticks with no progress |
+| 0 | The upgrade finished, by any route, or the rollback that replaced it |
+| 1 | No route leads to the target, or the cluster was still waiting after `--patience` ticks, plus the soak, with no progress |
 | 2 | The release list or an option is wrong |
 | 3 | The cluster finished, but it refused a rollback |
+| 4 | The cluster gave up and rolled back, whether or not it also refused a rollback |
 | 101 | The log couldn't be written, or the program has a bug |
 | 102 | Memory ran out, as it does for billions of nodes or shards |
 
 Large runs cost more than their size suggests. These were measured on the example list, apart from the long route.
 - Time grows with the square of the number of shards or of nodes. 10,000 shards take 7 to 9 seconds and 20,000 about 35, and 2,000 nodes take 4.
 - Memory grows with the square of the route's length. A route with 2,000 stops takes under a second, and 330 MB.
-- Ticks in which nothing happens are simulated too, so waiting for a rollback at tick 100,000,000 takes about 9 seconds.
+- Ticks in which nothing happens are simulated too, so waiting for a rollback at tick 100,000,000 takes about 9 seconds. A soak of 1,000,000 takes 2 seconds for the example's nine trials.
 
 ## What's proved
 These hold for any number of nodes and shards, whatever orders the coordinator chooses, and however messages are lost, delayed or repeated (src/node.stet, src/cluster.stet).
 - A node can read every shard that it holds.
-- A shard is written in a new format only while every member, offline or not, has confirmed that format and runs a release that reads it.
+- A shard is written in a new format only while every member, offline or not, has confirmed that format, runs a release that reads it, and has passed any trial of that release.
 - No shard is lost: some node always has a copy that it can read.
 - A shard's format only goes up, and no spare copy is newer than the one that counts.
 - A node changes release only while it holds no shards.
 - When a rollback is refused for stranding data, the shards that it names are exactly those that the release can't read. When one is accepted, it strands nothing, then or later.
-- A rollback's answer is "newer than what any node runs" exactly when that's so of the real nodes. An answer is put off only while the coordinator is waiting to hear about a conversion or an install.
+- A rollback's answer is "newer than what any node runs" exactly when that's so of the real nodes. An answer is put off only while the coordinator is waiting to hear about a conversion, an install or a trial of that release.
+- A node that has failed its trial, or has yet to pass it, holds no shard and makes no new confirmation. Of the orders that it may get, only an install with no trial changes that.
+- A release is rejected only when some node has really failed its trial, and then it stays rejected. A failure stays on its node's disk until its release is rejected.
+- Once a release is rejected, no order to install it is sent or repeated. One that was already on its way may still arrive.
+- While a rollback is in force, its release isn't rejected, and no node is on trial with it or has failed it. A rollback is refused for a failed trial only if its release is rejected and would strand nothing.
 
 These hold for any release list (src/route.stet, src/simulation.stet).
 - A route takes releases in the list's order, and its last stop is the target. Each stop reads the data that it's given, and writes any format that it converts to. The data ends in the target's newest format, unless it's already in a newer one.
 - No such route has fewer stops, and "no route" means that there's none.
-- The release that's kept for the log's rollback column is never out of date: it's the first in the list that reads every shard as it is on disk. A node's step is logged with the release that holds after that step.
+- The release that's kept for the log's rollback column is never out of date: it's the first in the list that isn't rejected and reads every shard as it is on disk. A node's step is logged with the release that holds after that step.
 
 ### Where the proofs stop
 - They take a power cut to lose messages and unfinished work, and each of a node's steps to be one atomic write. They assume that messages aren't forged or garbled.
 - The rules about the cluster say what can't happen, so a cluster that did nothing would keep them.
-- The route's claims are about the starting format and the releases that the planner is given. Choosing those, and then following the route, are only tested.
+- The route's claims are about the starting format and the releases that the planner is given. Choosing those, at the start or after a rejection, and then following the route, are only tested.
+- They take each order's word for whether an install is on trial, and the simulation's for the result. Which installs get a trial, and when and how it ends, are only tested.
 - They end at a rollback's verdict and at the column's release. Wording and printing those are only tested.
-- They don't rule out a panic. It's checked at run time that some release reads all the data, that each shard starts on a node that can read it, and that indexes and sums are in range.
+- They don't rule out a panic. It's checked at run time that some release that isn't rejected reads all the data, that each shard starts on a node that can read it, that the last good release can be rolled back to, and that indexes and sums are in range.
 
 ## What's only tested
 - That the upgrade finishes, and that a rollback is answered and carried out. The tests cut the power to each node at each of an upgrade's first 90 ticks, ask for a rollback at each tick, and run generated release lists, with short and long routes, under generated faults.
+- That a cluster with bad releases ends on one that isn't rejected, by the best route that's left or by giving up. The tests cut each node's power, and ask for rollbacks, at each of the 110 ticks around a failure, and run generated soaks and bad releases under generated faults.
+- That the next install waits for a trial, that a failed node installs first, and that a rollback ends a trial.
 - That the other nodes go on installing when one goes for good, at each of the first 70 ticks.
 - That the printed log is true. A separate model reads each line of those runs, checks it against the rules, and fails on a line that it doesn't know (src/audit.tests). It can't see messages, so it takes the lines about lost, repeated, canceled and ignored ones on trust.
 - Which of two equally short routes wins, by comparing the route with the best of all routes.
 - The coordinator's retries and restarts, when each rollback is requested, `--patience`, which nodes a stalled run names, and that the simulated faults are the ones asked for.
-- Reading the release list and the options, and the exit codes.
+- Reading the release list and the options, `--summary`, and the exit codes.
 
 ## Where things are
 | In src/ | |
@@ -86,5 +111,5 @@ These hold for any release list (src/route.stet, src/simulation.stet).
 | ledger | The coordinator's records, and which orders are safe to give |
 | cluster | The nodes, the ledger and the messages between them, with the claims about the whole |
 | route, schedule, retries, coordinator | Which releases to stop at, which order to give next, and when to repeat it |
-| network, power, machine, simulation | The simulated world |
+| network, power, machine, trials, simulation | The simulated world |
 | releases, options, events, main | The input, the command line and the log |
