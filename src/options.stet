@@ -30,8 +30,8 @@ pub data Options {
   offline: List<Text>,  // turn a node off, as in n3@20-200, or n3@20 for good
   rollback: List<Text>,  // ask for a rollback, as in 1.0@50, or 1.0 for after the upgrade
   soak: Soak = 0,  // how long a node is on trial after it installs a release, or 0 for no trials
-  // stop after the soak and this long with no progress
   bad: List<Text>,  // fail a release's trials at a tick, as in 3.1@40, or n2=3.1@40 for one node's
+  // stop after the soak and this long with no progress
   patience: Positive = simulation.default_patience,
   summary: Bool,  // print only the route and the lines that begin with ==
 }
