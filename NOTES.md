@@ -1,26 +1,26 @@
 # Notes
 
 ## Open questions about the spec
-- **How does a node learn that a rollback has ended its trial?** The ticket ends every trial at once, but a node can only be told by a message. Taken at its word: the simulation stops every trial's clock when a rollback is accepted, and the coordinator then tells each node. A real node could reach a result before it's told, and a failure would then reject its release.
-- **May a new route stop at the last good release itself?** Taken as no, since a route's stops come after the release that it starts from. It matters only if that release writes a newer format than the route chose there. Converting to that might reach the target, where today the cluster takes a longer route or gives up.
+- **What should happen to the shards of a node that's to be retired?** The ticket doesn't say, and a shard has only one copy, so striking off its holder would lose it. Rule 4 wins: the request is refused, with the shards named. So a node that died holding data still blocks the upgrade for good, and a healthy one that holds data can't be retired either. The first would need replicas, or leave to lose data. The second would need the node to be emptied first.
 
 ## Rules that must always hold
 1. A shard never lands on a node that can't read it.
 2. A new format is written only after every member, including any that was offline, confirms support.
 3. A rollback that would strand data is refused, with exactly those shards named.
-4. No shard is ever lost, whichever messages are lost, late or repeated, and whenever the power fails.
+4. No shard is ever lost, whichever messages are lost, late or repeated, whenever the power fails, and whoever is retired.
 5. A node's shards are moved off it before it changes release.
 6. Once the faults stop, the cluster ends, with nobody's help, on one release that isn't rejected and reads all the data.
 7. The log tells the truth about the oldest release that a rollback can reach, which is never a rejected one.
 8. A shard's format only goes up. A rollback never converts data back.
-9. No shard lands on a node that has failed its trial or has yet to pass it, and a stop's format isn't written until every trial there is passed.
+9. No shard lands on a node that has failed its trial or has yet to pass it, and a stop's format isn't written until every member's trial there is passed.
 10. Once a release is rejected, no new install of it is ordered, whichever messages are lost and whenever the power fails.
+11. A retired node stays retired, and is never given a new order or waited for, whichever messages are lost and whenever the power fails.
 
 ## Other rules
 - A release has to read each format that it writes. Its name may have letters, digits and `. - _ +`.
 - A cluster has at least two nodes and one shard. Each shard has one copy except during a move, and no clients write to it, so only a conversion writes a new format.
 - The first node also runs the coordinator, which keeps its records on disk. There's no election, so the upgrade pauses while that node is off.
-- A missing member is waited for, however long it takes. Nothing evicts it.
+- A missing member is waited for, however long it takes, unless it's retired.
 - Ten seconds for 10,000 shards is quick enough. No size is refused for being slow.
 - The data starts in the newest format that the oldest node's release writes, dealt out to the nodes that can read it. So one old node takes the whole cluster back, as with `--from 5.0 --node n3=1.0`.
 - Of equally short routes, the one with the later release wins, and then the one with the older format. The first stop at which they differ decides.
@@ -34,7 +34,7 @@
 - A rollback may go straight to any listed release that reads every shard, even one that the cluster never ran. It's refused if that release is newer than what any node runs, and then no shards are named. It may move some nodes forward, even past the target, as with `--to 1.1 --node n3=5.0 --rollback 2.1@0`.
 - A rollback's answer waits until each conversion that's under way is known to have happened or not, so it may wait for an offline node. It waits for an install too, if that decides whether its release is newer than what any node runs. No new work starts in the meantime.
 - An accepted rollback ends the upgrade. After a refused one, the upgrade goes on.
-- `--patience`, with the soak added, is counted from the last step that changed a disk, such as a trial's result, or from the last outage's end or request for a rollback if that's later. Every tick up to then is simulated.
+- `--patience`, with the soak added, is counted from the last step that changed a disk, such as a trial's result, or from the last outage's end or request for a rollback or a retirement if that's later. Every tick up to then is simulated.
 - A run that stops for lack of progress names the nodes that it's waiting for: each that has an order to answer, a trial to finish or a shard to send, and the coordinator's node if it's off. If any of those is off for good, it names only the ones that are.
 - The coordinator restarts when its node loses power or installs a release. It then forgets how long it has waited and who was silent, so the log may report the same silence again. If its power fails very often, as with `--power-cuts 100`, it may take longer than `--patience` to work around an offline node.
 - The coordinator's orders to its own node cross the same network as the rest, and can be lost too.
@@ -50,8 +50,18 @@
 
 ### Going around a bad release
 - A release is rejected, once, when the coordinator hears that a node has failed its trial. The orders that are out are canceled. An install that was already on its way may still happen.
-- The new route starts after the last good release, from the format that the data is in, and leaves out every rejected release. A failed node installs first, unless it's silent.
+- The new route starts after the last good release, from the format that the data is in, and leaves out every rejected release. It never stops at the last good release itself. A failed node installs first, unless it's silent.
 - With no route left, the cluster rolls back to the last good release at once, ahead of any rollback that's waiting for an answer. If that run finishes, it exits with 4, whatever rollbacks are accepted or refused.
 - A rollback to a release that's on trial, or that a node may have installed on trial, waits for the result, even from an offline node. One to a rejected release doesn't wait. It's refused for failing its trial, unless it's too new or would strand data.
-- An accepted rollback ends every trial without a result. Such a node takes no shard until it has installed again, and goes first.
+- An accepted rollback stops every trial's clock at once, so none has a result, and the coordinator then tells each node. Such a node takes no shard until it has installed again, and goes first.
 - A failure that came before a rollback was accepted, and is heard of after, still rejects its release. There's no new route then, since the upgrade is over.
+
+### Retiring a node
+- A retirement is requested at its tick, or when the coordinator's node next has power. It's answered at once, ahead of any rollback that's waiting or is requested at the same tick. Those for the same tick go in the order given.
+- Asking for a node that's already retired logs the request and the retirement again, however few members are left.
+- Otherwise it's refused if the node runs the coordinator, then if it would leave fewer than two members, and then if the node still holds shards. A refused request isn't tried again.
+- A shard counts as its old node's until the coordinator hears that the new one has it. So a spare copy doesn't stop a retirement, and nor does a shard that's on its way to the node.
+- The simulation cuts a retired node off at once. Orders that were on their way to it are dropped, and its install or trial never finishes. Only its power cuts are still logged.
+- The coordinator ignores a retired node's late reports. A failure that it hadn't heard of rejects nothing, but a release that was rejected stays so.
+- Only members count when a rollback is judged newer than what any node runs. A retirement changes neither the route nor the last good release.
+- Retiring a node after the cluster is done logs no new `== done` line.
