@@ -3,7 +3,7 @@
 // Nothing here knows about time. A caller may deliver, repeat or lose any message at any point, and
 // may give any order that the ledger permits, so the claims cover every network and every schedule.
 // They cover power cuts too, since a node that's off just loses its messages.
-import ./ledger { Ledger, Member, Placement, Verdict }
+import ./ledger { Ledger, Member, Placement, Refusal, Verdict }
 import ./node { Action, Node, NodeId, Order, Outcome, ShardId }
 import ./releases { Format, Release }
 
@@ -251,8 +251,10 @@ pub fn Cluster.cancel(edit self, to: NodeId) {
 pub fn Cluster.resend(edit self, to: NodeId) {
   order = @ledger.outstanding(to) else return
 
-  // Once its release is rejected, an install is only waiting to be canceled.
+  // Once its release is rejected, an install is only waiting to be canceled. So is a move from a
+  // node that has been retired.
   if order.action is :install(release, _) and @ledger.rejected.has(release) { return }
+  if @ledger.needs_retired(order) { return }
   @post(
     if order.action is :store(_, _, source) { :hand_over(source, order) } else { :order(order) }
   )
@@ -386,3 +388,5 @@ pub fn Cluster.roll_back(edit self, release: Release) -> Verdict {
 
   @ledger.roll_back(release)
 }
+
+pub fn Cluster.retire(edit self, id: NodeId) -> Refusal? { @ledger.retire(id) }

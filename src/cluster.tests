@@ -213,3 +213,84 @@ test "the oldest release that a rollback can reach isn't a rejected one" {
   cluster.fail_trial("1.0")
   expect cluster.oldest_reachable(helpers.example()) == 1
 }
+
+// Three nodes, with shard 0 in format 1 on the given one.
+fn trio(name: Str, home: NodeId = 0) -> Cluster {
+  Cluster(List.filled(3, release_named(name)), [Placement { home, format: 1 }])
+}
+
+test "a retirement is refused for the coordinator, then for too few members, then for shards" {
+  var cluster = trio("1.0", 1)
+  expect cluster.retire(1) == :holds([0])
+  expect cluster.retire(2) is none
+  expect cluster.retire(0) == :runs_coordinator and cluster.retire(1) == :too_few_members
+  expect cluster.retire(2) is none
+  expect cluster.ledger.members.map(member => member.is_retired) == [false, false, true]
+}
+
+test "a node can be retired once its shard is known to have moved, though it keeps a spare copy" {
+  var cluster = trio("1.0", 2)
+  expect cluster.issue(1, :store(0, 1, 2))
+  for _ in 0..2 { _ = cluster.deliver_latest() }
+  expect cluster.retire(2) == :holds([0])
+  expect cluster.deliver_latest() is :heard_from(1)
+  expect cluster.retire(2) is none and cluster.disks()[2].shards.has(0)
+}
+
+test "a shard that's on its way to a node that's retired stays at its home" {
+  var cluster = trio("1.0")
+  expect cluster.issue(2, :store(0, 1, 0))
+  for _ in 0..each(0, 1, 2) { _ = cluster.deliver_latest() }
+  expect cluster.retire(2) is none and not cluster.ledger.is_moving()
+  while not cluster.in_flight.is_empty() { expect cluster.deliver_latest() is not :heard_from(_) }
+  expect cluster.ledger.shards[0].home == 0 and not cluster.ledger.permits(0, :drop(0))
+}
+
+test "no order for a retired node is given, repeated or canceled" {
+  var cluster = trio("1.0")
+  expect cluster.issue(2, :confirm(1)) and cluster.retire(2) is none
+  sent = cluster.next_id
+  cluster.resend(2)
+  cluster.cancel(2)
+  expect not cluster.issue(2, each(Action.report, :call_off, :store(0, 1, 0)))
+  expect cluster.next_id == sent
+}
+
+test "a retired node isn't asked again for a shard that has found another home" {
+  var cluster = trio("1.0", 2)
+  expect cluster.issue(1, :store(0, 1, 2))
+  cluster.complete(0, :store(0, 1, 2))
+  expect cluster.retire(2) is none
+  sent = cluster.next_id
+  cluster.resend(1)
+  expect cluster.next_id == sent
+}
+
+test "a conversion doesn't wait for a retired node's confirmation or trial" {
+  var cluster = trio("2.0")
+  for id in 0..2 { cluster.complete(id, :confirm(2)) }
+  cluster.complete(2, :install(release_named("2.1"), true))
+  expect not cluster.ledger.permits(0, :convert(0, 2))
+  expect cluster.retire(2) is none and cluster.ledger.permits(0, :convert(0, 2))
+}
+
+test "a rollback is judged without a retired node's install or trial" {
+  (name, verdict) = each(("2.0", Verdict.too_new), ("2.1", :accepted))
+  var cluster = trio(name)
+  expect cluster.issue(2, :install(release_named("2.1"), true))
+  for _ in 0..each(0, 1, 2) { _ = cluster.deliver_latest() }
+  expect cluster.roll_back(release_named("2.1")) is :undecided
+  expect cluster.retire(2) is none and cluster.roll_back(release_named("2.1")) == verdict
+}
+
+test "a retired node's failure counts only if it was heard of first" {
+  var cluster = trio("1.0")
+  is_heard = each(true, false)
+  cluster.complete(2, :install(release_named("2.1"), true))
+  cluster.end_trial(2, false)
+  expect cluster.issue(2, :report) and cluster.deliver_latest() is :obeyed(_)
+  if is_heard { _ = cluster.deliver_latest() }
+  expect cluster.retire(2) is none
+  if not is_heard { _ = cluster.deliver_latest() }
+  expect cluster.ledger.rejected.has(release_named("2.1")) == is_heard
+}

@@ -5,14 +5,19 @@
 import ./node { Action, Node, NodeId, Order, ShardId }
 import ./releases { Format, Release }
 
+pub const coordinator_host = 0
+
 pub data Member {
   seen: Node,               // its last report
   issued: Int = 0,          // the number of its latest order
   pending: Action? = none,  // what it may have done since that report
   is_canceled: Bool = false,
+  is_retired: Bool = false,  // if so it's no longer a member, and the rest is out of date
 }
 
 pub fn Member.is_idle(self) -> Bool { @pending is none }
+
+pub fn Member.can_take_order(self) -> Bool { @is_idle() and not @is_retired }
 
 pub fn Member.is_converting(self) -> Bool { @pending is some(:convert(_, _)) }
 
@@ -26,6 +31,7 @@ pub fn Member.has_confirmed(self, format: Format) -> Bool {
 
 // The release whose trial it may have begun, and whose result hasn't been heard.
 pub fn Member.on_trial_of(self) -> read Release? {
+  if @is_retired { return none }
   if @pending is some(:install(release, true)) { return release }
   if @seen.trial is :running { @seen.release } else { none }
 }
@@ -33,8 +39,9 @@ pub fn Member.on_trial_of(self) -> read Release? {
 pub fn Member.is_cleared(self) -> Bool { @seen.trial is :cleared and @on_trial_of() is none }
 
 // Whether it runs this release or a later one, or none if that hangs on an install that may or may
-// not have happened.
+// not have happened. What a retired node runs doesn't count.
 fn Member.has_reached(self, release: Release) -> Bool? {
+  if @is_retired { return false }
   had_reached = @seen.release.position >= release.position
   some(:install(next, _)) = @pending else return had_reached
   if (next.position >= release.position) == had_reached { had_reached } else { none }
@@ -91,12 +98,19 @@ pub fn Ledger.is_converting(self) -> Bool { @members.any(member => member.is_con
 pub fn Ledger.is_moving(self) -> Bool { @members.any(member => member.is_receiving()) }
 
 pub fn Ledger.is_confirmed(self, format: Format) -> Bool {
-  @members.all(member => member.has_confirmed(format))
+  @members.all(member => member.is_retired or member.has_confirmed(format))
+}
+
+pub fn Ledger.is_retired(self, id: NodeId) -> Bool { @members[id].is_retired }
+
+// Whether the order is for a retired node, or needs one to send a shard.
+pub fn Ledger.needs_retired(self, order: Order) -> Bool {
+  @is_retired(order.to) or (order.action is :store(_, _, source) and @is_retired(source))
 }
 
 pub fn Ledger.permits(self, to: NodeId, action: Action) -> Bool {
   member = @members[to]
-  if not member.is_idle() { return false }
+  if not member.can_take_order() { return false }
   match action {
     :report | :call_off => true
 
@@ -115,7 +129,7 @@ pub fn Ledger.permits(self, to: NodeId, action: Action) -> Bool {
     :convert(shard, format) => @shards[shard].home == to
       and @shards[shard].format < format
       and @is_confirmed(format)
-      and @members.all(other => other.is_cleared())
+      and @members.all(other => other.is_retired or other.is_cleared())
       and not @is_moving()
       and @rollback_to is none
   }
@@ -196,4 +210,24 @@ pub fn Ledger.roll_back(edit self, release: Release) -> Verdict {
   if @members.any(member => member.on_trial_of() == release) { return :undecided }
   @rollback_to = release
   :accepted
+}
+
+pub type Refusal = runs_coordinator | too_few_members | holds(List<ShardId>)
+
+// Strikes a node off, or else says why not. Its order is forgotten, so no report from it is taken
+// in, and a shard that was on its way there stays at its home.
+pub fn Ledger.retire(edit self, id: NodeId) -> Refusal? {
+  if @is_retired(id) { return none }
+  if id == coordinator_host { return :runs_coordinator }
+  if @members.count(member => not member.is_retired) <= 2 { return :too_few_members }
+
+  var held = List<ShardId>()
+  for shard, placement in @shards {
+    if placement.home == id { held.push(shard) }
+  }
+
+  if not held.is_empty() { return :holds(held) }
+  @members[id].is_retired = true
+  @members[id].pending = none
+  none
 }

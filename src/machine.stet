@@ -2,9 +2,8 @@
 // old shard, and takes effect in one write at the end, so a power cut just throws it away.
 import ./cluster { Cluster, Message, MessageId }
 import ./events { Journal, Tick }
+import ./ledger { coordinator_host }
 import ./node { Action, Node, NodeId }
-
-pub const coordinator_host = 0
 
 data Job { order: MessageId, action: Action, done_at: Tick }
 

@@ -2,8 +2,8 @@
 import ./cluster { Cluster, MessageId }
 import ./coordinator { Coordinator }
 import ./events { Entry, Journal, Tick }
-import ./ledger { Placement }
-import ./machine { Machine, coordinator_host }
+import ./ledger { Placement, coordinator_host }
+import ./machine { Machine }
 import ./network { Faults, Network }
 import ./node { NodeId, Order }
 import ./power { Outage, PerThousand, Power }
