@@ -30,6 +30,22 @@ pub fn Retries.cancel(
   @note_sent(id, now)
 }
 
+// Stops waiting for a node that has been retired, and cancels any move that needs it.
+pub fn Retries.forget(
+  edit self,
+  edit cluster: Cluster,
+  retired: NodeId,
+  now: Tick,
+  edit journal: Journal,
+) {
+  _ = @silent.swap_remove(retired)
+  for id in 0..cluster.ledger.members.size {
+    if cluster.ledger.outstanding(id) is some(order) and cluster.ledger.needs_retired(order) {
+      @cancel(edit cluster, id, now, edit journal)
+    }
+  }
+}
+
 // Repeats each order that's overdue. A silent member keeps being asked, however long it takes.
 pub fn Retries.chase(edit self, edit cluster: Cluster, now: Tick, edit journal: Journal) {
   for id in 0..cluster.ledger.members.size {

@@ -35,3 +35,23 @@ test "canceling an order again does nothing" {
   for now in 0..5 { retries.cancel(edit cluster, 1, now, edit journal) }
   expect journal.entries.size == 1 and cluster.in_flight.size == 2
 }
+
+test "a retired node is no longer silent, and a move that it was to send is canceled" {
+  release = release_named("1.0")
+  var cluster = Cluster([release, release, release], [Placement { home: 2, format: 1 }])
+  var retries = Retries(), journal = Journal { tick: 0, oldest: release }
+  expect cluster.issue(2, :report)
+  for now in 0..50 { retries.chase(edit cluster, now, edit journal) }
+  expect retries.silent.has(2)
+
+  // The shard is sent for twice, and n1 gets it.
+  expect cluster.issue(1, :store(0, 1, 2)) and cluster.issue(0, :store(0, 1, 2))
+  for _ in 0..3 { _ = cluster.deliver(cluster.next_id - 1) }
+  expect cluster.retire(2) is none
+  journal.entries.clear()
+  retries.forget(edit cluster, 2, 50, edit journal)
+  retries.chase(edit cluster, 50, edit journal)
+  expect retries.silent.is_empty()
+  expect journal.entries.map(entry => entry.event.text())
+    == ["the coordinator cancels the order for n2 to take s1 from n3, in format 1"]
+}

@@ -15,7 +15,7 @@ fn runs(member: Member, release: Release) -> Bool {
 }
 
 pub fn all_run(ledger: Ledger, release: Release) -> Bool {
-  ledger.members.all(member => runs(member, release))
+  ledger.members.all(member => member.is_retired or runs(member, release))
 }
 
 pub fn all_converted(ledger: Ledger, format: Format) -> Bool {
@@ -23,7 +23,7 @@ pub fn all_converted(ledger: Ledger, format: Format) -> Bool {
 }
 
 fn idle_members(ledger: Ledger) -> List<NodeId> {
-  ids(ledger).filter(id => ledger.members[id].is_idle())
+  ids(ledger).filter(id => ledger.members[id].can_take_order())
 }
 
 fn ids(ledger: Ledger) -> List<NodeId> { List.filled_by(ledger.members.size, id => id) }
@@ -46,7 +46,7 @@ pub fn roll(
   silent: Set<NodeId>,
   on_trial: Bool = false,
 ) -> Proposal? {
-  answering = ids(ledger).filter(id => not silent.has(id))
+  answering = ids(ledger).filter(id => not silent.has(id) and not ledger.is_retired(id))
   behind = answering.filter(id => not runs(ledger.members[id], release))
   if behind.any(id => ledger.members[id].on_trial_of() is not none) { return none }
 
@@ -118,8 +118,9 @@ pub fn convert(ledger: Ledger, format: Format) -> Proposal? {
 pub fn balance(ledger: Ledger) -> Proposal? {
   if not ledger.members.all(member => member.is_idle()) { return none }
 
-  fullest = try ledger.members.find_max_by(member => member.seen.shards.size)
-  emptiest = try ledger.members.find_min_by(member => member.seen.shards.size)
+  members = idle_members(ledger)
+  fullest = try members.max_by(id => ledger.members[id].seen.shards.size)
+  emptiest = try members.min_by(id => ledger.members[id].seen.shards.size)
   gap = ledger.members[fullest].seen.shards.size - ledger.members[emptiest].seen.shards.size
   if gap <= 1 { return none }
 

@@ -80,3 +80,22 @@ test "shards aren't spread by counts that a move is about to change" {
   expect cluster.issue(1, :store(0, 1, 0))
   expect balance(cluster.ledger) is none
 }
+
+test "a retired node is left out of installs, confirmations and the spreading of shards" {
+  var cluster = cluster_of(["1.0", "1.0", "1.0"], [0, 0])
+  expect cluster.retire(1) is none
+  steps = follow(edit cluster, ledger => roll(ledger, release_named("2.0"), Set()))
+  expect steps == "2 installs, 2 takes 0, 0 drops 0, 2 takes 1, 0 drops 1, 0 installs"
+  expect all_run(cluster.ledger, release_named("2.0"))
+  expect follow(edit cluster, ledger => convert(ledger, 2))
+    == "0 confirms, 2 confirms, 2 converts 0, 2 converts 1"
+  expect follow(edit cluster, ledger => balance(ledger)) == "0 takes 0, 2 drops 0"
+}
+
+test "a retired node isn't told to drop its spare copy" {
+  var cluster = cluster_of(["1.0", "1.0", "1.0"], [2])
+  expect cluster.issue(1, :store(0, 1, 2))
+  while not cluster.in_flight.is_empty() { _ = cluster.deliver(cluster.next_id - 1) }
+  expect tidy(cluster.ledger) == Proposal { to: 2, action: :drop(0) }
+  expect cluster.retire(2) is none and tidy(cluster.ledger) is none
+}
