@@ -10,6 +10,8 @@ import ./schedule { Proposal }
 
 type Phase = starting | rolling | confirming | converting | finishing | finished
 
+pub type Request = rollback | retirement
+
 // All but `retries` is on disk, beside the ledger.
 pub type Coordinator {
   history: List<Release>,
@@ -19,7 +21,7 @@ pub type Coordinator {
   at: Size = 0,
   phase: Phase = :starting,
   rollback_requests: Deque<Release> = Deque(),
-  pub readonly has_refused: Bool = false,
+  pub readonly refused: List<Request> = [],  // each kind that has been refused, once
   pub readonly has_given_up: Bool = false,
   handled_rejections: Size = 0,
   retries: Retries,
@@ -43,6 +45,23 @@ pub fn Coordinator.is_finished(self) -> Bool {
 
 pub fn Coordinator.request_rollback(edit self, release: Release) {
   @rollback_requests.push_back(release)
+}
+
+// The answer depends on no node's report, so it's given at once.
+pub fn Coordinator.retire(
+  edit self,
+  id: NodeId,
+  edit cluster: Cluster,
+  now: Tick,
+  edit journal: Journal,
+) {
+  if cluster.retire(id) is some(refusal) {
+    journal.add(:retirement_refused(id, refusal))
+    @refused.push_unique(:retirement)
+  } else {
+    journal.add(:retired(id))
+    @retries.forget(edit cluster, id, now, edit journal)
+  }
 }
 
 pub fn Coordinator.restart(edit self) { @retries = Retries() }
@@ -117,17 +136,17 @@ fn Coordinator.answer_rollback(
   match verdict {
     :too_new => {
       journal.add(:rollback_not_older(release))
-      @has_refused = true
+      @refused.push_unique(:rollback)
       return true
     }
     :strands(shards) => {
       journal.add(:rollback_strands(release, shards))
-      @has_refused = true
+      @refused.push_unique(:rollback)
       return true
     }
     :rejected => {
       journal.add(:rollback_rejected(release))
-      @has_refused = true
+      @refused.push_unique(:rollback)
       return true
     }
     :accepted => {
@@ -190,7 +209,7 @@ fn Coordinator.advance(edit self, ledger: Ledger, edit journal: Journal) -> Bool
       }
     }
     :finishing if ledger.members.all(member => member.is_idle()) and @propose(ledger) is none => {
-      journal.add(:finished(@goal(ledger)))
+      journal.add(:finished(@goal(ledger), ledger.members.any(member => member.is_retired)))
       @phase = :finished
     }
     else => return false

@@ -1,5 +1,6 @@
 // What happens in a run, and how the log words it.
 import ./cluster { Message }
+import ./ledger { Refusal }
 import ./node { Action, Node, NodeId, Order, ShardId }
 import ./releases { Format, Release }
 import ./route { Stop }
@@ -13,13 +14,16 @@ pub type Event =
   | rejected(Release)
   | new_route(List<Stop>)
   | no_route_left
-  | finished(Release)
+  | finished(Release, is_any_retired: Bool)
   | rollback_requested(Release)
   | rollback_accepted(Release)
   | rollback_strands(Release, List<ShardId>)
   | rollback_not_older(Release)
   | rollback_rejected(Release)
   | rollback_limit(was: Release, oldest: Release)
+  | retirement_requested(NodeId)
+  | retired(NodeId)
+  | retirement_refused(NodeId, Refusal)
   | trial_ended(NodeId, Release, has_passed: Bool)
   | obeyed(Order)
   | refused(Order)
@@ -70,6 +74,14 @@ fn describe_order(order: Order) -> Text {
   "the order for {node_name(order.to)} {to_do(order.action)}"
 }
 
+fn reason(refusal: Refusal) -> Text {
+  match refusal {
+    :runs_coordinator => "it runs the coordinator"
+    :too_few_members => "a cluster needs two members"
+    :holds(shards) => "it still holds {shard_names(shards)}"
+  }
+}
+
 pub fn Event.text(self) -> Text {
   match self {
     :heading_for(stop) => "== next stop: {stop.release.name}, with format {stop.format}"
@@ -78,7 +90,8 @@ pub fn Event.text(self) -> Text {
     :rejected(release) => "== {release.name} is rejected"
     :new_route(stops) => "== new route: {route.text(stops)}"
     :no_route_left => "== no route is left"
-    :finished(release) => "== done: every node runs {release.name}"
+    :finished(release, is_any_retired) =>
+      "== done: every {if is_any_retired { "member" } else { "node" }} runs {release.name}"
     :rollback_requested(release) => "== a rollback to {release.name} is requested"
     :rollback_accepted(release) => "== rolling back to {release.name}, which reads every shard"
     :rollback_strands(release, shards) =>
@@ -91,6 +104,9 @@ pub fn Event.text(self) -> Text {
     } else {
       "== {oldest.name} can read all the data now"
     }
+    :retirement_requested(id) => "== retiring {node_name(id)} is requested"
+    :retired(id) => "== {describe_retired(id)}"
+    :retirement_refused(id, refusal) => "== retiring {node_name(id)} refused: {reason(refusal)}"
     :trial_ended(id, release, has_passed) =>
       "{node_name(id)} {if has_passed { "passes" } else { "fails" }} its trial of {release.name}"
     :obeyed(order) => {
@@ -116,6 +132,8 @@ pub const heading = "  tick  rollback  step"
 pub fn Entry.text(self) -> Text {
   "{"{@tick}".pad_start(6)}  {@oldest.pad_end(8)}  {@event.text()}"
 }
+
+pub fn describe_retired(id: NodeId) -> Text { "{node_name(id)} is retired" }
 
 pub fn describe_node(id: NodeId, node: Node) -> Text {
   groups = node.shards.values().sorted().chunks_by(format => format).map(run => {

@@ -38,9 +38,15 @@ pub fn Machine.set_power(edit self, is_on: Bool, edit cluster: Cluster, edit jou
   if is_on == @is_on { return }
   @is_on = is_on
   if is_on { @start(journal.tick) }
-  job = @job.take()
-  if job is some(lost) { cluster.lose(lost.order) }
-  journal.add(if is_on { :power_back(@id) } else { :power_cut(@id, job?.action) })
+  interrupted = @drop_job(edit cluster)
+  journal.add(if is_on { :power_back(@id) } else { :power_cut(@id, interrupted) })
+}
+
+// Throws away the work in hand, and returns what it was for.
+pub fn Machine.drop_job(edit self, edit cluster: Cluster) -> Action? {
+  job = try @job.take()
+  cluster.lose(job.order)
+  job.action
 }
 
 pub type Admission = handle_now | started | dropped

@@ -19,13 +19,19 @@ fn report(exit_code: u8, message: Str) -> u8 {
 }
 
 fn print_nodes(world: Simulation) {
-  for id, node in world.cluster.disks() { Console.print(events.describe_node(id, node)) }
+  for id, node in world.cluster.disks() {
+    is_retired = world.cluster.ledger.is_retired(id)
+    Console.print(
+      if is_retired { events.describe_retired(id) } else { events.describe_node(id, node) }
+    )
+  }
 }
 
 fn exit_code(ending: Ending) -> u8 {
   match ending {
     :finished => 0
-    :finished_after_refusal => report(3, "a rollback was refused")
+    :finished_after_refusal(requests) =>
+      report(3, requests.map(request => "a {request.name} was refused").join(", and "))
     :gave_up => report(4, "the cluster gave up on the upgrade, since no route is left")
     :stalled(awaited) => {
       names = awaited.map(id => events.node_name(id)).join(" ")

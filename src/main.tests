@@ -456,3 +456,203 @@ test "a run that gives up but can't finish ends with 1" with scenarios {
     expect ran.exit_code == 1 and ran.stderr.ends_with("still waiting for n3\n")
   })
 }
+
+test "the upgrade goes on once a dead node is retired" with scenarios {
+  with_tool(() => {
+    ran = summary("--shards 2 --offline n3@0 --retire n3@1000")
+    expect ran.exit_code == 0 and ran.stderr == ""
+    expect ran.stdout == """
+      route: 2.1 -> 3.1 -> 5.0
+      == next stop: 2.1, with format 2
+      == format 2 is held back until n3 confirms it
+      == retiring n3 is requested
+      == n3 is retired
+      == every member has confirmed format 2, so it may be written
+      == point of no return: nothing before 2.0 can read all the data now
+      == next stop: 3.1, with format 3
+      == every member has confirmed format 3, so it may be written
+      == point of no return: nothing before 3.0 can read all the data now
+      == next stop: 5.0, with format 4
+      == every member has confirmed format 4, so it may be written
+      == point of no return: nothing before 4.0 can read all the data now
+      == done: every member runs 5.0
+
+      """
+  })
+}
+
+test "a retired node's trial isn't waited for" with scenarios {
+  with_tool(() => {
+    ran = summary("--to 2.1 --shards 2 --soak 500 --offline n3@100 --retire n3@30000")
+    expect ran.exit_code == 0 and ran.stderr == ""
+    expect ran.stdout == """
+      route: 2.1
+      == next stop: 2.1, with format 2
+      == format 2 is held back until n3 confirms it
+      == retiring n3 is requested
+      == n3 is retired
+      == every member has confirmed format 2, so it may be written
+      == point of no return: nothing before 2.0 can read all the data now
+      == done: every member runs 2.1
+
+      """
+  })
+}
+
+test "a retired node stays out when its power comes back, and can be retired again" with scenarios {
+  with_tool(() => {
+    ran = summary(
+      "--to 2.1 --shards 2 --offline n3@0-2000 --retire n3@1000 --rollback 2.0@3000 "
+        + "--retire n3@4000"
+    )
+    expect ran.exit_code == 0 and ran.stderr == ""
+    expect ran.stdout == """
+      route: 2.1
+      == next stop: 2.1, with format 2
+      == format 2 is held back until n3 confirms it
+      == retiring n3 is requested
+      == n3 is retired
+      == every member has confirmed format 2, so it may be written
+      == point of no return: nothing before 2.0 can read all the data now
+      == done: every member runs 2.1
+      == a rollback to 2.0 is requested
+      == rolling back to 2.0, which reads every shard
+      == done: every member runs 2.0
+      == retiring n3 is requested
+      == n3 is retired
+
+      """
+  })
+}
+
+test "a rollback finishes once a dead node is retired" with scenarios {
+  with_tool(() => {
+    ran = summary("--shards 2 --offline n3@0 --rollback 1.0@600 --retire n3@2000")
+    expect ran.exit_code == 0 and ran.stderr == ""
+    expect ran.stdout == """
+      route: 2.1 -> 3.1 -> 5.0
+      == next stop: 2.1, with format 2
+      == format 2 is held back until n3 confirms it
+      == a rollback to 1.0 is requested
+      == rolling back to 1.0, which reads every shard
+      == retiring n3 is requested
+      == n3 is retired
+      == done: every member runs 1.0
+
+      """
+  })
+}
+
+test "a retirement doesn't queue behind a rollback that's waiting for the node" with scenarios {
+  with_tool(() => {
+    ran = summary("--shards 2 --soak 500 --offline n3@100 --rollback 2.1@3000 --retire n3@4000")
+    expect ran.exit_code == 0 and ran.stderr == ""
+    expect ran.stdout == """
+      route: 2.1 -> 3.1 -> 5.0
+      == next stop: 2.1, with format 2
+      == format 2 is held back until n3 confirms it
+      == a rollback to 2.1 is requested
+      == retiring n3 is requested
+      == n3 is retired
+      == rolling back to 2.1, which reads every shard
+      == done: every member runs 2.1
+
+      """
+  })
+}
+
+test "the coordinator's node can't be retired, and nor can one of the last two" with scenarios {
+  with_tool(() => {
+    ran = summary(
+      "--to 2.1 --nodes 4 --shards 2 --offline n3@0 --offline n4@0 "
+        + "--retire n4@1000 --retire n3@2000 --retire n2@3000 --retire n1@4000"
+    )
+    expect ran.exit_code == 3 and ran.stderr == "upgrader: a retirement was refused\n"
+    expect ran.stdout == """
+      route: 2.1
+      == next stop: 2.1, with format 2
+      == format 2 is held back until n3 confirms it
+      == format 2 is held back until n4 confirms it
+      == retiring n4 is requested
+      == n4 is retired
+      == retiring n3 is requested
+      == n3 is retired
+      == every member has confirmed format 2, so it may be written
+      == point of no return: nothing before 2.0 can read all the data now
+      == done: every member runs 2.1
+      == retiring n2 is requested
+      == retiring n2 refused: a cluster needs two members
+      == retiring n1 is requested
+      == retiring n1 refused: it runs the coordinator
+
+      """
+  })
+}
+
+test "a cluster that gave up finishes once a dead node is retired" with scenarios {
+  with_tool(() => {
+    ran = summary("--to 2.1 --shards 2 --soak 50 --bad 2.1@10 --offline n3@0 --retire n3@2000")
+    expect ran.exit_code == 4 and ran.stderr == gave_up
+    expect ran.stdout == """
+      route: 2.1
+      == next stop: 2.1, with format 2
+      == format 2 is held back until n3 confirms it
+      == 2.1 is rejected
+      == no route is left
+      == rolling back to 1.0, which reads every shard
+      == retiring n3 is requested
+      == n3 is retired
+      == done: every member runs 1.0
+
+      """
+  })
+}
+
+test "a retirement has to name a node and a tick" with scenarios {
+  with_tool(() => {
+    (request, message) = each(
+      ("n7@10", "n7 isn't one of the nodes, which are n1 to n3"),
+      ("n3", "--retire takes NODE@TICK, and not n3"),
+      ("n3@", "'' isn't a tick, which is a whole number below 2^63"),
+    )
+
+    expect run_command("releases --retire {request}") == bad_input(message)
+  })
+}
+
+test "only the listing at the end says that a node is retired" with scenarios {
+  with_tool(() => {
+    ran = run_command("releases --shards 1 --retire n2@0")
+    expect ran.stdout.lines()[2] == "n2 runs 1.0, and holds nothing"
+    expect ran.exit_code == 0 and ran.stdout.ends_with("""
+      n1 runs 5.0, and holds nothing
+      n2 is retired
+      n3 runs 5.0, and holds s1 in format 4
+
+      """)
+  })
+}
+
+test "a node that holds shards isn't retired, whether it's dead or not" with scenarios {
+  with_tool(() => {
+    (outage, exit_code, message) = each(
+      ("--offline n3@0", 1, "the simulation stopped while the cluster was still waiting for n3"),
+      ("--offline n3@0-200", 3, "a retirement was refused"),
+      ("--soak 0", 3, "a retirement was refused"),
+    )
+
+    ran = summary("--retire n3@0 --patience 300 {outage}")
+    expect ran.stdout.contains("== retiring n3 refused: it still holds s3 s6\n")
+    expect ran.exit_code == exit_code and ran.stderr == "upgrader: {message}\n"
+    expect not ran.stdout.contains("is retired") and not ran.stdout.contains("every member runs")
+  })
+}
+
+test "both kinds of refusal are reported, and giving up outranks them" with scenarios {
+  with_tool(() => {
+    expect summary("--retire n1@0 --retire n1@1 --rollback 1.0").stderr
+      == "upgrader: a retirement was refused, and a rollback was refused\n"
+    ran = summary("--retire n1@0 --soak 5 --bad 5.0@5")
+    expect ran.exit_code == 4 and ran.stderr == gave_up
+  })
+}

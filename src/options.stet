@@ -5,7 +5,7 @@ import ./network { Faults, Percent }
 import ./node { NodeId }
 import ./power { Outage, PerThousand }
 import ./releases { Release }
-import ./simulation { Rollback, Scenario }
+import ./simulation { Retirement, Rollback, Scenario }
 import ./trials { Defect, Trials }
 
 // A node's shards need somewhere to go while it's upgraded. The upper ends only keep out counts
@@ -29,6 +29,7 @@ pub data Options {
   power_cuts: PerThousand = 0,  // how often each node loses power, in a thousand ticks
   offline: List<Text>,  // turn a node off, as in n3@20-200, or n3@20 for good
   rollback: List<Text>,  // ask for a rollback, as in 1.0@50, or 1.0 for after the upgrade
+  retire: List<Text>,  // ask to strike a node off for good, as in n3@500
   soak: Soak = 0,  // how long a node is on trial after it installs a release, or 0 for no trials
   bad: List<Text>,  // fail a release's trials at a tick, as in 3.1@40, or n2=3.1@40 for one node's
   // stop after the soak and this long with no progress
@@ -46,6 +47,7 @@ pub Options is cli.Cli {
   power_cuts as "--power-cuts N",
   offline as "--offline NODE@TICKS",
   rollback as "--rollback RELEASE@TICK",
+  retire as "--retire NODE@TICK",
   soak as "--soak TICKS",
   bad as "--bad RELEASE@TICK",
   patience as "--patience TICKS"
@@ -99,6 +101,13 @@ fn parse_rollback(text: Str, history: [Release]) -> Rollback {
   Rollback { release: find_release(history, name), at }
 }
 
+fn parse_retirement(text: Str, node_count: Size) -> Retirement {
+  (name, some(tick)) = text.cut('@')
+    else fail BadInput { message: "--retire takes NODE@TICK, and not {text}" }
+
+  Retirement { node: find_node(name, node_count), at: parse_tick(tick) }
+}
+
 fn parse_defect(text: Str, history: [Release], node_count: Size) -> Defect {
   (subject, some(tick)) = text.cut('@')
     else fail BadInput { message: "--bad takes RELEASE@TICK or NODE=RELEASE@TICK, and not {text}" }
@@ -141,6 +150,7 @@ pub fn Options.scenario(self, history: [Release]) -> Scenario {
     power_cuts: @power_cuts,
     outages: @offline.map(text => parse_outage(text, @nodes)),
     rollbacks: @rollback.map(text => parse_rollback(text, history)),
+    retirements: @retire.map(text => parse_retirement(text, @nodes)),
     trials: Trials { soak: @soak, defects: @bad.map(text => parse_defect(text, history, @nodes)) },
     patience: @patience,
   }

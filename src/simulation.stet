@@ -1,6 +1,6 @@
 // Runs a cluster, a tick at a time. The same scenario always gives the same run.
-import ./cluster { Cluster, MessageId }
-import ./coordinator { Coordinator }
+import ./cluster { Cluster, Message, MessageId }
+import ./coordinator { Coordinator, Request }
 import ./events { Entry, Journal, Tick }
 import ./ledger { Placement, coordinator_host }
 import ./machine { Machine }
@@ -17,6 +17,8 @@ pub const default_patience = 10_000
 // With no tick, it's requested once the cluster has nothing left to do.
 pub data Rollback { release: Release, at: Tick? }
 
+pub data Retirement { node: NodeId, at: Tick }
+
 pub data Scenario {
   history: List<Release>,
   running: List<Release>,  // what each node runs at the start
@@ -27,13 +29,16 @@ pub data Scenario {
   power_cuts: PerThousand = 0,
   outages: List<Outage> = [],
   rollbacks: List<Rollback> = [],
+  retirements: List<Retirement> = [],
   trials: Trials = Trials {},
   patience: Tick = default_patience,
 }
 
 fn Scenario.last_scheduled_tick(self) -> Tick {
   (
-    @outages.filter_map(outage => outage.until) + @rollbacks.filter_map(rollback => rollback.at)
+    @outages.filter_map(outage => outage.until)
+      + @rollbacks.filter_map(rollback => rollback.at)
+      + @retirements.map(retirement => retirement.at)
   ).max() else 0
 }
 
@@ -55,7 +60,8 @@ pub type Simulation {
   machines: List<Machine>,
   power: Power,
   trials: Trials,
-  rollbacks: List<Rollback>,  // those still to be requested, by tick and then those with none
+  rollbacks: List<Rollback>,      // those still to be requested, by tick and then those with none
+  retirements: List<Retirement>,  // those still to be requested, by tick
   patience: Tick,
   quiet_from: Tick,  // the latest progress, or the last event that's scheduled if that's later
 }
@@ -86,6 +92,7 @@ pub fn Simulation.new(scenario: Scenario) -> Simulation {
     machines: List.filled_by(running.size, id => Machine(id)),
     power: Power(scenario.outages, scenario.power_cuts, scenario.seed),
     rollbacks: scenario.rollbacks.sorted_by(rollback => (rollback.at is none, rollback.at else 0)),
+    retirements: scenario.retirements.sorted_by(retirement => retirement.at),
     trials: scenario.trials,
     patience: scenario.patience,
     quiet_from: scenario.last_scheduled_tick(),
@@ -98,12 +105,17 @@ fn oldest_reachable(running: Cluster, history: [Release]) -> Release {
   history[running.oldest_reachable(history) else panic("the nodes' release reads all their data")]
 }
 
-pub type Ending = finished | finished_after_refusal | gave_up | stalled(awaited: List<NodeId>)
+pub type Ending =
+  | finished
+  | finished_after_refusal(List<Request>)
+  | gave_up
+  | stalled(awaited: List<NodeId>)
 
 pub fn Simulation.ending(self) -> Ending? {
-  if @coordinator.is_finished() and @rollbacks.is_empty() {
+  if @coordinator.is_finished() and @rollbacks.is_empty() and @retirements.is_empty() {
     if @coordinator.has_given_up { return :gave_up }
-    return if @coordinator.has_refused { :finished_after_refusal } else { :finished }
+    refused = @coordinator.refused
+    return if refused.is_empty() { :finished } else { :finished_after_refusal(refused) }
   }
 
   if i128(@now - @quiet_from) <= i128(@patience) + @trials.soak { return none }
@@ -111,7 +123,7 @@ pub fn Simulation.ending(self) -> Ending? {
   awaited = @awaited()
   if not awaited.is_empty() { return :stalled(awaited) }
 
-  // All that can be left is a rollback that the next tick requests.
+  // All that can be left is a request that the next tick makes.
   if not @coordinator.is_finished() { panic("a coordinator with work left has an order out") }
   none
 }
@@ -123,7 +135,9 @@ fn Simulation.awaited(self) -> List<NodeId> {
   if not @machines[coordinator_host].is_on { needed.add(coordinator_host) }
   for id, member in @cluster.ledger.members {
     if not member.is_idle() { needed.add(id) }
-    if member.pending is some(:store(_, _, source)) { needed.add(source) }
+    if member.pending is some(:store(_, _, source)) and not @cluster.ledger.is_retired(source) {
+      needed.add(source)
+    }
   }
 
   ids = needed.keys().sorted()
@@ -142,6 +156,7 @@ pub fn Simulation.tick(edit self) -> List<Entry> {
 
   for id in @network.take_arrivals(@now) { @arrive(id) }
   if @machines[coordinator_host].is_on {
+    @request_retirements()
     @request_rollbacks()
     @coordinator.step(edit @cluster, @now, edit @journal)
   } else {
@@ -154,11 +169,13 @@ pub fn Simulation.tick(edit self) -> List<Entry> {
   replace(edit @journal.entries, [])
 }
 
-// Ends a node's trial if its time has come. After an accepted rollback, no trial has a result.
+// Ends a node's trial if its time has come. After an accepted rollback, no trial has a result, and
+// nor does a retired node's.
 fn Simulation.run_trial(edit self, id: NodeId) {
   disk = @cluster.disks()[id]
   is_running = disk.trial is :running and @machines[id].is_on
   if not is_running or @cluster.ledger.rollback_to is not none { return }
+  if @cluster.ledger.is_retired(id) { return }
 
   has_passed = @trials.result(id, disk.release, @now - @machines[id].started_at) else return
   @journal.add(:trial_ended(id, disk.release, has_passed))
@@ -179,8 +196,28 @@ fn Simulation.request_rollbacks(edit self) {
   }
 }
 
+fn Simulation.request_retirements(edit self) {
+  while @retirements.first() is some(next) and next.at <= @now {
+    id = @retirements.remove(0).node
+    @journal.add(:retirement_requested(id))
+    @coordinator.retire(id, edit @cluster, @now, edit @journal)
+    if @cluster.ledger.is_retired(id) { _ = @machines[id].drop_job(edit @cluster) }
+    @quiet_from = max(@quiet_from, @now)
+  }
+}
+
+// A retired node is cut off at once. Nothing in the cluster relies on that.
+fn Simulation.is_cut_off(self, message: Message) -> Bool {
+  match message {
+    :order(order) => @cluster.ledger.is_retired(order.to)
+    :hand_over(_, order) => @cluster.ledger.needs_retired(order)
+    :report(_, _) => false
+  }
+}
+
 fn Simulation.arrive(edit self, id: MessageId) {
   message = @cluster.in_flight[id]
+  if @is_cut_off(message) { return @cluster.lose(id) }
   to = machine.recipient(message)
   match @machines[to].admit(id, message, @cluster.disks()[to], @now) {
     :handle_now => @deliver(id)

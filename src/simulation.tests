@@ -47,6 +47,8 @@ fn Simulation.expect_end(
     == List.filled_by(scenario.shard_count, shard => shard)
 }
 
+const refused_rollback = Ending.finished_after_refusal([:rollback])
+
 fn example_scenario(seed: u64) -> Scenario {
   running = List.filled(3, release_named("1.0"))
   Scenario { history: example(), running, target: release_named("5.0"), shard_count: 6, seed }
@@ -238,7 +240,7 @@ test "a rollback at any tick either goes through or is refused, and then the upg
     log = world.run_audited(scenario)
     if log.first_where(line => line.contains("refused")) is some(refusal) {
       answers.add(if refusal.ends_with("s1 s2 s3 s4") { "all stranded" } else { "some stranded" })
-      world.expect_end(scenario, scenario.target, 2, :finished_after_refusal)
+      world.expect_end(scenario, scenario.target, 2, refused_rollback)
     } else {
       answers.add(
         if log.any(line => line.contains("withdraws")) { "just in time" } else { "early" }
@@ -284,7 +286,7 @@ test "a rollback to a release that's being installed goes through only once some
       var world = Simulation(scenario)
       if world.run_audited(scenario).any(line => line.contains("refused: it's newer")) {
         answers.add("{name} refused")
-        world.expect_end(scenario, scenario.target, 4, :finished_after_refusal)
+        world.expect_end(scenario, scenario.target, 4, refused_rollback)
       } else {
         answers.add("{name} accepted")
         world.expect_end(scenario, release_named(name), 1)
@@ -423,7 +425,7 @@ fn expect_last_rollback_wins(scenario: Scenario) {
     expect accepted.size + refusals == scenario.rollbacks.size + 1 and world.ending() == :gave_up
   } else {
     expect accepted.size + refusals == scenario.rollbacks.size
-    expect world.ending() == if refusals > 0 { Ending.finished_after_refusal } else { :finished }
+    expect world.ending() == if refusals > 0 { refused_rollback } else { :finished }
   }
 
   goal = world.cluster.disks()[0].release
@@ -638,7 +640,7 @@ test "a rollback to the release on trial is answered once the trial has failed" 
     "== next stop: 2.0, with format 2",
   ]
 
-  world.expect_end(scenario, scenario.target, 3, :finished_after_refusal)
+  world.expect_end(scenario, scenario.target, 3, refused_rollback)
 }
 
 test "rollbacks at any tick around a failure end on a release that isn't rejected" {
