@@ -25,11 +25,14 @@ pub type Audit {
   target: Release,
   trials: Trials,
   last_good: Release? = none,
-  failed: Set<Text> = Set(),
+  failed: Set<(Text, Text)> = Set(),  // each node and release
   rejected: Set<Text> = Set(),
   needs_route: Bool = false,
-  new_route: List<ModelStop>? = none,  // what's left of it
-  pub readonly nodes: Map<Text, ModelNode> = Map(),
+  new_route: List<ModelStop>? = none,                // what's left of it
+  pub readonly nodes: Map<Text, ModelNode> = Map(),  // the members
+  pub readonly retired: Map<Text, ModelNode> = Map(),
+  retired_at: Map<Text, Int> = Map(),
+  retiring: Text? = none,  // the node whose request the next line has to answer
   tick: Int = 0,
   stop: ModelStop? = none,
   announced: Set<u32> = Set(),      // the formats that the log has said may be written
@@ -84,6 +87,7 @@ pub fn Audit.read(edit self, line: Str) {
   }
 
   if @needs_route { expect columns[3] is "new" | "no" }
+  if @retiring is some(name) { expect columns[2] == "==" and columns[3..5].has(name) }
 
   was = @oldest_reachable()
   if @due_line.take() is some(due) {
@@ -171,7 +175,21 @@ fn Audit.follow(edit self, words: [Text]) {
   }
 }
 
+// No order is for a retired node, or needs it. The network reports on a tick's messages at its end,
+// so it may still lose one from earlier in the tick.
+fn Audit.expect_only_members(self, words: [Text], is_from_network: Bool) {
+  for name, tick in @retired_at {
+    expect not words.has(name) or (is_from_network and tick == @tick)
+  }
+}
+
 fn Audit.follow_fault(edit self, words: [Text]) {
+  if @retired.has(words[0]) {
+    expect words[1..].join(" ") is "loses power" | "has power again and resumes from its disk"
+    return
+  }
+
+  if words[0] == "the" { @expect_only_members(words, true) }
   match words {
     ["the", "network", "loses", "the", "order", "for", _, "to", "install", release] =>
       expect not @rejected.has(release)
@@ -192,7 +210,7 @@ fn Audit.follow_fault(edit self, words: [Text]) {
 }
 
 fn Audit.follow_node(edit self, name: Str, words: [Text]) {
-  expect @nodes[name].is_on
+  expect not @retired.has(name) and @nodes[name].is_on
 
   // A slow step that a power cut interrupts has to be done again from its beginning.
   uptime = @tick - @nodes[name].on_since
@@ -202,8 +220,8 @@ fn Audit.follow_node(edit self, name: Str, words: [Text]) {
       expect @nodes[name].release.reads.has(format) and @nodes[name].standing is :trusted
 
       // The source may have dropped its copy while this one was on the way.
-      expect @nodes[source].shards.get(shard) == format
-        or @nodes[source].dropped.has((shard, format))
+      sender = @nodes.get(source) else @retired[source]
+      expect sender.shards.get(shard) == format or sender.dropped.has((shard, format))
       expect @nodes.any((_, node) => node.shards.get(shard) == format)
       @nodes[name].shards[shard] = format
     }
@@ -230,7 +248,7 @@ fn Audit.follow_node(edit self, name: Str, words: [Text]) {
       at = @failing_tick(name) else panic("{name} has no reason to fail")
       expect @nodes[name].release.name == release and @nodes[name].standing == :on_trial(@tick - at)
       @nodes[name].standing = :barred
-      @failed.add(release)
+      @failed.add((name, release))
     }
     ["abandons", "any", "trial", ..] => expect @rolling_back_to is not none
     ["confirms", "support", "for", "format", word] => {
@@ -279,6 +297,9 @@ fn Audit.follow_install(edit self, name: Str, release: Str) {
 
 fn Audit.follow_coordinator(edit self, words: [Text]) {
   expect @nodes["n1"].is_on
+
+  // A move from a retired node is canceled, and that's an order for the other end.
+  @expect_only_members(if words[1] == "cancels" { words[..6] } else { words }, false)
   match words {
     ["coordinator", "gets", "no", "answer", "from", name, ..] => {
       expect @silent.add(name)
@@ -291,6 +312,39 @@ fn Audit.follow_coordinator(edit self, words: [Text]) {
       @nodes[name].canceled_install = release
     ["coordinator", "repeats" | "cancels", ..] => {}
     else => panic("unexpected: {words}")
+  }
+}
+
+fn Audit.follow_retirement(edit self, name: Str) {
+  expect @retiring.take() == name
+  if @retired.has(name) { return }
+
+  node = @nodes.swap_remove(name) else panic("{name} isn't a node")
+  expect name != "n1" and @nodes.size >= 2
+  for shard, format in node.shards {
+    expect @nodes.any((_, other) => other.shards.get(shard) is some(kept) and kept >= format)
+  }
+
+  @retired[name] = node
+  @retired_at[name] = @tick
+}
+
+fn Audit.follow_refusal(edit self, name: Str, reason: [Text]) {
+  expect @retiring.take() == name and @nodes.has(name)
+  if name == "n1" {
+    expect reason.join(" ") == "it runs the coordinator"
+  } else if @nodes.size == 2 {
+    expect reason.join(" ") == "a cluster needs two members"
+  } else {
+    expect reason[..3].join(" ") == "it still holds" and reason.size > 3
+
+    // It names only what the node holds, and every shard that no other member has.
+    named = reason[3..]
+    expect named.all(shard => @nodes[name].shards.has(shard))
+    for shard, _ in @nodes[name].shards {
+      expect named.has(shard)
+        or @nodes.any((other, node) => other != name and node.shards.has(shard))
+    }
   }
 }
 
@@ -309,7 +363,12 @@ fn Audit.follow_milestone(edit self, words: [Text]) {
       if edit @new_route is some(stops) { expect @stop == stops.remove(0) }
     }
     [release, "is", "rejected"] => {
-      expect @failed.has(release) and @rejected.add(release)
+      // A report may have come in just before its node was retired.
+      expect @failed.any(((name, failed)) => {
+        failed == release and (@nodes.has(name) or @retired_at[name] == @tick)
+      })
+
+      expect @rejected.add(release)
       @needs_route = @rolling_back_to is none
     }
     ["new", "route:", ..] => {
@@ -355,9 +414,14 @@ fn Audit.follow_milestone(edit self, words: [Text]) {
       expect @requests.pop_front() == release and @rejected.has(release)
       expect @stranded_by(@release(release)).is_empty() and not @is_newer_than_all(release)
     }
-    ["done:", "every", "node", "runs", release] => {
+    ["retiring", name, "is", "requested"] => @retiring = name
+    ["retiring", name, "refused:", ..] => @follow_refusal(name, words[3..])
+    [name, "is", "retired"] => @follow_retirement(name)
+    ["done:", "every", noun, "runs", release] => {
+      expect noun == if @retired.is_empty() { "node" } else { "member" }
       expect @requests.is_empty() and @nodes.all((_, node) => node.release.name == release)
-      expect @is_all_trusted() and @rejected == @failed and not @rejected.has(release)
+      expect @is_all_trusted() and not @rejected.has(release)
+      expect @failed.all(((name, failed)) => @rejected.has(failed) or @retired.has(name))
       if @rolling_back_to is some(goal) {
         expect release == goal
       } else {

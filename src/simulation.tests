@@ -3,6 +3,7 @@ import ./audit { Audit }
 import ./events { Event }
 import ./helpers { Drawn, example, release_named }
 import ./network { Percent }
+import ./node { Node }
 import ./trials { Defect }
 
 // Runs to the end while an audit checks every line, and returns the lines without their columns.
@@ -16,12 +17,14 @@ fn Simulation.run_audited(edit self, scenario: Scenario) -> List<Text> {
       log.push(entry.event.text())
     }
 
-    expect @coordinator.is_finished() or not @awaited().is_empty()
+    awaited = @awaited()
+    expect @coordinator.is_finished() or not awaited.is_empty()
+    expect not awaited.any(id => audit.retired.has("n{id + 1}"))
   }
 
   // The log left nothing out.
   for id, node in @cluster.disks() {
-    model = audit.nodes["n{id + 1}"]
+    model = (if @cluster.ledger.is_retired(id) { audit.retired } else { audit.nodes })["n{id + 1}"]
     expect model.release == node.release
     expect model.shards
       == Map.of_pairs(node.shards.map((shard, format) => ("s{shard + 1}", format)))
@@ -30,7 +33,14 @@ fn Simulation.run_audited(edit self, scenario: Scenario) -> List<Text> {
   log
 }
 
-// Every node runs the release, and the shards are spread evenly, with one copy each in the given
+fn Simulation.member_disks(self) -> List<Node> {
+  List
+    .filled_by(@machines.size, id => id)
+    .filter(id => not @cluster.ledger.is_retired(id))
+    .map(id => @cluster.disks()[id])
+}
+
+// Every member runs the release, and the shards are spread evenly, with one copy each in the given
 // format.
 fn Simulation.expect_end(
   self,
@@ -40,7 +50,7 @@ fn Simulation.expect_end(
   ending: Ending = :finished,
 ) {
   expect @ending() == ending
-  disks = @cluster.disks()
+  disks = @member_disks()
   expect disks.all(node => node.release == release and node.shards.all((_, held) => held == format))
   expect disks.all(node => disks.all(other => node.shards.size <= other.shards.size + 1))
   expect disks.flat_map(node => node.shards.keys()).sorted()
@@ -420,18 +430,25 @@ fn expect_last_rollback_wins(scenario: Scenario) {
   var world = Simulation(scenario) catch _ { return }
   log = world.run_audited(scenario)
   accepted = log.filter(line => line.starts_with("== rolling back"))
-  refusals = log.count(line => line.contains("refused"))
+  refusals = log.count(line => line.starts_with("== rollback to"))
   if log.has("== no route is left") {
     expect accepted.size + refusals == scenario.rollbacks.size + 1 and world.ending() == :gave_up
   } else {
     expect accepted.size + refusals == scenario.rollbacks.size
-    expect world.ending() == if refusals > 0 { refused_rollback } else { :finished }
+    var refused = List<Request>()
+    for line in log.filter(line => line.contains("refused")) {
+      refused.push_unique(if line.starts_with("== retiring") { :retirement } else { :rollback })
+    }
+
+    expect world.ending()
+      == if refused.is_empty() { Ending.finished } else { :finished_after_refusal(refused) }
   }
 
-  goal = world.cluster.disks()[0].release
-  expect world.cluster.disks().all(node => node.release == goal)
-  expect world.cluster.disks().sum(node => node.shards.size) == scenario.shard_count
-  sizes = world.cluster.disks().map(node => node.shards.size)
+  disks = world.member_disks()
+  goal = disks[0].release
+  expect disks.all(node => node.release == goal)
+  expect disks.sum(node => node.shards.size) == scenario.shard_count
+  sizes = disks.map(node => node.shards.size)
   expect sizes.all(size => sizes.all(other => size <= other + 1))
   if accepted.last() is some(line) {
     expect line.starts_with("== rolling back to {goal.name},")
@@ -710,4 +727,145 @@ test "a failure that's heard of after a rollback rejects its release, and plans 
   ]
 
   world.expect_end(scenario, release_named("1.0"), 1)
+}
+
+test "a retirement at any tick is granted or refused for its shards, and the upgrade finishes" {
+  set_time_limit(120s)
+  (node, soak, loss) = (each(1, 2), each(0, 10), each(0, 30))
+  small = Scenario { ..soaked(soak), shard_count: 3, faults: Faults { loss, duplicates: loss } }
+  var answers = Set<Bool>()
+  for at in 0..=tick_of(small, "== done: every node runs 2.1") {
+    scenario = Scenario { ..small, retirements: [Retirement { node, at }] }
+    var world = Simulation(scenario)
+    is_retired = world.run_audited(scenario).has("== n{node + 1} is retired")
+    ending: Ending = if is_retired { :finished } else { :finished_after_refusal([:retirement]) }
+    world.expect_end(scenario, scenario.target, 2, ending)
+    answers.add(is_retired)
+  }
+
+  expect answers.size == 2
+}
+
+test "whenever a node goes for good, it can be retired unless it has a shard's only copy" {
+  set_time_limit(120s)
+  gone = each(1, 2)
+  small = Scenario {
+    ..soaked(each(0, 10)),
+    shard_count: 3,
+    retirements: [Retirement { node: gone, at: 500 }],
+    patience: 100,
+  }
+
+  var answers = Set<Bool>()
+  for from in 0..130 {
+    scenario = Scenario { ..small, outages: [Outage { node: gone, from, until: none }] }
+    var world = Simulation(scenario)
+    is_retired = world.run_audited(scenario).has("== n{gone + 1} is retired")
+    if is_retired {
+      world.expect_end(scenario, scenario.target, 2)
+    } else {
+      disks = world.cluster.disks()
+      expect disks[gone].shards.any((shard, _) => disks.count(node => node.shards.has(shard)) == 1)
+    }
+
+    answers.add(is_retired)
+  }
+
+  expect answers.size == 2
+}
+
+test "retirements are requested by tick, and wait for the coordinator's node to have power" {
+  retirements = [(3, 60), (1, 50), (2, 60), (1, 5000)].map(((node, at)) => Retirement { node, at })
+  scenario = Scenario {
+    ..example_scenario(1),
+    running: List.filled(4, release_named("1.0")),
+    shard_count: 1,
+    outages: [Outage { node: 0, from: 0, until: 100 }],
+    retirements,
+    patience: 50,
+  }
+
+  var world = Simulation(scenario)
+  expect world.run_audited(scenario).filter(line => line.contains("retir")) == [
+    "== retiring n2 is requested",
+    "== n2 is retired",
+    "== retiring n4 is requested",
+    "== n4 is retired",
+    "== retiring n3 is requested",
+    "== retiring n3 refused: a cluster needs two members",
+    "== retiring n2 is requested",
+    "== n2 is retired",
+  ]
+
+  expect tick_of(scenario, "== n2 is retired") == 100 and world.now - 1 == 5000
+}
+
+test "patience is counted from a request to retire a node, even one that's refused" {
+  scenario = Scenario {
+    ..example_scenario(1),
+    outages: [Outage { node: 2, from: 0, until: none }],
+    retirements: [Retirement { node: 2, at: 1000 }],
+    patience: 300,
+  }
+
+  var world = Simulation(scenario)
+  _ = world.run_audited(scenario)
+  expect world.ending() == :stalled([2]) and world.now - 1 == 1300
+}
+
+test "a retirement around a failure rejects the release only if the failure was heard of" {
+  set_time_limit(120s)
+  small = Scenario { ..with_bad_release(2), shard_count: 2 }
+  failed_at = tick_of(small, "n3 fails its trial of 2.1")
+  heard_at = tick_of(small, "== 2.1 is rejected")
+  expect failed_at < heard_at
+  for at in 0..=heard_at + 5 {
+    scenario = Scenario { ..small, retirements: [Retirement { node: 2, at }] }
+    var world = Simulation(scenario)
+    log = world.run_audited(scenario)
+    expect log.has("n3 fails its trial of 2.1") == (at >= failed_at)
+    expect log.has("== 2.1 is rejected") == (at >= heard_at)
+    world.expect_end(scenario, scenario.target, 3)
+  }
+}
+
+type Retirements = List<(u8, u8)> where 1 <= it.size <= 6
+
+// With more nodes than shards, many of the requests are granted.
+fn Setup.roomy_scenario(self, drawn: Retirements, spacing: Int) -> Scenario {
+  scenario = Setup { ..self, shards: 1 + @shards % 3, nodes: max(@nodes, 3) }.long_scenario()
+  retirements = drawn.map(((id, at)) => {
+    Retirement { node: Int(id) % scenario.running.size, at: Int(at) * spacing }
+  })
+
+  Scenario { ..scenario, retirements }
+}
+
+test "whatever fails, retirements among rollbacks lose nothing, and the members finish" (
+  setup: Setup,
+  retirements: Retirements,
+  requests: Requests,
+) {
+  expect_last_rollback_wins(setup.roomy_scenario(retirements, 3).with_requests(requests, 3))
+}
+
+test "whatever fails, retirements among trials and rollbacks do the same" (
+  setup: Setup,
+  retirements: Retirements,
+  soak: Soak,
+  defects: Defects,
+  requests: Requests,
+) {
+  scenario = setup.roomy_scenario(retirements, 3).with_trials(soak, defects)
+  expect_last_rollback_wins(scenario.with_requests(requests, 6))
+}
+
+test "a cluster that has lost nodes for good waits only for those that it hasn't retired" (
+  setup: Setup,
+  soak: Soak,
+  defects: Defects,
+  departures: Departures,
+) {
+  scenario = setup.roomy_scenario(departures, 4).with_trials(soak, defects)
+  expect_only_the_gone_are_awaited(scenario, departures)
 }
