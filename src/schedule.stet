@@ -14,8 +14,12 @@ fn runs(member: Member, release: Release) -> Bool {
     and member.pending is not some(:install(_, _))
 }
 
+fn is_behind(member: Member, release: Release) -> Bool {
+  not runs(member, release) and not member.is_retired
+}
+
 pub fn all_run(ledger: Ledger, release: Release) -> Bool {
-  ledger.members.all(member => member.is_retired or runs(member, release))
+  not ledger.members.any(member => is_behind(member, release))
 }
 
 pub fn all_converted(ledger: Ledger, format: Format) -> Bool {
@@ -30,8 +34,9 @@ fn ids(ledger: Ledger) -> List<NodeId> { List.filled_by(ledger.members.size, id 
 
 // Drops a copy that a move has left behind.
 pub fn tidy(ledger: Ledger) -> Proposal? {
-  for id in idle_members(ledger) {
-    for shard, _ in ledger.members[id].seen.shards {
+  for id, member in ledger.members {
+    if not member.can_take_order() { continue }
+    for shard, _ in member.seen.shards {
       if ledger.shards[shard].home != id { return Proposal { to: id, action: :drop(shard) } }
     }
   }
@@ -46,8 +51,8 @@ pub fn roll(
   silent: Set<NodeId>,
   on_trial: Bool = false,
 ) -> Proposal? {
-  answering = ids(ledger).filter(id => not silent.has(id) and not ledger.is_retired(id))
-  behind = answering.filter(id => not runs(ledger.members[id], release))
+  answering = ids(ledger).filter(id => not silent.has(id))
+  behind = answering.filter(id => is_behind(ledger.members[id], release))
   if behind.any(id => ledger.members[id].on_trial_of() is not none) { return none }
 
   // A node whose trial ended without a pass goes first, and any other that has to step back goes
@@ -71,7 +76,10 @@ pub fn roll(
     format = ledger.shards[shard].format
     peers = answering.filter(peer => {
       member = ledger.members[peer]
-      peer != id and member.is_cleared() and member.seen.release.reads.has(format)
+      peer != id
+        and not member.is_retired
+        and member.is_cleared()
+        and member.seen.release.reads.has(format)
     })
 
     // A shard on a peer that already runs the release won't have to move again.
