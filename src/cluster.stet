@@ -3,7 +3,7 @@
 // Nothing here knows about time. A caller may deliver, repeat or lose any message at any point, and
 // may give any order that the ledger permits, so the claims cover every network and every schedule.
 // They cover power cuts too, since a node that's off just loses its messages.
-import ./ledger { Ledger, Member, Placement, Refusal, Verdict }
+import ./ledger { Ledger, Member, Placement, Refusal, Verdict, coordinator_host }
 import ./node { Action, Node, NodeId, Order, Outcome, ShardId }
 import ./releases { Format, Release }
 
@@ -23,27 +23,31 @@ pub type Cluster {
 }
   claim @nodes.size == @ledger.members.size
 
-  // No shard is lost: some node has it, and can read it.
+  // No shard is lost: some node has it, can read it, and hasn't been retired.
   claim every shard, placement in @ledger.shards {
     @nodes[placement.home].shards.get(shard) is some(format)
       and @nodes[placement.home].release.reads.has(format)
+      and @is_member(placement.home)
   }
 
-  // Nor is a shard or a member ever forgotten.
+  // Nor is a shard or a node ever forgotten.
   claim every method {
     @ledger.shards.size == (old @ledger).shards.size and @nodes.size == (old @nodes).size
   }
 
-  // A shard appears in a format only as a copy of one that a node had already, or else while every
-  // member has confirmed that format, runs a release that reads it, and has passed any trial of it.
+  // A shard appears on a member in a format only as a copy of one that a node had already, or else
+  // while every member has confirmed that format, runs a release that reads it, and has passed any
+  // trial of it.
   claim every method {
     every at: NodeId, shard: ShardId, format: Format {
-      if holds(@nodes, at, shard, format) {
+      if holds(@nodes, at, shard, format) and @is_member(at) {
         (any source: NodeId { holds(old @nodes, source, shard, format) })
-          or every member in old @nodes {
-            member.confirmed == format
-              and member.release.reads.has(format)
-              and member.trial is :cleared
+          or every id, member in old @nodes {
+            if (old self).is_member(id) {
+              member.confirmed == format
+                and member.release.reads.has(format)
+                and member.trial is :cleared
+            }
           }
       }
     }
@@ -89,10 +93,10 @@ pub type Cluster {
       }
   }
 
-  // A node's failure stays on its disk until its release has been rejected.
+  // A member's failure stays on its disk until its release has been rejected.
   claim every method {
     every at, before in old @nodes {
-      if before.trial is :failed and not @ledger.rejected.has(before.release) {
+      if @is_member(at) and before.trial is :failed and not @ledger.rejected.has(before.release) {
         @nodes[at].trial is :failed and @nodes[at].release == before.release
       }
     }
@@ -105,13 +109,33 @@ pub type Cluster {
     }
   }
 
-  // An accepted rollback's release isn't rejected, and no node has failed it or still could.
+  // An accepted rollback's release isn't rejected, and no member has failed it or still could.
   claim if @ledger.rollback_to is some(release) {
     not @ledger.rejected.has(release)
       and (every member in @ledger.members { member.on_trial_of() != release })
-      and every node in @nodes {
-        node.release != release or node.trial is :cleared | :called_off
+      and every id, node in @nodes {
+        not @is_member(id) or node.release != release or node.trial is :cleared | :called_off
       }
+  }
+
+  // A retired node stays retired, and no order is given to it or left for it to answer.
+  claim every method {
+    every id, before in (old @ledger).members {
+      if before.is_retired {
+        not @is_member(id)
+          and @ledger.members[id].issued == before.issued
+          and @ledger.members[id].pending is none
+      }
+    }
+  }
+
+  // An order that's for a retired node, or asks one for a shard, was already on its way.
+  claim every method {
+    every _, message in @in_flight {
+      if involves_retired(message, (old @ledger).members) {
+        any _, earlier in old @in_flight { order_in(earlier) == order_in(message) }
+      }
+    }
   }
 
   // The rest say how the ledger and the messages relate to the disks, which is why those rules
@@ -120,12 +144,20 @@ pub type Cluster {
     knows_format(@ledger.members[placement.home], @nodes[placement.home], shard, placement.format)
   }
 
-  claim every id, member in @ledger.members { knows_node(member, @nodes[id]) }
-  claim every id, member in @ledger.members { knows_trial(member, @nodes[id], @ledger.rejected) }
-  claim if @ledger.is_converting() {
-    every member in @ledger.members { member.is_cleared() }
+  claim every id, member in @ledger.members { member.is_retired or knows_node(member, @nodes[id]) }
+  claim every id, member in @ledger.members {
+    member.is_retired or knows_trial(member, @nodes[id], @ledger.rejected)
   }
-  claim every _, message in @in_flight { is_accounted_for(message, @ledger.members, @nodes) }
+  claim if @ledger.is_converting() {
+    every member in @ledger.members { member.is_retired or member.is_cleared() }
+  }
+  claim every _, message in @in_flight {
+    is_accounted_for(message, @ledger.members, @ledger.shards, @nodes)
+  }
+
+spec fn Cluster.is_member(self, id: Int) -> Bool {
+  @ledger.members.get(id) is some(member) and not member.is_retired
+}
 
 // The format of the copy that counts, as it really is.
 spec fn Cluster.format_on_disk(self, shard: Int) -> Int {
@@ -144,6 +176,22 @@ spec fn installs_any(message: Message, releases: [Release]) -> Bool {
 
 spec fn is_among(message: Message, messages: Map<MessageId, Message>) -> Bool {
   any _, other in messages { other == message }
+}
+
+spec fn order_in(message: Message) -> Order? {
+  match message {
+    :order(order) | :hand_over(_, order) => order
+    :report(_, _) => none
+  }
+}
+
+spec fn involves_retired(message: Message, members: [Member]) -> Bool {
+  match message {
+    :order(order) => members.get(order.to)?.is_retired == true
+    :hand_over(source, order) =>
+      members.get(order.to)?.is_retired == true or members.get(source)?.is_retired == true
+    :report(_, _) => false
+  }
 }
 
 // The ledger has a shard's true format, unless it's waiting to hear of the conversion.
@@ -182,15 +230,30 @@ spec fn knows_trial(member: Member, node: Node, rejected: [Release]) -> Bool {
     }
 }
 
-// An order that could still take effect is one that the ledger is waiting on, and a report that
-// could still be believed is true, except that a trial may have ended since.
-spec fn is_accounted_for(message: Message, members: [Member], nodes: [Node]) -> Bool {
+spec fn writes_nothing_new(action: Action, shards: [Placement]) -> Bool {
+  match action {
+    :store(shard, format, _) => shard < shards.size and format <= shards[shard].format
+    :convert(_, _) => false
+    else => true
+  }
+}
+
+// An order that could still take effect is one that the ledger is waiting on, or a harmless one for
+// a retired node. A report that could still be believed is true, except that a trial may have ended
+// since.
+spec fn is_accounted_for(
+  message: Message,
+  members: [Member],
+  shards: [Placement],
+  nodes: [Node],
+) -> Bool {
   match message {
     :order(order) | :hand_over(_, order) => order.to < members.size
       and order.to < nodes.size
       and order.number <= members[order.to].issued
       and (order.number <= nodes[order.to].last_order
         or order.action is :report
+        or (members[order.to].is_retired and writes_nothing_new(order.action, shards))
         or (members[order.to].pending == order.action
           and order.number == pending_number(members[order.to])))
     :report(from, state) => from < nodes.size
@@ -229,7 +292,9 @@ pub fn Cluster.new(running: [Release], shards: [Placement]) -> Cluster {
 pub fn Cluster.disks(self) -> [Node] { @nodes }
 
 fn Cluster.post(edit self, take message: Message) {
-  proved require is_accounted_for(message, @ledger.members, @nodes)
+  proved require is_accounted_for(message, @ledger.members, @ledger.shards, @nodes)
+  proved require not involves_retired(message, @ledger.members)
+    or any _, earlier in @in_flight { order_in(earlier) == order_in(message) }
   proved require not installs_any(message, @ledger.rejected) or is_among(message, @in_flight)
 
   @in_flight[@next_id] = message
@@ -278,8 +343,7 @@ pub fn Cluster.deliver(edit self, id: MessageId) -> Receipt {
     or (result is :heard_from(_) and @ledger.rejected.size > (old @ledger).rejected.size)
 
   message = copy @in_flight[id]
-  @lose(id)
-  match message {
+  receipt: Receipt = match message {
     :order(order) => {
       outcome = @nodes[order.to].obey(order)
 
@@ -306,6 +370,10 @@ pub fn Cluster.deliver(edit self, id: MessageId) -> Receipt {
     }
     :report(from, state) => if @ledger.settle(from, state) { :heard_from(from) } else { :nothing }
   }
+
+  // This comes last, so that a shard that's sent on is seen to carry an order already on its way.
+  @lose(id)
+  receipt
 }
 
 // The release can't read the shard as it really is on its home's disk.
@@ -364,15 +432,19 @@ pub fn Cluster.oldest_reachable(self, history: [Release]) -> Size? {
 }
 
 spec fn Cluster.runs_only_older(self, release: Release) -> Bool {
-  every node in @nodes { node.release.position < release.position }
+  every id, node in @nodes {
+    not @is_member(id) or node.release.position < release.position
+  }
 }
 
 // The ledger decides from the reports that it has had, and these claims are about the real disks.
 pub fn Cluster.roll_back(edit self, release: Release) -> Verdict {
-  // The answer is put off only while a conversion, an install or the release's trial is under way.
+  // The answer is put off only by a member's conversion, its install or its trial of the release.
   claim if result is :undecided {
     any member in @ledger.members {
-      member.pending is some(:convert(_, _) | :install(_, _)) or member.on_trial_of() == release
+      not member.is_retired
+        and (member.pending is some(:convert(_, _) | :install(_, _))
+          or member.on_trial_of() == release)
     }
   }
 
@@ -389,4 +461,25 @@ pub fn Cluster.roll_back(edit self, release: Release) -> Verdict {
   @ledger.roll_back(release)
 }
 
-pub fn Cluster.retire(edit self, id: NodeId) -> Refusal? { @ledger.retire(id) }
+pub fn Cluster.retire(edit self, id: NodeId) -> Refusal? {
+  // It's granted unless there's a reason not to, and each reason is true of the real nodes.
+  spec was_member = (old self).is_member(id)
+  spec others = (old @ledger).members.count(member => not member.is_retired) - 1
+  claim (result == :runs_coordinator) == (was_member and id == coordinator_host)
+  claim (result == :too_few_members) == (was_member and id != coordinator_host and others < 2)
+  claim if result is some(:holds(named)) {
+    named.size > 0 and every shard: ShardId {
+      named.has(shard) == (shard < @ledger.shards.size and @ledger.shards[shard].home == id)
+        and (not named.has(shard) or @nodes[id].shards.has(shard))
+    }
+  }
+
+  // Only that node is struck off, and a refusal changes nothing.
+  claim every other in 0..@nodes.size {
+    @is_member(other) == ((old self).is_member(other) and (other != id or result is not none))
+  }
+
+  claim result is none or identical(self, old self)
+
+  @ledger.retire(id)
+}

@@ -59,11 +59,15 @@ pub type Ledger {
   claim every placement in @shards { placement.home < @members.size }
   claim every id, member in @members { agrees_with_homes(@shards, id, member.pending) }
 
-  // While a shard is being converted, everyone's promise stands and no shard is being moved.
+  // A retired node has no order to answer, and is no shard's home.
+  claim every member in @members { not member.is_retired or member.is_idle() }
+  claim every placement in @shards { not @members[placement.home].is_retired }
+
+  // While a shard is being converted, every member's promise stands and no shard is being moved.
   claim every converter in @members {
     every other in @members {
       if converter.pending is some(:convert(_, format)) {
-        other.has_confirmed(format) and not other.is_receiving()
+        (other.is_retired or other.has_confirmed(format)) and not other.is_receiving()
       }
     }
   }
@@ -163,6 +167,7 @@ pub fn Ledger.settle(edit self, from: NodeId, report: Node) -> Bool {
   // A node doesn't change its promise unless it's told to.
   proved require from < @members.size
   proved require report.last_order != @members[from].issued
+    or @members[from].is_retired
     or @members[from].may_change_promise()
     or report.confirmed == @members[from].seen.confirmed
 
@@ -223,6 +228,10 @@ pub fn Ledger.retire(edit self, id: NodeId) -> Refusal? {
 
   var held = List<ShardId>()
   for shard, placement in @shards {
+    invariant every named: ShardId {
+      held.has(named) == (named < shard and @shards[named].home == id)
+    }
+
     if placement.home == id { held.push(shard) }
   }
 
