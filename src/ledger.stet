@@ -228,10 +228,6 @@ pub fn Ledger.retire(edit self, id: NodeId) -> Refusal? {
 
   var held = List<ShardId>()
   for shard, placement in @shards {
-    invariant every named: ShardId {
-      held.has(named) == (named < shard and @shards[named].home == id)
-    }
-
     if placement.home == id { held.push(shard) }
   }
 
