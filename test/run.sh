@@ -8,8 +8,9 @@ chain() { seq "$1" | awk '{ print "r" $1, "reads", $1, $1 + 1, "writes", $1 + 1 
 expect_done() {
   release=$1
   shift
+  case "$*" in *--retire*) noun=member ;; *) noun=node ;; esac
   "$PROGRAM" "$@" > log || { echo "$*: exit code $?"; exit 1; }
-  grep -q "== done: every node runs $release\$" log || { echo "$*: didn't reach $release"; exit 1; }
+  grep -q "== done: every $noun runs $release\$" log || { echo "$*: didn't reach $release"; exit 1; }
   if grep ' refuses ' log; then echo "$*: a node had to refuse an order"; exit 1; fi
 }
 
@@ -41,6 +42,21 @@ for seed in $(seq 200); do
   expect_done r4 twins --seed "$seed" --nodes $((2 + seed % 5)) --soak 40 --bad n2=r2b@30 \
     --bad r3b@5 --loss 40 --duplicates 40 --power-cuts 10 --offline "n1@$seed-$((seed * 3))"
   [ "$(grep -c 'is rejected$' log)" = 2 ]
+done
+
+# All but two of the nodes are dead, and are retired one at a time.
+expect_done r4 short --nodes 1000 --shards 2 $(seq -f '--offline n%g@0' 3 1000) \
+  $(seq 3 1000 | awk '{ print "--retire n" $1 "@" $1 }')
+[ "$(grep -c '^n[0-9]* is retired$' log)" = 998 ]
+
+# n3 can't read the data, so it starts with none.
+expect_done r4 short --shards 5000 --node n3=r4 --offline n3@0 --retire n3@500
+
+for seed in $(seq 200); do
+  expect_done r4 twins --seed "$seed" --nodes $((3 + seed % 4)) --soak 40 --bad r3b@5 \
+    --node n3=r4 --offline n3@0-1000 --retire "n3@$((seed * 2))" \
+    --loss 40 --duplicates 40 --power-cuts 10 --offline "n1@$seed-$((seed * 3))"
+  if sed '1,/== n3 is retired/d' log | grep -E '^ .*  (n3 |the coordinator .*n3)'; then exit 1; fi
 done
 
 # The same seed gives the same log.
