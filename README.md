@@ -1,6 +1,6 @@
 # upgrader
 
-Simulates an appliance cluster that upgrades itself, with nobody to help, through as few intermediate releases as it can. At each stop the nodes take turns to hand their shards to peers that can read them, and install the release. Then every member confirms the new format, and the shards are converted. The network may lose, delay and repeat messages, and any node may lose power. With `--soak`, each node tries a release before it's trusted with data, and the cluster goes around a release that fails.
+Simulates an appliance cluster that upgrades itself, with nobody to help, through as few intermediate releases as it can. At each stop the nodes take turns to hand their shards to peers that can read them, and install the release. Then every member confirms the new format, and the shards are converted. The network may lose, delay and repeat messages, and any node may lose power. With `--soak`, each node tries a release before it's trusted with data, and the cluster goes around a release that fails. With `--retire`, it stops waiting for a node that isn't coming back.
 
 ## Running it
 Build it with `stet build`, which writes tmp/main. Its input is a release list, oldest first, such as examples/releases.txt. Formats are whole numbers, and a higher one is newer.
@@ -49,7 +49,24 @@ Here are some more to try. `--help` lists every option, and the same options alw
 
 If no route is left, the cluster gives up, and rolls back to the last stop that it completed, or else to the oldest release that a node started on. The rollback column ignores rejected releases.
 
+**A new route never stops at the last good release itself.** If that release also writes a newer format than the data is in, converting there might reach the target. The cluster doesn't try that, so it may take a longer route, or give up.
+
 **A soak that's shorter than the fault misses it.** With `--soak 39 --bad 3.1@40`, every node passes, and 3.1 gets all the data and converts it. Nor is a fault caught where there's no trial: with the default soak of 0, on a node that starts on the release, or in a rollback.
+
+### Retiring a node
+`--retire n3@500` asks, at tick 500, to strike n3 off for good. It then gets no more orders and nothing waits for it, even if its power comes back.
+
+    $ tmp/main examples/releases.txt --summary --to 2.1 --shards 2 --offline n3@0 --retire n3@1000
+    ...
+    == format 2 is held back until n3 confirms it
+    == retiring n3 is requested
+    == n3 is retired
+    ...
+    == done: every member runs 2.1
+
+A request is refused for the first of these reasons that applies, and the run goes on: `it runs the coordinator`, `a cluster needs two members`, or `it still holds s3 s6`.
+
+**A node that holds shards can't be retired,** dead or alive, since each shard has only one copy. So with the default six shards, `--offline n3@0 --retire n3@1000` is refused, and the cluster goes on waiting for n3.
 
 ### Exit codes and costs
 | Exit code | Meaning |
@@ -57,8 +74,8 @@ If no route is left, the cluster gives up, and rolls back to the last stop that 
 | 0 | The upgrade finished, by any route, or the rollback that replaced it |
 | 1 | No route leads to the target, or the cluster was still waiting after `--patience` ticks, plus the soak, with no progress |
 | 2 | The release list or an option is wrong |
-| 3 | The cluster finished, but it refused a rollback |
-| 4 | The cluster gave up and rolled back, whether or not it also refused a rollback |
+| 3 | The cluster finished, but it refused a rollback or a retirement |
+| 4 | The cluster gave up and rolled back, whether or not it also refused a request |
 | 101 | The log couldn't be written, or the program has a bug |
 | 102 | Memory ran out, as it does for billions of nodes or shards |
 
@@ -68,18 +85,20 @@ Large runs cost more than their size suggests. These were measured on the exampl
 - Ticks in which nothing happens are simulated too, so waiting for a rollback at tick 100,000,000 takes about 9 seconds. A soak of 1,000,000 takes 2 seconds for the example's nine trials.
 
 ## What's proved
-These hold for any number of nodes and shards, whatever orders the coordinator chooses, and however messages are lost, delayed or repeated (src/node.stet, src/cluster.stet).
+These hold for any number of nodes and shards, whatever orders the coordinator chooses, and however messages are lost, delayed or repeated (src/node.stet, src/cluster.stet). A member is a node that hasn't been retired.
 - A node can read every shard that it holds.
 - A shard is written in a new format only while every member, offline or not, has confirmed that format, runs a release that reads it, and has passed any trial of that release.
-- No shard is lost: some node always has a copy that it can read.
+- No shard is lost: some member always has a copy that it can read.
 - A shard's format only goes up, and no spare copy is newer than the one that counts.
 - A node changes release only while it holds no shards.
 - When a rollback is refused for stranding data, the shards that it names are exactly those that the release can't read. When one is accepted, it strands nothing, then or later.
-- A rollback's answer is "newer than what any node runs" exactly when that's so of the real nodes. An answer is put off only while the coordinator is waiting to hear about a conversion, an install or a trial of that release.
+- A rollback's answer is "newer than what any node runs" exactly when that's so of the real members. An answer is put off only while the coordinator is waiting to hear about a member's conversion, its install or its trial of that release.
 - A node that has failed its trial, or has yet to pass it, holds no shard and makes no new confirmation. Of the orders that it may get, only an install with no trial changes that.
-- A release is rejected only when some node has really failed its trial, and then it stays rejected. A failure stays on its node's disk until its release is rejected.
+- A release is rejected only when some node has really failed its trial, and then it stays rejected. A member's failure stays on its disk until its release is rejected.
 - Once a release is rejected, no order to install it is sent or repeated. One that was already on its way may still arrive.
-- While a rollback is in force, its release isn't rejected, and no node is on trial with it or has failed it. A rollback is refused for a failed trial only if its release is rejected and would strand nothing.
+- While a rollback is in force, its release isn't rejected, and no member is on trial with it or has failed it. A rollback is refused for a failed trial only if its release is rejected and would strand nothing.
+- A retired node stays retired, and the coordinator has no order out for it. No order for it is sent or repeated, and nor is a request for it to send a shard. One that was already on its way may still arrive.
+- A retirement is granted exactly when the node is retired already, or else doesn't run the coordinator, leaves two members, and has no shard's counted copy. A refusal gives the first reason that applies, and changes nothing. If it names shards, they're exactly those whose counted copy is on the node.
 
 These hold for any release list (src/route.stet, src/simulation.stet).
 - A route takes releases in the list's order, and its last stop is the target. Each stop reads the data that it's given, and writes any format that it converts to. The data ends in the target's newest format, unless it's already in a newer one.
@@ -91,7 +110,7 @@ These hold for any release list (src/route.stet, src/simulation.stet).
 - The rules about the cluster say what can't happen, so a cluster that did nothing would keep them.
 - The route's claims are about the starting format and the releases that the planner is given. Choosing those, at the start or after a rejection, and then following the route, are only tested.
 - They take each order's word for whether an install is on trial, and the simulation's for the result. Which installs get a trial, and when and how it ends, are only tested.
-- They end at a rollback's verdict and at the column's release. Wording and printing those are only tested.
+- They end at the answer to a rollback or a retirement, and at the column's release. Wording and printing those are only tested.
 - They don't rule out a panic. It's checked at run time that some release that isn't rejected reads all the data, that each shard starts on a node that can read it, that the last good release can be rolled back to, and that indexes and sums are in range.
 
 ## What's only tested
@@ -99,16 +118,17 @@ These hold for any release list (src/route.stet, src/simulation.stet).
 - That a cluster with bad releases ends on one that isn't rejected, by the best route that's left or by giving up. The tests cut each node's power, and ask for rollbacks, at each of the 110 ticks around a failure, and run generated soaks and bad releases under generated faults.
 - That the next install waits for a trial, that a failed node installs first, and that a rollback ends a trial.
 - That the other nodes go on installing when one goes for good, at each of the first 70 ticks.
+- That the upgrade or a rollback finishes without a retired node, and that a stalled run never names one. The tests ask for a retirement at each tick of an upgrade, retire a node that died at each of the first 130 ticks, and run generated retirements among trials, rollbacks and faults. The simulation drops the orders that were on their way to a retired node, which the proofs don't rely on.
 - That the printed log is true. A separate model reads each line of those runs, checks it against the rules, and fails on a line that it doesn't know (src/audit.tests). It can't see messages, so it takes the lines about lost, repeated, canceled and ignored ones on trust.
 - Which of two equally short routes wins, by comparing the route with the best of all routes.
-- The coordinator's retries and restarts, when each rollback is requested, `--patience`, which nodes a stalled run names, and that the simulated faults are the ones asked for.
+- The coordinator's retries and restarts, when each rollback or retirement is requested, `--patience`, which nodes a stalled run names, and that the simulated faults are the ones asked for.
 - Reading the release list and the options, `--summary`, and the exit codes.
 
 ## Where things are
 | In src/ | |
 |-|-|
 | node | The rules that each node follows |
-| ledger | The coordinator's records, and which orders are safe to give |
+| ledger | The coordinator's records, which orders are safe to give, and who may be retired |
 | cluster | The nodes, the ledger and the messages between them, with the claims about the whole |
 | route, schedule, retries, coordinator | Which releases to stop at, which order to give next, and when to repeat it |
 | network, power, machine, trials, simulation | The simulated world |
