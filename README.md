@@ -47,7 +47,7 @@ Here are some more to try. `--help` lists every option, and the same options alw
     ...
     == done: every node runs 5.0
 
-If no route is left, the cluster gives up, and rolls back to the last stop that it completed, or else to the oldest release that a node started on. The rollback column ignores rejected releases.
+If no route is left, the cluster gives up, and rolls back to the *last good release*: the last stop that it completed, or else the oldest release that a node started on. The rollback column ignores rejected releases.
 
 **A new route never stops at the last good release itself.** If that release also writes a newer format than the data is in, converting there might reach the target. The cluster doesn't try that, so it may take a longer route, or give up.
 
@@ -85,30 +85,45 @@ Large runs cost more than their size suggests. These were measured on the exampl
 - Ticks in which nothing happens are simulated too, so waiting for a rollback at tick 100,000,000 takes about 9 seconds. A soak of 1,000,000 takes 2 seconds for the example's nine trials.
 
 ## What's proved
-These hold for any number of nodes and shards, whatever orders the coordinator chooses, and however messages are lost, delayed or repeated (src/node.stet, src/cluster.stet). A member is a node that hasn't been retired.
-- A node can read every shard that it holds.
-- A shard is written in a new format only while every member, offline or not, has confirmed that format, runs a release that reads it, and has passed any trial of that release.
-- No shard is lost: some member always has a copy that it can read.
-- A shard's format only goes up, and no spare copy is newer than the one that counts.
-- A node changes release only while it holds no shards.
-- When a rollback is refused for stranding data, the shards that it names are exactly those that the release can't read. When one is accepted, it strands nothing, then or later.
-- A rollback's answer is "newer than what any node runs" exactly when that's so of the real members. An answer is put off only while the coordinator is waiting to hear about a member's conversion, its install or its trial of that release.
-- A node that has failed its trial, or has yet to pass it, holds no shard and makes no new confirmation. Of the orders that it may get, only an install with no trial changes that.
-- A release is rejected only when some node has really failed its trial, and then it stays rejected. A member's failure stays on its disk until its release is rejected.
-- Once a release is rejected, no order to install it is sent or repeated. One that was already on its way may still arrive.
-- While a rollback is in force, its release isn't rejected, and no member is on trial with it or has failed it. A rollback is refused for a failed trial only if its release is rejected and would strand nothing.
-- A retired node stays retired, and the coordinator has no order out for it. No order for it is sent or repeated, and nor is a request for it to send a shard. One that was already on its way may still arrive.
-- A retirement is granted exactly when the node is retired already, or else doesn't run the coordinator, leaves two members, and has no shard's counted copy. A refusal gives the first reason that applies, and changes nothing. If it names shards, they're exactly those whose counted copy is on the node.
+The rules about shards, trials, rollbacks and retirements hold for any number of nodes and shards, whatever orders the coordinator chooses, and however messages are lost, delayed or repeated (src/node.stet, src/cluster.stet). Those about routes and the log hold for any release list (src/route.stet, src/simulation.stet).
 
-These hold for any release list (src/route.stet, src/simulation.stet).
+A *member* is a node that hasn't been retired, even if it's offline. A shard *belongs* to one node, until the coordinator hears that it has reached another. Any other copy is a *spare*.
+
+**Shards**
+- A node can read every shard that it holds.
+- A shard is written in a new format only while every member has confirmed that format, runs a release that reads it, and has passed any trial of that release.
+- No shard is lost: it's always on some member's disk. That member may be dead, though, and then the shard is out of reach.
+- A shard's format only goes up, and no spare is in a newer format than the shard.
+- A node changes release only while it holds no shards.
+
+**Trials**
+- A node that has failed its trial, or has yet to pass it, holds no shard and makes no new confirmation. That lasts until it passes a trial, or installs a release without one.
+- A release is rejected only when some node has really failed its trial, and then it stays rejected. A member's failure stays on its disk until its release is rejected. A retired node's failure may never be heard of.
+- Once a release is rejected, no new order to install it is sent.
+
+**Rollbacks**
+- A rollback that's refused for stranding data names exactly the shards that its release can't read. One that's accepted strands nothing, then or later.
+- A rollback is refused as "newer than what any node runs" exactly when, at the time of the answer, every member runs an older release.
+- A rollback is refused for a failed trial only if its release is rejected and would strand nothing.
+- An answer is put off only while the coordinator is waiting to hear from a member about a conversion, an install, or a trial of the rollback's release.
+- While a rollback is in force, its release isn't rejected, and no member is on trial with it or has failed it. It may still be a release that no node has passed.
+
+**Retirements**
+- A retired node stays retired, and has no order left to answer. It's sent no new order, and no new request for a shard.
+- A request to retire a member is granted exactly when it doesn't run the coordinator, at least two members would be left, and no shard belongs to it. Asking again for a retired node is always granted.
+- A refusal gives the first of those reasons that applies, and changes nothing in the cluster. If it names shards, they're exactly those that belong to the node.
+
+**Routes and the log**
 - A route takes releases in the list's order, and its last stop is the target. Each stop reads the data that it's given, and writes any format that it converts to. The data ends in the target's newest format, unless it's already in a newer one.
-- No such route has fewer stops, and "no route" means that there's none.
-- The release that's kept for the log's rollback column is never out of date: it's the first in the list that isn't rejected and reads every shard as it is on disk. A node's step is logged with the release that holds after that step.
+- Among the releases that the planner is given, no such route has fewer stops, and "no route" means that there's none. A route through other releases may exist.
+- The release for the log's rollback column is always the first in the list that isn't rejected and reads every shard as it is on disk. A node's step is logged with the column as it stands after that step.
 
 ### Where the proofs stop
-- They take a power cut to lose messages and unfinished work, and each of a node's steps to be one atomic write. They assume that messages aren't forged or garbled.
+- They take a power cut to lose only messages and unfinished work, and each of a node's steps to be one atomic write. They assume that messages aren't forged or garbled.
 - The rules about the cluster say what can't happen, so a cluster that did nothing would keep them.
-- The route's claims are about the starting format and the releases that the planner is given. Choosing those, at the start or after a rejection, and then following the route, are only tested.
+- An order that was on its way before a rejection or a retirement may still arrive, even more than once.
+- That a node is retired only when someone asks for it is only tested.
+- The planner is given the data's format, and the releases between the last good release and the target that aren't rejected. Choosing those, and then following the route, are only tested.
 - They take each order's word for whether an install is on trial, and the simulation's for the result. Which installs get a trial, and when and how it ends, are only tested.
 - They end at the answer to a rollback or a retirement, and at the column's release. Wording and printing those are only tested.
 - They don't rule out a panic. It's checked at run time that some release that isn't rejected reads all the data, that each shard starts on a node that can read it, that the last good release can be rolled back to, and that indexes and sums are in range.
