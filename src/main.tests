@@ -656,3 +656,61 @@ test "both kinds of refusal are reported, and giving up outranks them" with scen
     expect ran.exit_code == 4 and ran.stderr == gave_up
   })
 }
+
+test "a rollback can't take the members forward to a release that none has tried" with scenarios {
+  with_tool(() => {
+    ran = summary("--soak 50 --bad 2.0@1 --rollback 2.0@31")
+    expect ran.exit_code == 3 and ran.stderr == "upgrader: a rollback was refused\n"
+    expect ran.stdout == """
+      route: 2.1 -> 3.1 -> 5.0
+      == next stop: 2.1, with format 2
+      == a rollback to 2.0 is requested
+      == rollback to 2.0 refused: no member has passed its trial
+      == every member has confirmed format 2, so it may be written
+      == point of no return: nothing before 2.0 can read all the data now
+      == next stop: 3.1, with format 3
+      == every member has confirmed format 3, so it may be written
+      == point of no return: nothing before 3.0 can read all the data now
+      == next stop: 5.0, with format 4
+      == every member has confirmed format 4, so it may be written
+      == point of no return: nothing before 4.0 can read all the data now
+      == done: every node runs 5.0
+
+      """
+  })
+}
+
+test "a trial that one rollback ended doesn't let another go forward" with scenarios {
+  with_tool(() => {
+    ran = summary("--soak 50 --bad 2.1@40 --rollback 1.0@30 --rollback 2.1@31")
+    expect ran.exit_code == 3 and ran.stderr == "upgrader: a rollback was refused\n"
+    expect ran.stdout == """
+      route: 2.1 -> 3.1 -> 5.0
+      == next stop: 2.1, with format 2
+      == a rollback to 1.0 is requested
+      == rolling back to 1.0, which reads every shard
+      == a rollback to 2.1 is requested
+      == rollback to 2.1 refused: no member has passed its trial
+      == done: every node runs 1.0
+
+      """
+  })
+}
+
+test "a rollback may go forward after one member's pass, and back with none" with scenarios {
+  with_tool(() => {
+    ran = summary("--soak 50 --rollback 2.1@31 --rollback 2.0")
+    expect ran.exit_code == 0 and ran.stderr == ""
+    expect ran.stdout == """
+      route: 2.1 -> 3.1 -> 5.0
+      == next stop: 2.1, with format 2
+      == a rollback to 2.1 is requested
+      == rolling back to 2.1, which reads every shard
+      == done: every node runs 2.1
+      == a rollback to 2.0 is requested
+      == rolling back to 2.0, which reads every shard
+      == done: every node runs 2.0
+
+      """
+  })
+}
