@@ -16,7 +16,17 @@ pub data ModelNode {
   standing: Standing = :trusted,
   canceled_install: Text? = none,  // it may still arrive, until the node obeys a later order
   silent_since_install: Set<Text> = Set(),  // who has been silent since this node last installed
+  before_install: Report? = none,  // the coordinator may still believe it, until it gives more work
 }
+
+pub data Report { position: Int, is_trusted: Bool }
+
+fn ModelNode.report(self) -> Report {
+  Report { position: @release.position, is_trusted: @standing is :trusted }
+}
+
+// The log doesn't say when a report arrives, so the last one to do so may be any of these.
+fn ModelNode.last_reports(self) -> List<Report> { [@report(), @before_install else @report()] }
 
 data ModelStop { release: Release, format: u32 }
 
@@ -150,6 +160,22 @@ fn Audit.is_newer_than_all(self, name: Str) -> Bool {
   @nodes.all((_, node) => node.release.position < @release(name).position)
 }
 
+// Whether the members' last reports could allow a rollback, as far as trials go.
+fn Audit.may_be_tried(self, name: Str) -> Bool {
+  passed = Report { position: @release(name).position, is_trusted: true }
+  @trials.soak == 0
+    or @nodes.all((_, node) => node.last_reports().any(seen => seen.position >= passed.position))
+    or @nodes.any((_, node) => node.last_reports().has(passed))
+}
+
+// Whether they could rule it out.
+fn Audit.may_be_untried(self, name: Str) -> Bool {
+  passed = Report { position: @release(name).position, is_trusted: true }
+  @trials.soak > 0
+    and @nodes.any((_, node) => node.last_reports().any(seen => seen.position < passed.position))
+    and @nodes.all((_, node) => node.last_reports().any(seen => seen != passed))
+}
+
 fn Audit.current_stop(self) -> ModelStop { @stop else panic("no stop has been announced") }
 
 fn Audit.is_at(self, stop: ModelStop) -> Bool {
@@ -211,6 +237,7 @@ fn Audit.follow_fault(edit self, words: [Text]) {
 
 fn Audit.follow_node(edit self, name: Str, words: [Text]) {
   expect not @retired.has(name) and @nodes[name].is_on
+  if words[0] is "takes" | "confirms" | "withdraws" { @nodes[name].before_install = none }
 
   // A slow step that a power cut interrupts has to be done again from its beginning.
   uptime = @tick - @nodes[name].on_since
@@ -235,6 +262,7 @@ fn Audit.follow_node(edit self, name: Str, words: [Text]) {
       was_canceled = @nodes[name].canceled_install.take() == release
       expect was_canceled or not @rejected.has(release)
       expect was_canceled or release == (@rolling_back_to else @current_stop().release.name)
+      @nodes[name].before_install = @nodes[name].report()
       @nodes[name].release = @release(release)
       @follow_install(name, release)
       if name == "n1" { @silent.clear() }
@@ -395,6 +423,7 @@ fn Audit.follow_milestone(edit self, words: [Text]) {
     ["rolling", "back", "to", release, ..] => {
       expect @requests.pop_front() == release and not @rejected.has(release)
       expect @stranded_by(@release(release)).is_empty() and not @is_newer_than_all(release)
+      expect @may_be_tried(release)
       @rolling_back_to = release
       @rolled_back_to.add(release)
       for _, edit node in @nodes {
@@ -414,6 +443,14 @@ fn Audit.follow_milestone(edit self, words: [Text]) {
       expect @requests.pop_front() == release and @rejected.has(release)
       expect @stranded_by(@release(release)).is_empty() and not @is_newer_than_all(release)
     }
+    ["rollback", "to", release, "refused:", "no", "member", "has", "passed", "its", "trial"] => {
+      expect @requests.pop_front() == release and @may_be_untried(release)
+      expect @stranded_by(@release(release)).is_empty() and not @is_newer_than_all(release)
+      expect not @rejected.has(release)
+      expect not @nodes.any(
+        (_, node) => node.release.name == release and node.standing is :on_trial(_)
+      )
+    }
     ["retiring", name, "is", "requested"] => @retiring = name
     ["retiring", name, "refused:", ..] => @follow_refusal(name, words[3..])
     [name, "is", "retired"] => @follow_retirement(name)
@@ -422,6 +459,7 @@ fn Audit.follow_milestone(edit self, words: [Text]) {
       expect @requests.is_empty() and @nodes.all((_, node) => node.release.name == release)
       expect @is_all_trusted() and not @rejected.has(release)
       expect @failed.all(((name, failed)) => @rejected.has(failed) or @retired.has(name))
+      for _, edit node in @nodes { node.before_install = none }
       if @rolling_back_to is some(goal) {
         expect release == goal
       } else {

@@ -118,6 +118,15 @@ pub type Cluster {
       }
   }
 
+  // With trials, a rollback that the last reports show to be a step forward for some member is only
+  // accepted if they also show a member that's cleared on its release.
+  claim every method {
+    @ledger.has_trials == (old @ledger).has_trials
+      and (not @ledger.has_trials
+        or @ledger.rollback_to == (old @ledger).rollback_to
+        or (@ledger.rollback_to is some(release) and not (old self).skips_trial(release)))
+  }
+
   // A retired node stays retired, and no order is given to it or left for it to answer.
   claim every method {
     every id, before in (old @ledger).members {
@@ -267,7 +276,7 @@ spec fn is_accounted_for(
 }
 
 // Makes a node for each release, and puts each shard on its home, which has to be able to read it.
-pub fn Cluster.new(running: [Release], shards: [Placement]) -> Cluster {
+pub fn Cluster.new(running: [Release], shards: [Placement], has_trials: Bool = false) -> Cluster {
   claim result.nodes.size == running.size and result.ledger.shards == shards
 
   var nodes = running.map(release => Node(release))
@@ -285,7 +294,7 @@ pub fn Cluster.new(running: [Release], shards: [Placement]) -> Cluster {
     nodes[placement.home].preload(shard, placement.format)
   }
 
-  Cluster { ledger: Ledger(nodes, shards), nodes }
+  Cluster { ledger: Ledger(nodes, shards, has_trials), nodes }
 }
 
 // What's really on the disks. The coordinator only knows what it has been told.
@@ -437,6 +446,16 @@ spec fn Cluster.runs_only_older(self, release: Release) -> Bool {
   }
 }
 
+// By the members' last reports, one is short of the release, and none is cleared on it.
+spec fn Cluster.skips_trial(self, release: Release) -> Bool {
+  (any member in @ledger.members {
+    not member.is_retired and member.seen.release.position < release.position
+  })
+    and every member in @ledger.members {
+      member.is_retired or member.seen.release != release or member.seen.trial is not :cleared
+    }
+}
+
 // The ledger decides from the reports that it has had, and these claims are about the real disks.
 pub fn Cluster.roll_back(edit self, release: Release) -> Verdict {
   // The answer is put off only by a member's conversion, its install or its trial of the release.
@@ -457,6 +476,20 @@ pub fn Cluster.roll_back(edit self, release: Release) -> Verdict {
   claim if result is :rejected { @ledger.rejected.has(release) and @strands_nothing(release) }
   claim if result is :accepted { @strands_nothing(release) and @ledger.rollback_to == release }
   claim result is :accepted or identical(self, old self)
+
+  // Only an install that's under way can make the reports vouch for a release that the disks don't.
+  spec is_installing = any member in (old @ledger).members {
+    member.pending is some(:install(_, _))
+  }
+
+  claim if result is :accepted and @ledger.has_trials and not is_installing {
+    (every id, node in @nodes {
+      not @is_member(id) or node.release.position >= release.position
+    })
+      or any id, node in @nodes {
+        @is_member(id) and node.release == release and node.trial is :cleared
+      }
+  }
 
   @ledger.roll_back(release)
 }

@@ -15,7 +15,6 @@ pub type Request = rollback | retirement
 // All but `retries` is on disk, beside the ledger.
 pub type Coordinator {
   history: List<Release>,
-  has_trials: Bool,
   last_good: Stop,  // the last one that was completed, or else where the oldest node started
   stops: List<Stop>,
   at: Size = 0,
@@ -28,15 +27,10 @@ pub type Coordinator {
   reported_holdups: Set<(Format, NodeId)> = Set(),
 }
 
-pub fn Coordinator.new(
-  history: [Release],
-  start: Stop,
-  stops: [Stop],
-  has_trials: Bool,
-) -> Coordinator {
+pub fn Coordinator.new(history: [Release], start: Stop, stops: [Stop]) -> Coordinator {
   require stops.size > 0
 
-  Coordinator { history, has_trials, last_good: start, stops, retries: Retries() }
+  Coordinator { history, last_good: start, stops, retries: Retries() }
 }
 
 pub fn Coordinator.is_finished(self) -> Bool {
@@ -75,7 +69,7 @@ pub fn Coordinator.step(edit self, edit cluster: Cluster, now: Tick, edit journa
   }
 
   @retries.chase(edit cluster, now, edit journal)
-  if @has_trials { @watch_trials(edit cluster, now) }
+  if cluster.ledger.has_trials { @watch_trials(edit cluster, now) }
   while @rollback_requests.first() is some(release) {
     // No new work starts until the request has its answer.
     if not @answer_rollback(copy release, edit cluster, now, edit journal) { return }
@@ -176,7 +170,7 @@ fn Coordinator.report_holdups(edit self, ledger: Ledger, edit journal: Journal) 
 fn Coordinator.goal(self, ledger: Ledger) -> Release { ledger.rollback_to else @stops[@at].release }
 
 fn Coordinator.needs_trial(self, ledger: Ledger) -> Bool {
-  @has_trials and ledger.rollback_to is none and @stops[@at].release != @last_good.release
+  ledger.has_trials and ledger.rollback_to is none and @stops[@at].release != @last_good.release
 }
 
 // Moves to the next phase, if the ledger shows that this one is complete.

@@ -53,6 +53,7 @@ pub data Placement { home: NodeId, format: Format }
 pub type Ledger {
   pub readonly members: List<Member>,
   pub readonly shards: List<Placement>,
+  pub readonly has_trials: Bool,
   pub readonly rollback_to: Release? = none,
   pub readonly rejected: List<Release> = [],  // in the order that their failures were heard of
 }
@@ -91,10 +92,11 @@ pub spec fn agrees_with_homes(shards: [Placement], id: Int, pending: Action?) ->
   }
 }
 
-pub fn Ledger.new(nodes: [Node], shards: [Placement]) -> Ledger {
+pub fn Ledger.new(nodes: [Node], shards: [Placement], has_trials: Bool) -> Ledger {
   proved require every placement in shards { placement.home < nodes.size }
 
-  Ledger { members: nodes.map(seen => Member { seen, issued: seen.last_order }), shards }
+  members = nodes.map(seen => Member { seen, issued: seen.last_order })
+  Ledger { members, shards, has_trials }
 }
 
 pub fn Ledger.is_converting(self) -> Bool { @members.any(member => member.is_converting()) }

@@ -6,7 +6,7 @@ type Bench { ledger: Ledger, nodes: List<Node> }
 fn Bench.new(names: [Str]) -> Bench {
   var nodes = names.map(name => Node(release_named(name)))
   nodes[0].preload(0, 1)
-  Bench { ledger: Ledger(nodes, [Placement { home: 0, format: 1 }]), nodes }
+  Bench { ledger: Ledger(nodes, [Placement { home: 0, format: 1 }], has_trials: false), nodes }
 }
 
 fn Bench.deliver(edit self, to: NodeId) {

@@ -81,12 +81,12 @@ pub fn Simulation.new(scenario: Scenario) -> Simulation {
     Placement { home: readers[shard % readers.size], format }
   })
 
-  started = Cluster(running, shards)
+  started = Cluster(running, shards, has_trials: scenario.trials.soak > 0)
   Simulation {
     journal: Journal { tick: 0, oldest: oldest_reachable(started, history) },
     cluster: started,
     history,
-    coordinator: Coordinator(history, start, stops, scenario.trials.soak > 0),
+    coordinator: Coordinator(history, start, stops),
     stops,
     network: Network(scenario.faults, scenario.seed),
     machines: List.filled_by(running.size, id => Machine(id)),

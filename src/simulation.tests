@@ -669,6 +669,25 @@ test "rollbacks at any tick around a failure end on a release that isn't rejecte
   }
 }
 
+test "a rollback to a release that the route skips is refused until every node is past it" {
+  set_time_limit(120s)
+  small = Scenario { ..soaked(10), shard_count: 2 }
+  (first, last) = (tick_of(small, "n3 installs 2.1"), tick_of(small, "n2 installs 2.1"))
+  for at in first..last + 20 {
+    scenario = Scenario { ..small, rollbacks: [Rollback { release: release_named("2.0"), at }] }
+    var world = Simulation(scenario)
+    log = world.run_audited(scenario)
+
+    // The last install is heard of a tick or two after it happens.
+    if log.has("== rollback to 2.0 refused: no member has passed its trial") {
+      expect at < last + 2
+      world.expect_end(scenario, scenario.target, 2, refused_rollback)
+    } else {
+      expect at > last and log.has("== done: every node runs 2.0")
+    }
+  }
+}
+
 type Soak = Int where 1 <= it <= 80
 type Defects = List<(u8?, u8, Soak)> where 1 <= it.size <= 4
 
