@@ -15,6 +15,7 @@
 9. No shard lands on a node that has failed its trial or has yet to pass it, and a stop's format isn't written until every member's trial there is passed.
 10. Once a release is rejected, no new install of it is ordered, whichever messages are lost and whenever the power fails.
 11. A retired node stays retired, and is never given a new order or waited for, whichever messages are lost and whenever the power fails.
+12. With a soak, no rollback takes a member forward to a release unless some member runs it, having passed its trial or needed none. That goes by the members' last reports when the rollback is answered.
 
 ## Other rules
 - A release has to read each format that it writes. Its name may have letters, digits and `. - _ +`.
@@ -31,7 +32,7 @@
 - A step that a power cut interrupts starts again from its beginning.
 - At the end, the shards are spread until no node has two more than another.
 - A rollback is requested at its tick, or when the coordinator's node next has power. Those with no tick are requested one at a time, whenever the cluster is done, even if another is set for a later tick.
-- A rollback may go straight to any listed release that reads every shard, even one that the cluster never ran. It's refused if that release is newer than what any node runs, and then no shards are named. It may move some nodes forward, even past the target, as with `--to 1.1 --node n3=5.0 --rollback 2.1@0`.
+- A rollback may go straight to any listed release that reads every shard, even one that the cluster never ran. It's refused if that release is newer than what any node runs, and then no shards are named. Within rule 12, it may move some nodes forward, even past the target, as with `--to 1.1 --node n3=5.0 --rollback 2.1@0`.
 - A rollback's answer waits until each conversion that's under way is known to have happened or not, so it may wait for an offline node. It waits for an install too, if that decides whether its release is newer than what any node runs. No new work starts in the meantime.
 - An accepted rollback ends the upgrade. After a refused one, the upgrade goes on.
 - `--patience`, with the soak added, is counted from the last step that changed a disk, such as a trial's result, or from the last outage's end or request for a rollback or a retirement if that's later. Every tick up to then is simulated.
@@ -53,6 +54,7 @@
 - The new route starts after the last good release, from the format that the data is in, and leaves out every rejected release. It never stops at the last good release itself. A failed node installs first, unless it's silent.
 - With no route left, the cluster rolls back to the last good release at once, ahead of any rollback that's waiting for an answer. If that run finishes, it exits with 4, whatever rollbacks are accepted or refused.
 - A rollback to a release that's on trial, or that a node may have installed on trial, waits for the result, even from an offline node. One to a rejected release doesn't wait. It's refused for failing its trial, unless it's too new or would strand data.
+- A rollback that would break rule 12 is refused with `no member has passed its trial`. That's judged after every other refusal and wait, and waits for nothing more. Giving up never moves a member forward, so it's never refused.
 - An accepted rollback stops every trial's clock at once, so none has a result, and the coordinator then tells each node. Such a node takes no shard until it has installed again, and goes first.
 - A failure that came before a rollback was accepted, and is heard of after, still rejects its release. There's no new route then, since the upgrade is over.
 

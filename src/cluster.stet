@@ -474,6 +474,14 @@ pub fn Cluster.roll_back(edit self, release: Release) -> Verdict {
   }
 
   claim if result is :rejected { @ledger.rejected.has(release) and @strands_nothing(release) }
+  claim if result is :untried {
+    @ledger.has_trials
+      and @skips_trial(release)
+      and @strands_nothing(release)
+      and not @ledger.rejected.has(release)
+      and every member in @ledger.members { member.on_trial_of() != release }
+  }
+
   claim if result is :accepted { @strands_nothing(release) and @ledger.rollback_to == release }
   claim result is :accepted or identical(self, old self)
 

@@ -294,3 +294,42 @@ test "a retired node's failure counts only if it was heard of first" {
   if not is_heard { _ = cluster.deliver_latest() }
   expect cluster.ledger.rejected.has(release_named("2.1")) == is_heard
 }
+
+// Nodes that run the named releases, with shard 0 on node 0 in format 1.
+fn mixed(names: [Str], has_trials: Bool = true) -> Cluster {
+  Cluster(names.map(name => release_named(name)), [Placement { home: 0, format: 1 }], has_trials)
+}
+
+test "with trials, a rollback goes forward only to a release that some member is cleared on" {
+  (name, has_trials, verdict) = each(
+    ("2.0", true, Verdict.untried),
+    ("2.0", false, Verdict.accepted),
+    ("2.1", true, Verdict.accepted),
+    ("1.0", true, Verdict.accepted),
+    ("3.0", true, Verdict.strands([0])),
+    ("5.0", true, Verdict.too_new),
+  )
+
+  var cluster = mixed(["1.1", "2.1", "4.0"], has_trials)
+  expect cluster.roll_back(release_named(name)) == verdict
+}
+
+test "a retired node neither vouches for a release nor has to go forward to it" {
+  (names, verdict) =
+    each((["1.0", "2.1", "2.0"], Verdict.untried), (["2.1", "2.1", "1.0"], :accepted))
+  var cluster = mixed(names)
+  expect cluster.retire(2) is none and cluster.roll_back(release_named("2.0")) == verdict
+}
+
+test "whether a release is tried goes by the last reports, and doesn't wait for an install" {
+  (names, next, verdict) = each(
+    (["1.0", "2.1", "1.0"], "2.0", Verdict.untried),
+    (["1.0", "2.1", "2.0"], "1.0", :accepted),
+    (["2.1", "2.1", "2.1"], "1.0", :accepted),
+  )
+
+  var cluster = mixed(names)
+  expect cluster.issue(2, :install(release_named(next), false))
+  expect cluster.deliver_latest() is :obeyed(_)
+  expect cluster.roll_back(release_named("2.0")) == verdict
+}

@@ -143,6 +143,11 @@ fn Coordinator.answer_rollback(
       @refused.push_unique(:rollback)
       return true
     }
+    :untried => {
+      journal.add(:rollback_untried(release))
+      @refused.push_unique(:rollback)
+      return true
+    }
     :accepted => {
       journal.add(:rollback_accepted(release))
       @phase = :rolling

@@ -20,6 +20,7 @@ pub type Event =
   | rollback_strands(Release, List<ShardId>)
   | rollback_not_older(Release)
   | rollback_rejected(Release)
+  | rollback_untried(Release)
   | rollback_limit(was: Release, oldest: Release)
   | retirement_requested(NodeId)
   | retired(NodeId)
@@ -99,6 +100,8 @@ pub fn Event.text(self) -> Text {
     :rollback_not_older(release) =>
       "== rollback to {release.name} refused: it's newer than what any node runs"
     :rollback_rejected(release) => "== rollback to {release.name} refused: it failed its trial"
+    :rollback_untried(release) =>
+      "== rollback to {release.name} refused: no member has passed its trial"
     :rollback_limit(was, oldest) => if oldest.position > was.position {
       "== point of no return: nothing before {oldest.name} can read all the data now"
     } else {

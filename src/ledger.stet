@@ -193,7 +193,18 @@ pub fn Ledger.settle(edit self, from: NodeId, report: Node) -> Bool {
   true
 }
 
-pub type Verdict = accepted | strands(List<ShardId>) | too_new | rejected | undecided
+fn Ledger.is_step_forward(self, release: Release) -> Bool {
+  @members.any(member => not member.is_retired and member.seen.release.position < release.position)
+}
+
+// Whether some member runs the release, having passed its trial or needed none.
+fn Ledger.is_tried(self, release: Release) -> Bool {
+  @members.any(member => {
+    not member.is_retired and member.seen.release == release and member.seen.trial is :cleared
+  })
+}
+
+pub type Verdict = accepted | strands(List<ShardId>) | too_new | rejected | untried | undecided
 
 // A shard's format isn't known while it's being converted, nor a node's release while it installs.
 // If the verdict depends on either, there's none until that's over. Nor is there while the release
@@ -215,6 +226,7 @@ pub fn Ledger.roll_back(edit self, release: Release) -> Verdict {
   if not stranded.is_empty() { return :strands(stranded) }
   if @rejected.has(release) { return :rejected }
   if @members.any(member => member.on_trial_of() == release) { return :undecided }
+  if @has_trials and @is_step_forward(release) and not @is_tried(release) { return :untried }
   @rollback_to = release
   :accepted
 }

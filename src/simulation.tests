@@ -588,10 +588,10 @@ test "the soak is added to the patience" {
 }
 
 test "a rollback ends a trial, unless it's to the release on trial, and starts none" {
-  (names, expected) = each(
-    (["1.0"][..], "n1 installs 1.0"),
-    (["2.1"][..], "n1 passes its trial of 2.1, n2 installs 2.1, n3 installs 2.1"),
-    (["1.0", "2.1"][..], "n1 installs 2.1, n2 installs 2.1, n3 installs 2.1"),
+  (names, expected, ending) = each(
+    (["1.0"][..], "n1 installs 1.0", Ending.finished),
+    (["2.1"][..], "n1 passes its trial of 2.1, n2 installs 2.1, n3 installs 2.1", Ending.finished),
+    (["1.0", "2.1"][..], "n1 installs 1.0", refused_rollback),
   )
 
   // The trial has one tick to go.
@@ -600,7 +600,7 @@ test "a rollback ends a trial, unless it's to the release on trial, and starts n
   scenario = Scenario { ..soaked(50), rollbacks }
   var world = Simulation(scenario)
   expect installs_and_trials(world.run_audited(scenario)) == "n1 installs 2.1, {expected}"
-  world.expect_end(scenario, rollbacks[rollbacks.size - 1].release, 1)
+  world.expect_end(scenario, rollbacks[0].release, 1, ending)
 }
 
 // Release 2.1 is bad on the node, and the way around it is 2.0.
