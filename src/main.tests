@@ -714,3 +714,40 @@ test "a rollback may go forward after one member's pass, and back with none" wit
       """
   })
 }
+
+test "a node on a rejected release is emptied, and isn't given the others' shards" with scenarios {
+  with_tool(() => {
+    ran = run_command("releases --soak 50 --bad n2=2.1@10 --offline n2@110")
+    (_, some(after)) = ran.stdout.cut_text("== 2.1 is rejected") else panic("n2 fails")
+    (while_rejected, _) = after.cut_text("n1 installs 2.0")
+    expect not while_rejected.contains("n1 takes") and while_rejected.count("n3 takes") == 3
+    expect after.contains("\nn1 runs 2.0,") and after.contains("\nn3 runs 2.0,")
+    expect ran.exit_code == 1 and ran.stderr.ends_with("still waiting for n2\n")
+  })
+}
+
+test "members that all run a rejected release can still get off it" with scenarios {
+  with_tool(() => {
+    ran = summary("--soak 50 --bad n3=2.1@10 --offline n3@190 --retire n3@200")
+    expect ran.exit_code == 0 and ran.stderr == ""
+    expect ran.stdout == """
+      route: 2.1 -> 3.1 -> 5.0
+      == next stop: 2.1, with format 2
+      == 2.1 is rejected
+      == new route: 2.0 -> 3.1 -> 5.0
+      == next stop: 2.0, with format 2
+      == retiring n3 is requested
+      == n3 is retired
+      == every member has confirmed format 2, so it may be written
+      == point of no return: nothing before 2.0 can read all the data now
+      == next stop: 3.1, with format 3
+      == every member has confirmed format 3, so it may be written
+      == point of no return: nothing before 3.0 can read all the data now
+      == next stop: 5.0, with format 4
+      == every member has confirmed format 4, so it may be written
+      == point of no return: nothing before 4.0 can read all the data now
+      == done: every member runs 5.0
+
+      """
+  })
+}
