@@ -36,7 +36,7 @@ pub type Audit {
   trials: Trials,
   last_good: Release? = none,
   failed: Set<(Text, Text)> = Set(),  // each node and release
-  rejected: Set<Text> = Set(),
+  pub readonly rejected: Set<Text> = Set(),
   needs_route: Bool = false,
   new_route: List<ModelStop>? = none,                // what's left of it
   pub readonly nodes: Map<Text, ModelNode> = Map(),  // the members
@@ -49,7 +49,7 @@ pub type Audit {
   requests: Deque<Text> = Deque(),  // the rollbacks that have no answer yet
   rolling_back_to: Text? = none,
   rolled_back_to: Set<Text> = Set(),
-  silent: Set<Text> = Set(),
+  pub readonly silent: Set<Text> = Set(),
   holdups: Set<(Text, Text)> = Set(),
   due_line: Text? = none,  // what the next line has to say
 }
@@ -336,6 +336,9 @@ fn Audit.follow_coordinator(edit self, words: [Text]) {
     ["coordinator", "hears", "from", name, "again"] => expect @silent.swap_remove(name)
     ["coordinator", "repeats", "the", "order", "for", _, "to", "install", release] =>
       expect not @rejected.has(release)
+    ["coordinator", "repeats", "the", "order", "for", name, "to", "take", _, "from", source, ..] =>
+      expect @rejected.has(@nodes[source].release.name)
+        or not @rejected.has(@nodes[name].release.name)
     ["coordinator", "cancels", "the", "order", "for", name, "to", "install", release] =>
       @nodes[name].canceled_install = release
     ["coordinator", "repeats" | "cancels", ..] => {}

@@ -109,6 +109,15 @@ pub type Cluster {
     }
   }
 
+  // So can an order that would take a shard from a release that isn't rejected to one that is.
+  claim every method {
+    every _, message in @in_flight {
+      if endangers_shard(message, old @nodes, (old @ledger).rejected) {
+        any _, earlier in old @in_flight { order_in(earlier) == order_in(message) }
+      }
+    }
+  }
+
   // An accepted rollback's release isn't rejected, and no member has failed it or still could.
   claim if @ledger.rollback_to is some(release) {
     not @ledger.rejected.has(release)
@@ -192,6 +201,16 @@ spec fn order_in(message: Message) -> Order? {
     :order(order) | :hand_over(_, order) => order
     :report(_, _) => none
   }
+}
+
+spec fn endangers_shard(message: Message, nodes: [Node], rejected: [Release]) -> Bool {
+  order_in(message) is some(order)
+    and order.action is :store(shard, _, source)
+    and nodes.get(source) is some(sender)
+    and nodes.get(order.to) is some(receiver)
+    and sender.shards.has(shard)
+    and not rejected.has(sender.release)
+    and rejected.has(receiver.release)
 }
 
 spec fn involves_retired(message: Message, members: [Member]) -> Bool {

@@ -12,9 +12,16 @@ fn Simulation.run_audited(edit self, scenario: Scenario) -> List<Text> {
   for id, node in @cluster.disks() { audit.add_node(events.describe_node(id, node)) }
   while @ending() is none {
     expect @now < 50_000
+    issued = @cluster.ledger.members.map(member => member.issued)
     for entry in @tick() {
       audit.read(entry.text())
       log.push(entry.event.text())
+    }
+
+    for id, before in issued {
+      if @cluster.ledger.outstanding(id) is some(order) and order.number > before {
+        @check_new_order(order, audit)
+      }
     }
 
     awaited = @awaited()
@@ -31,6 +38,19 @@ fn Simulation.run_audited(edit self, scenario: Scenario) -> List<Text> {
   }
 
   log
+}
+
+// The log doesn't say when an order is given, so the audit can't check this. A shard is sent to a
+// rejected release only from another, and only if no answering member has a better place for it.
+fn Simulation.check_new_order(self, order: Order, audit: Audit) {
+  :store(_, format, source) = order.action else return
+  if not audit.rejected.has(audit.nodes["n{order.to + 1}"].release.name) { return }
+
+  expect audit.rejected.has(audit.nodes["n{source + 1}"].release.name)
+  for name, node in audit.nodes {
+    can_take_it = node.standing is :trusted and node.release.reads.has(format)
+    expect not can_take_it or audit.rejected.has(node.release.name) or audit.silent.has(name)
+  }
 }
 
 fn Simulation.member_disks(self) -> List<Node> {
@@ -732,6 +752,32 @@ test "with trials too, a cluster that has lost nodes for good waits only for tho
   departures: Departures,
 ) {
   expect_only_the_gone_are_awaited(setup.long_scenario().with_trials(soak, defects), departures)
+}
+
+// The node that fails goes off, so the others have to manage without it. If they roll back, they
+// may be moving shards by the time that its failure is heard of.
+test "whatever fails, nodes that passed a release get their data off it once it's rejected" (
+  seed: u64,
+) {
+  set_time_limit(120s)
+  var rng = random.new(seed)
+  nodes = rng.between(3, 6)
+  bad = rng.between(1, nodes - 1)
+  var scenario = Scenario {
+    ..with_bad_release(bad),
+    running: List.filled(nodes, release_named("1.0")),
+    shard_count: rng.between(1, 12),
+    seed,
+    faults: Faults { loss: rng.below(30), duplicates: rng.below(30) },
+    power_cuts: rng.below(4),
+  }
+
+  from = tick_of(scenario, "n{bad + 1} fails its trial of 2.1") + rng.between(1, 6)
+  until = from + rng.between(100, 800)
+  scenario.outages = [Outage { node: bad, from, until }]
+  expect_last_rollback_wins(scenario)
+  scenario.rollbacks = [Rollback { release: release_named("1.0"), at: until - rng.below(20) }]
+  expect_last_rollback_wins(scenario)
 }
 
 test "a failure that's heard of after a rollback rejects its release, and plans nothing" {
