@@ -16,6 +16,7 @@
 10. Once a release is rejected, no new install of it is ordered, whichever messages are lost and whenever the power fails.
 11. A retired node stays retired, and is never given a new order or waited for, whichever messages are lost and whenever the power fails.
 12. With a soak, no rollback takes a member forward to a release unless some member runs it, having passed its trial or needed none. That goes by the members' last reports when the rollback is answered.
+13. No new move is ordered from a release that isn't rejected to one that is, whichever messages are lost and whenever the power fails.
 
 ## Other rules
 - A release has to read each format that it writes. Its name may have letters, digits and `. - _ +`.
@@ -51,6 +52,8 @@
 
 ### Going around a bad release
 - A release is rejected, once, when the coordinator hears that a node has failed its trial. The orders that are out are canceled. An install that was already on its way may still happen.
+- A move onto a rejected release that was ordered before the rejection is canceled and never repeated, even during a rollback, but it may still land.
+- A shard goes between two nodes on rejected releases only if no answering member on another release can take it. One that's only busy is waited for. A node whose shards could only go to a rejected release waits while that peer is emptied onto it.
 - The new route starts after the last good release, from the format that the data is in, and leaves out every rejected release. It never stops at the last good release itself. A failed node installs first, unless it's silent.
 - With no route left, the cluster rolls back to the last good release at once, ahead of any rollback that's waiting for an answer. If that run finishes, it exits with 4, whatever rollbacks are accepted or refused.
 - A rollback to a release that's on trial, or that a node may have installed on trial, waits for the result, even from an offline node. One to a rejected release doesn't wait. It's refused for failing its trial, unless it's too new or would strand data.

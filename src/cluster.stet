@@ -235,7 +235,9 @@ spec fn knows_node(member: Member, node: Node) -> Bool {
     and (not member.is_idle() or node.last_order == member.issued)
     and (member.may_change_promise() or node.confirmed == member.seen.confirmed)
     and (node.release == member.seen.release
-      or (member.pending is some(:install(release, _)) and release == node.release))
+      or (member.pending is some(:install(release, _))
+        and release == node.release
+        and node.shards.is_empty()))
 }
 
 // The number that a member's pending action was ordered with.
@@ -323,6 +325,8 @@ fn Cluster.post(edit self, take message: Message) {
   proved require is_accounted_for(message, @ledger.members, @ledger.shards, @nodes)
   proved require not involves_retired(message, @ledger.members)
     or any _, earlier in @in_flight { order_in(earlier) == order_in(message) }
+  proved require not endangers_shard(message, @nodes, @ledger.rejected)
+    or any _, earlier in @in_flight { order_in(earlier) == order_in(message) }
   proved require not installs_any(message, @ledger.rejected) or is_among(message, @in_flight)
 
   @in_flight[@next_id] = message
@@ -344,9 +348,10 @@ pub fn Cluster.cancel(edit self, to: NodeId) {
 pub fn Cluster.resend(edit self, to: NodeId) {
   order = @ledger.outstanding(to) else return
 
-  // Once its release is rejected, an install is only waiting to be canceled. So is a move from a
-  // node that has been retired.
+  // Once its release is rejected, an install is only waiting to be canceled. So is a move onto
+  // that release, or from a node that has been retired.
   if order.action is :install(release, _) and @ledger.rejected.has(release) { return }
+  if order.action is :store(_, _, source) and @ledger.is_harmful_move(source, to) { return }
   if @ledger.needs_retired(order) { return }
   @post(
     if order.action is :store(_, _, source) { :hand_over(source, order) } else { :order(order) }

@@ -333,3 +333,21 @@ test "whether a release is tried goes by the last reports, and doesn't wait for 
   expect cluster.deliver_latest() is :obeyed(_)
   expect cluster.roll_back(release_named("2.0")) == verdict
 }
+
+test "a shard may leave a rejected release or stay on one, but isn't moved onto one" {
+  (source, peer) = (each("1.0", "2.0", "2.1"), each("1.0", "2.0", "2.1"))
+  var cluster = mixed([source, "1.0", peer])
+  for name in ["2.0", "2.1"] { cluster.fail_trial(name) }
+  expect cluster.issue(2, :store(0, 1, 0)) == (source != "1.0" or peer == "1.0")
+}
+
+test "a move that a rejection overtakes isn't repeated, but may still land" {
+  var cluster = mixed(["1.0", "1.0", "2.1"])
+  expect cluster.issue(2, :store(0, 1, 0))
+  cluster.fail_trial("2.1")
+  sent = cluster.next_id
+  cluster.resend(2)
+  expect cluster.next_id == sent and cluster.deliver(0) is :nothing
+  for _ in 0..2 { _ = cluster.deliver_latest() }
+  expect cluster.ledger.shards[0].home == 2
+}

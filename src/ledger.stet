@@ -114,6 +114,13 @@ pub fn Ledger.needs_retired(self, order: Order) -> Bool {
   @is_retired(order.to) or (order.action is :store(_, _, source) and @is_retired(source))
 }
 
+pub fn Ledger.runs_rejected(self, id: NodeId) -> Bool { @rejected.has(@members[id].seen.release) }
+
+// A move between two rejected releases does no harm, and may be the only way to get off them.
+pub fn Ledger.is_harmful_move(self, source: NodeId, to: NodeId) -> Bool {
+  @runs_rejected(to) and not @runs_rejected(source)
+}
+
 pub fn Ledger.permits(self, to: NodeId, action: Action) -> Bool {
   member = @members[to]
   if not member.can_take_order() { return false }
@@ -128,6 +135,7 @@ pub fn Ledger.permits(self, to: NodeId, action: Action) -> Bool {
       and @shards[shard] == Placement { home: source, format }
       and member.is_cleared()
       and member.seen.release.reads.has(format)
+      and not @is_harmful_move(source, to)
       and not @is_converting()
     :drop(shard) => @shards[shard].home != to
     :confirm(_) => member.is_cleared() and not @is_converting()

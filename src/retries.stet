@@ -55,6 +55,12 @@ pub fn Retries.chase(edit self, edit cluster: Cluster, now: Tick, edit journal: 
       continue
     }
 
+    // A release can be rejected while a move is under way.
+    if order.action is :store(_, _, source) and cluster.ledger.is_harmful_move(source, id) {
+      @cancel(edit cluster, id, now, edit journal)
+      continue
+    }
+
     // After a restart there's no record of the wait, so it begins again.
     wait = copy @waits.get_or_insert(id, Wait { sent_at: now })
     if now - wait.sent_at < timeout { continue }

@@ -55,3 +55,17 @@ test "a retired node is no longer silent, and a move that it was to send is canc
   expect journal.entries.map(entry => entry.event.text())
     == ["the coordinator cancels the order for n2 to take s1 from n3, in format 1"]
 }
+
+test "a move onto a release is canceled as soon as that's rejected" {
+  (good, bad) = (release_named("1.0"), release_named("2.1"))
+  var cluster = Cluster([good, bad, good], [Placement { home: 0, format: 1 }])
+  var retries = Retries(), journal = Journal { tick: 0, oldest: good }
+  expect cluster.issue(1, :store(0, 1, 0)) and cluster.issue(2, :install(bad, true))
+  _ = cluster.deliver(cluster.next_id - 1)
+  cluster.end_trial(2, false)
+  cluster.resend(2)
+  for _ in 0..2 { _ = cluster.deliver(cluster.next_id - 1) }
+  retries.chase(edit cluster, 0, edit journal)
+  expect journal.entries.map(entry => entry.event.text())
+    == ["the coordinator cancels the order for n2 to take s1 from n1, in format 1"]
+}

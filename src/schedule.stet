@@ -74,24 +74,47 @@ pub fn roll(
 
     shard = try next_to_move(ledger, id)
     format = ledger.shards[shard].format
-    peers = answering.filter(peer => {
-      member = ledger.members[peer]
-      peer != id
-        and not member.is_retired
-        and member.is_cleared()
-        and member.seen.release.reads.has(format)
-    })
-
-    // A shard on a peer that already runs the release won't have to move again.
-    best = peers.min_by(peer => {
-      member = ledger.members[peer]
-      (not runs(member, release), member.seen.shards.size, not member.is_idle())
-    })
-
-    if best is some(to) { return Proposal { to, action: :store(shard, format, id) } }
+    to = best_peer(ledger, id, format, answering, release) else continue
+    return Proposal { to, action: :store(shard, format, id) }
   }
 
   none
+}
+
+// Where to put a shard from a node that's being emptied to install the release.
+fn best_peer(
+  ledger: Ledger,
+  source: NodeId,
+  format: Format,
+  answering: [NodeId],
+  release: Release,
+) -> NodeId? {
+  // It goes to a rejected release only if no answering member on another can take it.
+  claim if result is some(to) and ledger.runs_rejected(to) {
+    every id in answering {
+      member = ledger.members[id]
+      ledger.rejected.has(member.seen.release)
+        or member.is_retired
+        or not member.is_cleared()
+        or not member.seen.release.reads.has(format)
+    }
+  }
+
+  peers = answering.filter(peer => {
+    member = ledger.members[peer]
+    peer != source
+      and not member.is_retired
+      and member.is_cleared()
+      and member.seen.release.reads.has(format)
+      and not ledger.is_harmful_move(source, peer)
+  })
+
+  // A shard on a peer that already runs the release won't have to move again.
+  peers.min_by(peer => {
+    member = ledger.members[peer]
+    is_last_resort = ledger.runs_rejected(peer)
+    (is_last_resort, not runs(member, release), member.seen.shards.size, not member.is_idle())
+  })
 }
 
 fn next_to_move(ledger: Ledger, source: NodeId) -> ShardId? {

@@ -99,3 +99,16 @@ test "a retired node isn't told to drop its spare copy" {
   expect tidy(cluster.ledger) == Proposal { to: 2, action: :drop(0) }
   expect cluster.retire(2) is none and tidy(cluster.ledger) is none
 }
+
+test "a shard stays on a rejected release only if no peer on another is answering" {
+  var cluster = cluster_of(["1.1", "1.1", "1.0", "1.0"], [0, 1, 1, 2, 2, 2])
+  expect cluster.issue(3, :install(release_named("1.1"), true))
+  _ = cluster.deliver(0)
+  cluster.end_trial(3, false)
+  cluster.resend(3)
+  for _ in 0..2 { _ = cluster.deliver(cluster.next_id - 1) }
+
+  (silent, to) = each<(List<NodeId>, NodeId)>(([3], 2), ([2, 3], 1))
+  expect roll(cluster.ledger, release_named("2.0"), Set.of(silent))
+    == Proposal { to, action: :store(0, 1, 0) }
+}
