@@ -751,3 +751,18 @@ test "members that all run a rejected release can still get off it" with scenari
       """
   })
 }
+
+test "a comment ends at a lone CR" with scenarios {
+  with_tool(() => {
+    ran = summary("--soak 0", "1.0 reads 1 writes 1 # first\r2.0 reads 1 2 writes 2\r")
+    expect ran.exit_code == 0 and ran.stderr == ""
+    expect ran.stdout == """
+      route: 2.0
+      == next stop: 2.0, with format 2
+      == every member has confirmed format 2, so it may be written
+      == point of no return: nothing before 2.0 can read all the data now
+      == done: every node runs 2.0
+
+      """
+  })
+}
