@@ -27,3 +27,32 @@ test complaint {
   "a reads 1 writes 1 2"                   => "line 1: the release writes format 2, but doesn't read it"
   "a reads 1 writes 1\na reads 1 writes 1" => "line 2: a is listed twice"
 }
+
+table LineEnd | text: Str {
+  lf          | "\n"
+  crlf        | "\r\n"
+  cr          | "\r"
+}
+
+data DrawnLine { has_release: Bool, has_comment: Bool, end: LineEnd }
+
+test "however its lines end, every release is read and every line is counted" (
+  lines: List<DrawnLine>,
+) {
+  var text = "", names = List<Text>()
+  for index, line in lines {
+    if line.has_release {
+      names.push("r{index}")
+      text.add("r{index} reads 1 writes 1")
+    }
+
+    if line.has_comment { text.add("# a comment") }
+
+    // With nothing between them, a CR and an LF would be one line's end.
+    if text.ends_with("\r") and line.end is :lf { text.add(" ") }
+    text.add(line.end.text)
+  }
+
+  expect parse("{text}last reads 1 writes 1").map(release => release.name) == names + ["last"]
+  expect complaint("{text}oops").starts_with("line {lines.size + 1}: ")
+}
