@@ -3,7 +3,7 @@
 Simulates an appliance cluster that upgrades itself, with nobody to help, through as few intermediate releases as it can. At each stop the nodes take turns to hand their shards to peers that can read them, and install the release. Then every member confirms the new format, and the shards are converted. The network may lose, delay and repeat messages, and any node may lose power. With `--soak`, each node tries a release before it's trusted with data, and the cluster goes around a release that fails. With `--retire`, it stops waiting for a node that isn't coming back.
 
 ## Running it
-Build it with `stet build`, which writes tmp/main. Its input is a release list, oldest first, such as examples/releases.txt. Formats are whole numbers, and a higher one is newer.
+Build it with `stet build`, which writes tmp/main. Its input is a release list, oldest first, such as examples/releases.txt. Formats are whole numbers, and a higher one is newer. A line ends at LF, CRLF or a lone CR.
 
     1.0  reads 1      writes 1
     2.0  reads 1 2    writes 1 2   # a comment

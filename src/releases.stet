@@ -66,7 +66,8 @@ fn parse_release(words: [Str], position: Size) -> Release {
 
 pub fn parse(text: Str) -> List<Release> {
   var releases = List<Release>(), names = Set<Text>()
-  for index, line in text.trim_prefix("\u{feff}").lines() {
+  normalized = text.trim_prefix("\u{feff}").replace("\r\n", "\n").replace("\r", "\n")
+  for index, line in normalized.lines() {
     words = line.cut('#').0.words().list()
     if words.is_empty() { continue }
 
