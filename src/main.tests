@@ -766,3 +766,14 @@ test "a comment ends at a lone CR" with scenarios {
       """
   })
 }
+
+test "a stalled run says when power cuts keep restarting a trial" with scenarios {
+  with_tool(() => {
+    expect summary("--soak 3000 --power-cuts 1") == CommandResult {
+      exit_code: 1,
+      stdout: "route: 2.1 -> 3.1 -> 5.0\n== next stop: 2.1, with format 2\n",
+      stderr: "upgrader: the simulation stopped while the cluster was still waiting for n1, "
+        + "and power cuts keep restarting the trial on n1\n",
+    }
+  })
+}
