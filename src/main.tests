@@ -1,4 +1,5 @@
 // These tests run the real main on a simulated machine.
+import random
 import server/scenarios { CommandResult, run_command, write_file }
 
 const example: [u8] = embed "../examples/releases.txt"
@@ -775,5 +776,56 @@ test "a stalled run says when power cuts keep restarting a trial" with scenarios
       stderr: "upgrader: the simulation stopped while the cluster was still waiting for n1, "
         + "and power cuts keep restarting the trial on n1\n",
     }
+  })
+}
+
+// Going by the log, the nodes that have lost power during a trial that's still open.
+fn restarted_trials(log: Str) -> Set<Text> {
+  var was_cut = Map<Text, Bool>()
+  for line in log.lines() {
+    match line.words().list() {
+      [_, _, name, "installs", _] => was_cut[name] = false
+      [_, _, name, "passes" | "fails", ..] => _ = was_cut.swap_remove(name)
+      [_, _, "!!", name, "loses", "power", ..] if was_cut.has(name) => was_cut[name] = true
+      [_, _, "==", "rolling", "back", ..] => return Set()
+      else => {}
+    }
+  }
+
+  Set.of(was_cut.keys().filter(name => was_cut[name]))
+}
+
+test "any stalled run names just the awaited, living nodes whose trials were restarted"
+    with scenarios {
+  set_time_limit(120s)
+  with_tool(() => {
+    var counts = Set<Int>()
+    for seed in 0..200 {
+      var rng = random.new(u64(seed))
+      gone = "n{rng.between(1, 4)}"
+      extras = [
+        "--offline {gone}@{rng.below(90)}",
+        "--rollback 1.0@150",
+        "--bad 2.1@30",
+        "--to 2.1",
+      ]
+      extra = extras[seed % extras.size]
+      ran = run_command(
+        "releases --seed {seed} --nodes 4 --shards 1 --soak {rng.between(90, 300)} {extra} "
+          + "--power-cuts {rng.below(30)} --loss {rng.below(70)} --patience {rng.between(1, 100)}"
+      )
+
+      (_, some(rest)) = ran.stderr.trim_end().cut_text("still waiting for ") else continue
+      (awaited, named) = rest.cut_text(", and power cuts keep restarting the trial on ")
+      restarted = restarted_trials(ran.stdout)
+      expected = awaited.words().filter(name => {
+        restarted.has(name) and not extra.starts_with("--offline {name}@")
+      })
+
+      if expected.is_empty() { expect named is none } else { expect named == expected.join(" ") }
+      counts.add(expected.size)
+    }
+
+    expect counts.has_all(Set.of([0, 1, 2]))
   })
 }
