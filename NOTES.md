@@ -38,6 +38,7 @@
 - An accepted rollback ends the upgrade. After a refused one, the upgrade goes on.
 - `--patience`, with the soak added, is counted from the last step that changed a disk, such as a trial's result, or from the last outage's end or request for a rollback or a retirement if that's later. Every tick up to then is simulated.
 - A run that stops for lack of progress names the nodes that it's waiting for: each that has an order to answer, a trial to finish or a shard to send, and the coordinator's node if it's off. If any of those is off for good, it names only the ones that are.
+- Its message then says `power cuts keep restarting the trial on` each of the named nodes that isn't off for good, and has lost power during a trial that's still unfinished. One cut is enough, even if it isn't over or comes from `--offline`. A trial that a rollback has ended doesn't count.
 - The coordinator restarts when its node loses power or installs a release. It then forgets how long it has waited and who was silent, so the log may report the same silence again. If its power fails very often, as with `--power-cuts 100`, it may take longer than `--patience` to work around an offline node.
 - The coordinator's orders to its own node cross the same network as the rest, and can be lost too.
 

@@ -49,6 +49,8 @@ pub fn Journal.add(edit self, take event: Event) {
 
 pub fn node_name(id: NodeId) -> Text { "n{id + 1}" }
 
+pub fn node_names(ids: [NodeId]) -> Text { ids.map(id => node_name(id)).join(" ") }
+
 pub fn shard_names(shards: [ShardId]) -> Text { shards.map(shard => "s{shard + 1}").join(" ") }
 
 // The verb, and the rest of the phrase.

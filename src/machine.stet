@@ -10,7 +10,8 @@ data Job { order: MessageId, action: Action, done_at: Tick }
 pub type Machine {
   id: NodeId,
   pub readonly is_on: Bool = true,
-  pub readonly started_at: Tick = 0,
+  pub readonly started_at: Tick = 0,  // when its power last came back, or it last installed
+  pub readonly was_cut_since_install: Bool = false,
   job: Job? = none,
 }
 
@@ -31,13 +32,15 @@ table ticks_needed(action: Action) -> Tick {
   else           => 0
 }
 
-// It starts when its power comes back, and again after each install.
-pub fn Machine.start(edit self, now: Tick) { @started_at = now }
+pub fn Machine.restart_after_install(edit self, now: Tick) {
+  @started_at = now
+  @was_cut_since_install = false
+}
 
 pub fn Machine.set_power(edit self, is_on: Bool, edit cluster: Cluster, edit journal: Journal) {
   if is_on == @is_on { return }
   @is_on = is_on
-  if is_on { @start(journal.tick) }
+  if is_on { @started_at = journal.tick } else { @was_cut_since_install = true }
   interrupted = @drop_job(edit cluster)
   journal.add(if is_on { :power_back(@id) } else { :power_cut(@id, interrupted) })
 }

@@ -33,9 +33,14 @@ fn exit_code(ending: Ending) -> u8 {
     :finished_after_refusal(requests) =>
       report(3, requests.map(request => "a {request.name} was refused").join(", and "))
     :gave_up => report(4, "the cluster gave up on the upgrade, since no route is left")
-    :stalled(awaited) => {
-      names = awaited.map(id => events.node_name(id)).join(" ")
-      report(1, "the simulation stopped while the cluster was still waiting for {names}")
+    :stalled(awaited, restarted) => {
+      names = events.node_names(awaited)
+      var message = "the simulation stopped while the cluster was still waiting for {names}"
+      if not restarted.is_empty() {
+        message.add(", and power cuts keep restarting the trial on {events.node_names(restarted)}")
+      }
+
+      report(1, message)
     }
   }
 }

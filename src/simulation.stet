@@ -109,7 +109,7 @@ pub type Ending =
   | finished
   | finished_after_refusal(List<Request>)
   | gave_up
-  | stalled(awaited: List<NodeId>)
+  | stalled(awaited: List<NodeId>, restarted_trials: List<NodeId>)
 
 pub fn Simulation.ending(self) -> Ending? {
   if @coordinator.is_finished() and @rollbacks.is_empty() and @retirements.is_empty() {
@@ -121,7 +121,9 @@ pub fn Simulation.ending(self) -> Ending? {
   if i128(@now - @quiet_from) <= i128(@patience) + @trials.soak { return none }
 
   awaited = @awaited()
-  if not awaited.is_empty() { return :stalled(awaited) }
+  if not awaited.is_empty() {
+    return :stalled(awaited, awaited.filter(id => @is_trial_restarting(id)))
+  }
 
   // All that can be left is a request that the next tick makes.
   if not @coordinator.is_finished() { panic("a coordinator with work left has an order out") }
@@ -143,6 +145,14 @@ fn Simulation.awaited(self) -> List<NodeId> {
   ids = needed.keys().sorted()
   gone = ids.filter(id => @power.has_gone_before(id, @now))
   if gone.is_empty() { ids } else { gone }
+}
+
+// An accepted rollback ends every trial, even on a node that has yet to be told.
+fn Simulation.is_trial_restarting(self, id: NodeId) -> Bool {
+  @cluster.disks()[id].trial is :running
+    and @cluster.ledger.rollback_to is none
+    and @machines[id].was_cut_since_install
+    and not @power.has_gone_before(id, @now)
 }
 
 // Runs one tick, and returns its part of the log.
@@ -242,7 +252,7 @@ fn Simulation.deliver(edit self, id: MessageId) {
 
       // Installing a release ends with a restart.
       if order.action is :install(_, _) {
-        @machines[order.to].start(@now)
+        @machines[order.to].restart_after_install(@now)
         if order.to == coordinator_host { @coordinator.restart() }
       }
 

@@ -179,7 +179,7 @@ test "whenever a node goes for good, the others install, and it's the one that's
       scenario = Scenario { ..small, outages: [Outage { node: gone, from, until: none }] }
       var world = Simulation(scenario)
       _ = world.run_audited(scenario)
-      expect world.ending() == :stalled([gone])
+      expect world.ending() == :stalled([gone], [])
       for id, node in world.cluster.disks() { expect id == gone or node.release == small.target }
     }
   }
@@ -210,7 +210,7 @@ test "patience is counted from the last change to a disk, or from the last event
   var world = Simulation(scenario)
   _ = world.run_audited(scenario)
   last_tick = world.now - 1
-  expect world.ending() == :stalled([2]) and last_tick == quiet_from + 300
+  expect world.ending() == :stalled([2], []) and last_tick == quiet_from + 300
 }
 
 test "the coordinator restarts when its own node installs, and has to find a silent member anew" (
@@ -396,7 +396,7 @@ fn expect_only_the_gone_are_awaited(given: Scenario, departures: Departures) {
   _ = world.run_audited(scenario)
 
   // A node may go after the cluster has finished with it.
-  some(:stalled(awaited)) = world.ending() else return
+  some(:stalled(awaited, _)) = world.ending() else return
   expect not awaited.is_empty() and awaited.all(id => gone.any(outage => outage.node == id))
 }
 
@@ -603,7 +603,7 @@ test "the soak is added to the patience" {
   scenario = Scenario { ..soaked(50), outages: [gone], patience: 300 }
   var world = Simulation(scenario)
   _ = world.run_audited(scenario)
-  expect world.ending() == :stalled([2])
+  expect world.ending() == :stalled([2], [])
   expect world.now - 1 == tick_of(scenario, "n2 passes its trial of 2.1") + 350
 }
 
@@ -875,7 +875,7 @@ test "patience is counted from a request to retire a node, even one that's refus
 
   var world = Simulation(scenario)
   _ = world.run_audited(scenario)
-  expect world.ending() == :stalled([2]) and world.now - 1 == 1300
+  expect world.ending() == :stalled([2], []) and world.now - 1 == 1300
 }
 
 test "a retirement around a failure rejects the release only if the failure was heard of" {
