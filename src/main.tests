@@ -829,3 +829,29 @@ test "any stalled run names just the awaited, living nodes whose trials were res
     expect counts.has_all(Set.of([0, 1, 2]))
   })
 }
+
+test "a rejection is logged before a retirement at the same tick" with scenarios {
+  with_tool(() => {
+    ran = summary("--shards 2 --soak 50 --bad 2.1@40 --retire n3@51")
+    expect ran.exit_code == 0 and ran.stderr == ""
+    expect ran.stdout == """
+      route: 2.1 -> 3.1 -> 5.0
+      == next stop: 2.1, with format 2
+      == 2.1 is rejected
+      == new route: 2.0 -> 3.1 -> 5.0
+      == retiring n3 is requested
+      == n3 is retired
+      == next stop: 2.0, with format 2
+      == every member has confirmed format 2, so it may be written
+      == point of no return: nothing before 2.0 can read all the data now
+      == next stop: 3.1, with format 3
+      == every member has confirmed format 3, so it may be written
+      == point of no return: nothing before 3.0 can read all the data now
+      == next stop: 5.0, with format 4
+      == every member has confirmed format 4, so it may be written
+      == point of no return: nothing before 4.0 can read all the data now
+      == done: every member runs 5.0
+
+      """
+  })
+}
