@@ -38,12 +38,15 @@ pub type Audit {
   failed: Set<(Text, Text)> = Set(),  // each node and release
   pub readonly rejected: Set<Text> = Set(),
   needs_route: Bool = false,
+  is_giving_up: Bool = false,
   new_route: List<ModelStop>? = none,                // what's left of it
   pub readonly nodes: Map<Text, ModelNode> = Map(),  // the members
   pub readonly retired: Map<Text, ModelNode> = Map(),
   retired_at: Map<Text, Int> = Map(),
   retiring: Text? = none,  // the node whose request the next line has to answer
   tick: Int = 0,
+  last_request_at: Int? = none,  // to retire or to roll back
+  last_stop_at: Int? = none,
   stop: ModelStop? = none,
   announced: Set<u32> = Set(),      // the formats that the log has said may be written
   requests: Deque<Text> = Deque(),  // the rollbacks that have no answer yet
@@ -97,6 +100,7 @@ pub fn Audit.read(edit self, line: Str) {
   }
 
   if @needs_route { expect columns[3] is "new" | "no" }
+  if replace(edit @is_giving_up, false) { expect columns[3] == "rolling" }
   if @retiring is some(name) { expect columns[2] == "==" and columns[3..5].has(name) }
 
   was = @oldest_reachable()
@@ -381,6 +385,11 @@ fn Audit.follow_refusal(edit self, name: Str, reason: [Text]) {
 
 fn Audit.follow_milestone(edit self, words: [Text]) {
   expect @nodes["n1"].is_on
+  if words.last() == "requested" {
+    expect @last_stop_at != @tick
+    @last_request_at = @tick
+  }
+
   match words {
     ["next", "stop:", name, "with", "format", word] => {
       release = @release(name)
@@ -391,15 +400,12 @@ fn Audit.follow_milestone(edit self, words: [Text]) {
       }
 
       @stop = ModelStop { release, format: u32(number_of(word)) }
+      @last_stop_at = @tick
       if edit @new_route is some(stops) { expect @stop == stops.remove(0) }
     }
     [release, "is", "rejected"] => {
-      // A report may have come in just before its node was retired.
-      expect @failed.any(((name, failed)) => {
-        failed == release and (@nodes.has(name) or @retired_at[name] == @tick)
-      })
-
-      expect @rejected.add(release)
+      expect @failed.any(((name, failed)) => failed == release and @nodes.has(name))
+      expect @rejected.add(release) and @last_request_at != @tick
       @needs_route = @rolling_back_to is none
     }
     ["new", "route:", ..] => {
@@ -410,6 +416,7 @@ fn Audit.follow_milestone(edit self, words: [Text]) {
     }
     ["no", "route", "is", "left"] => {
       expect replace(edit @needs_route, false) and @best_route() is none
+      @is_giving_up = true
       @requests.push_front(@last_good?.name else panic("a cluster has nodes"))
     }
     ["format", word, "is", "held", "back", "until", name, "confirms", "it"] => {

@@ -894,6 +894,23 @@ test "a retirement around a failure rejects the release only if the failure was 
   }
 }
 
+test "a rejection, and what it leads to, come before any request at the same tick" {
+  // There's a way around 2.1 to 3.0, but if it's the target, the cluster gives up.
+  target = release_named(each("3.0", "2.1"))
+  small = Scenario { ..with_bad_release(2), shard_count: 2, target }
+  (retires, rolls_back) = each((true, false), (false, true), (true, true))
+  heard_at = tick_of(small, "== 2.1 is rejected")
+  for at in heard_at - 5..=heard_at + 5 {
+    var scenario = copy small
+    if retires { scenario.retirements = [Retirement { node: 2, at }] }
+    if rolls_back {
+      scenario.rollbacks = [Rollback { release: release_named("1.0"), at }]
+    }
+
+    expect_last_rollback_wins(scenario)
+  }
+}
+
 type Retirements = List<(u8, u8)> where 1 <= it.size <= 6
 
 // With more nodes than shards, many of the requests are granted.
