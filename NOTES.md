@@ -53,6 +53,7 @@
 
 ### Going around a bad release
 - A release is rejected, once, when the coordinator hears that a node has failed its trial. The orders that are out are canceled. An install that was already on its way may still happen.
+- A rejection, with its new route or its giving up, comes before that tick's requests to retire or roll back. `== next stop` comes after them.
 - A move onto a rejected release that was ordered before the rejection is canceled and never repeated, even during a rollback, but it may still land.
 - A shard goes between two nodes on rejected releases only if no answering member on another release can take it. One that's only busy is waited for. A node whose shards could only go to a rejected release waits while that peer is emptied onto it.
 - The new route starts after the last good release, from the format that the data is in, and leaves out every rejected release. It never stops at the last good release itself. A failed node installs first, unless it's silent.

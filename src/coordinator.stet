@@ -60,14 +60,22 @@ pub fn Coordinator.retire(
 
 pub fn Coordinator.restart(edit self) { @retries = Retries() }
 
-// Gives every order that can be given now.
-pub fn Coordinator.step(edit self, edit cluster: Cluster, now: Tick, edit journal: Journal) {
+// Acts on the failures that have just been heard of. This comes first in each tick.
+pub fn Coordinator.handle_rejections(
+  edit self,
+  edit cluster: Cluster,
+  now: Tick,
+  edit journal: Journal,
+) {
   while cluster.ledger.rejected.get(@handled_rejections) is some(release) {
     journal.add(:rejected(release))
     @handled_rejections += 1
     if cluster.ledger.rollback_to is none { @go_around(edit cluster, now, edit journal) }
   }
+}
 
+// Gives every order that can be given now.
+pub fn Coordinator.step(edit self, edit cluster: Cluster, now: Tick, edit journal: Journal) {
   @retries.chase(edit cluster, now, edit journal)
   if cluster.ledger.has_trials { @watch_trials(edit cluster, now) }
   while @rollback_requests.first() is some(release) {

@@ -166,6 +166,7 @@ pub fn Simulation.tick(edit self) -> List<Entry> {
 
   for id in @network.take_arrivals(@now) { @arrive(id) }
   if @machines[coordinator_host].is_on {
+    @coordinator.handle_rejections(edit @cluster, @now, edit @journal)
     @request_retirements()
     @request_rollbacks()
     @coordinator.step(edit @cluster, @now, edit @journal)
