@@ -855,3 +855,13 @@ test "a rejection is logged before a retirement at the same tick" with scenarios
       """
   })
 }
+
+const no_node = "a node's name is missing"
+const no_release = "a release's name is missing"
+
+test "a request with no name says so" with scenarios {
+  with_tool(() => {
+    expect run_command("releases --retire @5") == bad_input(no_node)
+    expect run_command("releases --rollback @5") == bad_input(no_release)
+  })
+}
