@@ -865,3 +865,25 @@ test "a request with no name says so" with scenarios {
     expect run_command("releases --rollback @5") == bad_input(no_release)
   })
 }
+
+test "any option says that a name is missing, whatever else is wrong with it" with scenarios {
+  with_tool(() => {
+    for tick in ["", "@", "@0", "@5", "@x", "@5-9", "@9-5"] {
+      for start in ["--retire=", "--offline=", "--bad==", "--bad==2.1", "--bad==9"] {
+        expect run_command("releases {start}{tick}") == bad_input(no_node)
+      }
+
+      for start in ["--rollback=", "--bad=", "--bad=n2=", "--bad=n9="] {
+        expect run_command("releases {start}{tick}") == bad_input(no_release)
+      }
+    }
+
+    for option in ["--node=", "--node==", "--node==2.1", "--node==9"] {
+      expect run_command("releases {option}") == bad_input(no_node)
+    }
+
+    for option in ["--from=", "--to=", "--node=n2=", "--node=n9="] {
+      expect run_command("releases {option}") == bad_input(no_release)
+    }
+  })
+}
