@@ -20,6 +20,7 @@
 
 ## Other rules
 - A release has to read each format that it writes. Its name may have letters, digits and `. - _ +`.
+- An empty name in an option gets `a node's name is missing` or `a release's name is missing`, whatever else is wrong with that option, and even if its whole value is empty.
 - A cluster has at least two nodes and one shard. Each shard has one copy except during a move, and no clients write to it, so only a conversion writes a new format.
 - The first node also runs the coordinator, which keeps its records on disk. There's no election, so the upgrade pauses while that node is off.
 - A missing member is waited for, however long it takes, unless it's retired.

@@ -125,7 +125,34 @@ fn parse_defect(text: Str, history: [Release], node_count: Size) -> Defect {
   Defect { node: id, release, at }
 }
 
+fn before_tick(text: Str) -> Str { text.cut('@').0 }
+
+fn check_named(kind: Str, name: Str) {
+  if name.is_empty() { fail BadInput { message: "a {kind}'s name is missing" } }
+}
+
+fn check_pair_named(text: Str) {
+  (node, release) = text.cut('=')
+  check_named("node", node)
+  if release is some(name) { check_named("release", name) }
+}
+
+// This comes before the other checks, since their messages would have a blank for the name.
+fn Options.check_names(self) {
+  if @from is some(name) { check_named("release", name) }
+  if @to is some(name) { check_named("release", name) }
+  for text in @node { check_pair_named(text) }
+  for text in @offline { check_named("node", before_tick(text)) }
+  for text in @rollback { check_named("release", before_tick(text)) }
+  for text in @retire { check_named("node", before_tick(text)) }
+  for text in @bad {
+    subject = before_tick(text)
+    if subject.has('=') { check_pair_named(subject) } else { check_named("release", subject) }
+  }
+}
+
 pub fn Options.scenario(self, history: [Release]) -> Scenario {
+  @check_names()
   from = if @from is some(name) { find_release(history, name) } else { history[0] }
   target = if @to is some(name) { find_release(history, name) } else { history[history.size - 1] }
   var running = List.filled(@nodes, from)
