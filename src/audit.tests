@@ -340,9 +340,10 @@ fn Audit.follow_coordinator(edit self, words: [Text]) {
     ["coordinator", "hears", "from", name, "again"] => expect @silent.swap_remove(name)
     ["coordinator", "repeats", "the", "order", "for", _, "to", "install", release] =>
       expect not @rejected.has(release)
-    ["coordinator", "repeats", "the", "order", "for", name, "to", "take", _, "from", source, ..] =>
+    ["coordinator", "repeats", "the", "order", "for", name, "to", "take", shard, _, source, ..] =>
       expect @rejected.has(@nodes[source].release.name)
         or not @rejected.has(@nodes[name].release.name)
+        or not @nodes[source].shards.has(shard)
     ["coordinator", "cancels", "the", "order", "for", name, "to", "install", release] =>
       @nodes[name].canceled_install = release
     ["coordinator", "repeats" | "cancels", ..] => {}

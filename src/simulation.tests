@@ -780,6 +780,22 @@ test "whatever fails, nodes that passed a release get their data off it once it'
   expect_last_rollback_wins(scenario)
 }
 
+test "a move may be repeated after its source has lost the shard and left a rejected release" {
+  setup = Setup {
+    drawn: [Drawn { always_writes: 0, support: [:reads_only; 4] }],
+    nodes: 5,
+    replacements: [(4, 2), (153, 2), (212, 163), (226, 2)],
+    shards: 8,
+    seed: 27,
+    loss: 38,
+    duplicates: 36,
+    power_cuts: 18,
+    outages: [DrawnOutage { node: 182, from: 138, length: 26 }],
+  }
+
+  expect_last_rollback_wins(setup.long_scenario().with_trials(1, [(37, 235, 1), (37, 250, 1)]))
+}
+
 test "a failure that's heard of after a rollback rejects its release, and plans nothing" {
   at = tick_of(with_bad_release(none), "n1 fails its trial of 2.1")
   rollbacks = [Rollback { release: release_named("1.0"), at }]
