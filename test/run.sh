@@ -44,6 +44,12 @@ for seed in $(seq 200); do
   [ "$(grep -c 'is rejected$' log)" = 2 ]
 done
 
+# n1 passes r2b, and n2 fails it and goes off, so n1 has to be emptied onto n3.
+options="twins --shards 3000 --soak 40 --bad n2=r2b@30"
+rejected_at=$("$PROGRAM" $options | awk '/is rejected$/ { print $1 }')
+expect_done r4 $options --offline "n2@$rejected_at-100000"
+if sed -n '/is rejected$/,/n1 installs r2$/p' log | grep 'n1 takes'; then exit 1; fi
+
 # All but two of the nodes are dead, and are retired one at a time.
 expect_done r4 short --nodes 1000 --shards 2 $(seq -f '--offline n%g@0' 3 1000) \
   $(seq 3 1000 | awk '{ print "--retire n" $1 "@" $1 }')
