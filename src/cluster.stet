@@ -507,6 +507,7 @@ pub fn Cluster.roll_back(edit self, release: Release) -> Verdict {
   }
 
   claim if result is :accepted { @strands_nothing(release) and @ledger.rollback_to == release }
+  claim if result is :accepted and @ledger.has_trials { not @skips_trial(release) }
   claim result is :accepted or identical(self, old self)
 
   // Only an install that's under way can make the reports vouch for a release that the disks don't.
