@@ -1,7 +1,7 @@
 # Notes
 
 ## Open questions about the spec
-- **What should happen to the shards of a node that's to be retired?** The ticket doesn't say, and a shard has only one copy, so striking off its holder would lose it. Rule 4 wins: the request is refused, with the shards named. So a node that died holding data still blocks the upgrade for good, and a healthy one that holds data can't be retired either. The first would need replicas, or leave to lose data. The second would need the node to be emptied first.
+None.
 
 ## Rules that must always hold
 1. A shard never lands on a node that can't read it.
@@ -22,6 +22,7 @@
 - A release has to read each format that it writes. Its name may have letters, digits and `. - _ +`.
 - An empty name in an option gets `a node's name is missing` or `a release's name is missing`, whatever else is wrong with that option, and even if its whole value is empty.
 - A cluster has at least two nodes and one shard. Each shard has one copy except during a move, and no clients write to it, so only a conversion writes a new format.
+- A spare copy never takes over from a dead node's. It's dropped even if the node that the shard moved to has died since.
 - The first node also runs the coordinator, which keeps its records on disk. There's no election, so the upgrade pauses while that node is off.
 - A missing member is waited for, however long it takes, unless it's retired.
 - Ten seconds for 10,000 shards is quick enough. No size is refused for being slow.
@@ -36,8 +37,9 @@
 - A rollback is requested at its tick, or when the coordinator's node next has power. Those with no tick are requested one at a time, whenever the cluster is done, even if another is set for a later tick.
 - A rollback may go straight to any listed release that reads every shard, even one that the cluster never ran. It's refused if that release is newer than what any node runs, and then no shards are named. Within rule 12, it may move some nodes forward, even past the target, as with `--to 1.1 --node n3=5.0 --rollback 2.1@0`.
 - A rollback's answer waits until each conversion that's under way is known to have happened or not, so it may wait for an offline node. It waits for an install too, if that decides whether its release is newer than what any node runs. No new work starts in the meantime.
+- The rollback column goes by what's on the disks, so a conversion that's already ordered can defeat a rollback that it still offers.
 - An accepted rollback ends the upgrade. After a refused one, the upgrade goes on.
-- `--patience`, with the soak added, is counted from the last step that changed a disk, such as a trial's result, or from the last outage's end or request for a rollback or a retirement if that's later. Every tick up to then is simulated.
+- `--patience`, with the soak added, is counted from the last step that changed a disk, such as a trial's result, or from the last outage's end or request for a rollback or a retirement if that's later. A retired node's outage counts too. Every tick up to then is simulated.
 - A run that stops for lack of progress names the nodes that it's waiting for: each that has an order to answer, a trial to finish or a shard to send, and the coordinator's node if it's off. If any of those is off for good, it names only the ones that are.
 - Its message then says `power cuts keep restarting the trial on` each of the named nodes that isn't off for good, and has lost power during a trial that's still unfinished. One cut is enough, even if it isn't over or comes from `--offline`. A trial that a rollback has ended doesn't count.
 - The coordinator restarts when its node loses power or installs a release. It then forgets how long it has waited and who was silent, so the log may report the same silence again. If its power fails very often, as with `--power-cuts 100`, it may take longer than `--patience` to work around an offline node.
@@ -55,7 +57,7 @@
 ### Going around a bad release
 - A release is rejected, once, when the coordinator hears that a node has failed its trial. The orders that are out are canceled. An install that was already on its way may still happen.
 - A rejection, with its new route or its giving up, comes before that tick's requests to retire or roll back. `== next stop` comes after them.
-- A move onto a rejected release that was ordered before the rejection is canceled and never repeated, even during a rollback, but it may still land.
+- A move that was already ordered is canceled once the reports show that it would break rule 13, even during a rollback. It may still land.
 - A shard goes between two nodes on rejected releases only if no answering member on another release can take it. One that's only busy is waited for. A node whose shards could only go to a rejected release waits while that peer is emptied onto it.
 - The new route starts after the last good release, from the format that the data is in, and leaves out every rejected release. It never stops at the last good release itself. A failed node installs first, unless it's silent.
 - With no route left, the cluster rolls back to the last good release at once, ahead of any rollback that's waiting for an answer. If that run finishes, it exits with 4, whatever rollbacks are accepted or refused.
@@ -68,8 +70,9 @@
 - A retirement is requested at its tick, or when the coordinator's node next has power. It's answered at once, ahead of any rollback that's waiting or is requested at the same tick. Those for the same tick go in the order given.
 - Asking for a node that's already retired logs the request and the retirement again, however few members are left.
 - Otherwise it's refused if the node runs the coordinator, then if it would leave fewer than two members, and then if the node still holds shards. A refused request isn't tried again.
+- A node that holds shards can't be retired, dead or alive. The request doesn't empty it, and its shards can't be given up, so a node that died holding data blocks the upgrade for good.
 - A shard counts as its old node's until the coordinator hears that the new one has it. So a spare copy doesn't stop a retirement, and nor does a shard that's on its way to the node.
 - The simulation cuts a retired node off at once. Orders that were on their way to it are dropped, and its install or trial never finishes. Only its power cuts are still logged.
-- The coordinator ignores a retired node's late reports. A failure that it hadn't heard of rejects nothing, but a release that was rejected stays so.
-- Only members count when a rollback is judged newer than what any node runs. A retirement changes neither the route nor the last good release.
+- The coordinator ignores a retired node's late reports. A failure that it hadn't heard of rejects nothing and gives no warning, but a release that was rejected stays so.
+- Only members count when a rollback is judged newer than what any node runs. A retirement changes neither the route nor the last good release, even if only that node ran it.
 - Retiring a node after the cluster is done logs no new `== done` line.

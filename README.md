@@ -28,6 +28,8 @@ Each line of the log has the tick, the oldest release that a rollback can still 
     ...
         65  2.0       == done: every node runs 2.1
 
+**A conversion that's already ordered can defeat a rollback that the column still offers.** With `--rollback 1.0@75`, the request's own line shows 1.0. Conversions that were under way then finish, and the rollback is refused.
+
 Here are some more to try. `--help` lists every option, and the same options always give the same log.
 
     tmp/main examples/releases.txt --loss 20 --duplicates 20 --power-cuts 5 --seed 7
@@ -49,6 +51,12 @@ Here are some more to try. `--help` lists every option, and the same options alw
 
 If no route is left, the cluster gives up, and rolls back to the *last good release*: the last stop that it completed, or else the oldest release that a node started on. The rollback column ignores rejected releases.
 
+No move is ordered from a good release to a rejected one, even if the node there passed its own trial. A shard goes between two nodes on rejected releases only when no answering member has a better place for it.
+
+With a soak, a rollback that would move any member forward is refused, with `no member has passed its trial`, unless some member runs that release, having passed its trial or needed none. That goes by the members' last reports, so an install that's under way doesn't count.
+
+A power cut restarts a trial, so a long soak may never end. `--soak 3000 --power-cuts 1` stops with `still waiting for n1, and power cuts keep restarting the trial on n1`.
+
 **A new route never stops at the last good release itself.** If that release also writes a newer format than the data is in, converting there might reach the target. The cluster doesn't try that, so it may take a longer route, or give up.
 
 **A soak that's shorter than the fault misses it.** With `--soak 39 --bad 3.1@40`, every node passes, and 3.1 gets all the data and converts it. Nor is a fault caught where there's no trial: with the default soak of 0, on a node that starts on the release, or in a rollback.
@@ -67,6 +75,8 @@ If no route is left, the cluster gives up, and rolls back to the *last good rele
 A request is refused for the first of these reasons that applies, and the run goes on: `it runs the coordinator`, `a cluster needs two members`, or `it still holds s3 s6`.
 
 **A node that holds shards can't be retired,** dead or alive, since each shard has only one copy. So with the default six shards, `--offline n3@0 --retire n3@1000` is refused, and the cluster goes on waiting for n3.
+
+**A spare copy never takes over from a dead node's.** Once the coordinator hears that a shard has moved, the old copy is dropped, even if the new holder has died since. The shard is then out of reach until that node comes back.
 
 ### Exit codes and costs
 | Exit code | Meaning |
@@ -100,13 +110,17 @@ A *member* is a node that hasn't been retired, even if it's offline. A shard *be
 - A node that has failed its trial, or has yet to pass it, holds no shard and makes no new confirmation. That lasts until it passes a trial, or installs a release without one.
 - A release is rejected only when some node has really failed its trial, and then it stays rejected. A member's failure stays on its disk until its release is rejected. A retired node's failure may never be heard of.
 - Once a release is rejected, no new order to install it is sent.
+- No new order is sent that would move a shard from a node whose release isn't rejected to one whose release is.
+- When a node is being emptied, a peer on a rejected release is chosen only if none of the answering members on other releases can take the shard, by their last reports. Working out who is answering, and acting on the choice, are only tested.
 
 **Rollbacks**
 - A rollback that's refused for stranding data names exactly the shards that its release can't read. One that's accepted strands nothing, then or later.
 - A rollback is refused as "newer than what any node runs" exactly when, at the time of the answer, every member runs an older release.
 - A rollback is refused for a failed trial only if its release is rejected and would strand nothing.
+- With trials, a rollback is accepted only if the members' last reports show that none is on an older release, or that one runs its release, having passed its trial or needed none. Unless an install is under way, the disks show the same at that moment.
+- A rollback is refused because "no member has passed its trial" only if there are trials, those reports show neither, and its release would strand nothing and isn't too new, rejected or on trial.
 - An answer is put off only while the coordinator is waiting to hear from a member about a conversion, an install, or a trial of the rollback's release.
-- While a rollback is in force, its release isn't rejected, and no member is on trial with it or has failed it. It may still be a release that no node has passed.
+- While a rollback is in force, its release isn't rejected, and no member is on trial with it or has failed it. It may still be a release that no node has passed, as when they all step back to it.
 
 **Retirements**
 - A retired node stays retired, and has no order left to answer. It's sent no new order, and no new request for a shard.
@@ -124,19 +138,20 @@ A *member* is a node that hasn't been retired, even if it's offline. A shard *be
 - An order that was on its way before a rejection or a retirement may still arrive, even more than once.
 - That a node is retired only when someone asks for it is only tested.
 - The planner is given the data's format, and the releases between the last good release and the target that aren't rejected. Choosing those, and then following the route, are only tested.
-- They take each order's word for whether an install is on trial, and the simulation's for the result. Which installs get a trial, and when and how it ends, are only tested.
+- They take each order's word for whether an install is on trial, and the simulation's for the result. That a soak turns trials on, which installs get one, and when and how it ends, are only tested.
 - They end at the answer to a rollback or a retirement, and at the column's release. Wording and printing those are only tested.
 - They don't rule out a panic. It's checked at run time that some release that isn't rejected reads all the data, that each shard starts on a node that can read it, that the last good release can be rolled back to, and that indexes and sums are in range.
 
 ## What's only tested
 - That the upgrade finishes, and that a rollback is answered and carried out. The tests cut the power to each node at each of an upgrade's first 90 ticks, ask for a rollback at each tick, and run generated release lists, with short and long routes, under generated faults.
 - That a cluster with bad releases ends on one that isn't rejected, by the best route that's left or by giving up. The tests cut each node's power, and ask for rollbacks, at each of the 110 ticks around a failure, and run generated soaks and bad releases under generated faults.
+- That nodes that passed a release get their data off it once it's rejected, even while the node that failed it is off, and that a move onto it is canceled.
 - That the next install waits for a trial, that a failed node installs first, and that a rollback ends a trial.
 - That the other nodes go on installing when one goes for good, at each of the first 70 ticks.
 - That the upgrade or a rollback finishes without a retired node, and that a stalled run never names one. The tests ask for a retirement at each tick of an upgrade, retire a node that died at each of the first 130 ticks, and run generated retirements among trials, rollbacks and faults. The simulation drops the orders that were on their way to a retired node, which the proofs don't rely on.
 - That the printed log is true. A separate model reads each line of those runs, checks it against the rules, and fails on a line that it doesn't know (src/audit.tests). It can't see messages, so it takes the lines about lost, repeated, canceled and ignored ones on trust.
 - Which of two equally short routes wins, by comparing the route with the best of all routes.
-- The coordinator's retries and restarts, when each rollback or retirement is requested, `--patience`, which nodes a stalled run names, and that the simulated faults are the ones asked for.
+- The coordinator's retries and restarts, when each rollback or retirement is requested, that a tick's rejections come before its requests, `--patience`, which nodes and trials a stalled run names, and that the simulated faults are the ones asked for.
 - Reading the release list and the options, `--summary`, and the exit codes.
 
 ## Where things are

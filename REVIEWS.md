@@ -1,4 +1,5 @@
 # Reviews
+The owner has answered all ten of the questions below. 4, 7, 8 and 10 were fixed, and the rest stand as built. NOTES.md and README.md have the rules.
 
 ## 2027-01-07, at e04d808
 **No bug found.** The options below are for `tmp/main examples/releases.txt`.
