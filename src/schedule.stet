@@ -90,7 +90,7 @@ fn best_peer(
   release: Release,
 ) -> NodeId? {
   // It goes to a rejected release only if no answering member on another can take it.
-  claim if result is some(to) and ledger.runs_rejected(to) {
+  claim if result is some(to) and ledger.rejected.has(ledger.members[to].seen.release) {
     every id in answering {
       member = ledger.members[id]
       ledger.rejected.has(member.seen.release)
