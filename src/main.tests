@@ -8,9 +8,34 @@ pub fn with_tool(scene: fn()) {
   scenarios.run(main, autostart: false, files: [("releases", example.utf8_lossy())], scene)
 }
 
+// Runs with --summary on the example list, or on the one that's given.
+fn summary(args: Str, list: Str = "") -> CommandResult {
+  run_command("{if list.is_empty() { "releases" } else { "-" }} --summary {args}", input: list)
+}
+
 pub fn bad_input(message: Str) -> CommandResult {
   CommandResult { exit_code: 2, stderr: "upgrader: {message}\n" }
 }
+
+const gave_up = "upgrader: the cluster gave up on the upgrade, since no route is left\n"
+
+// Going by the log, the nodes that have lost power during a trial that's still open.
+fn restarted_trials(log: Str) -> Set<Text> {
+  var was_cut = Map<Text, Bool>()
+  for line in log.lines() {
+    match line.words().list() {
+      [_, _, name, "installs", _] => was_cut[name] = false
+      [_, _, name, "passes" | "fails", ..] => _ = was_cut.swap_remove(name)
+      [_, _, "!!", name, "loses", "power", ..] if was_cut.has(name) => was_cut[name] = true
+      [_, _, "==", "rolling", "back", ..] => return Set()
+      else => {}
+    }
+  }
+
+  Set.of(was_cut.keys().filter(name => was_cut[name]))
+}
+
+// ---- The release list ----
 
 test "the release list comes from a file or from standard input" with scenarios {
   with_tool(() => {
@@ -21,24 +46,18 @@ test "the release list comes from a file or from standard input" with scenarios 
   })
 }
 
-test "the options choose the cluster and the two ends of the route" with scenarios {
+test "a comment ends at a lone CR" with scenarios {
   with_tool(() => {
-    expect run_command("releases --from 2.0 --to 4.0 --nodes 2 --shards 3").stdout.starts_with("""
-      route: 3.1 -> 4.0
-      n1 runs 2.0, and holds s1 s3 in format 2
-      n2 runs 2.0, and holds s2 in format 2
+    ran = summary("--soak 0", "1.0 reads 1 writes 1 # first\r2.0 reads 1 2 writes 2\r")
+    expect ran.exit_code == 0 and ran.stderr == ""
+    expect ran.stdout == """
+      route: 2.0
+      == next stop: 2.0, with format 2
+      == every member has confirmed format 2, so it may be written
+      == point of no return: nothing before 2.0 can read all the data now
+      == done: every node runs 2.0
 
-      """)
-  })
-}
-
-test "with no route, nothing is touched" with scenarios {
-  with_tool(() => {
-    expect run_command("-", input: "a reads 1 writes 1\nb reads 2 writes 2") == CommandResult {
-      exit_code: 1,
-      stderr: "upgrader: no route from a to b: the releases between them can't convert format 1 "
-        + "to one that b reads\n",
-    }
+      """
   })
 }
 
@@ -51,20 +70,42 @@ test "a release list that can't be used ends with 2" with scenarios {
   })
 }
 
-test "a run that gets nowhere stops, and says who is awaited" with scenarios {
+// ---- Upgrades and their log ----
+
+test "the options choose the cluster and the two ends of the route" with scenarios {
   with_tool(() => {
-    ran = run_command("releases --loss 100 --patience 200")
-    expect ran.exit_code == 1 and ran.stdout.ends_with("n3 runs 1.0, and holds s3 s6 in format 1\n")
-    expect ran.stderr
-      == "upgrader: the simulation stopped while the cluster was still waiting for n1 n2 n3\n"
+    expect run_command("releases --from 2.0 --to 4.0 --nodes 2 --shards 3").stdout.starts_with("""
+      route: 3.1 -> 4.0
+      n1 runs 2.0, and holds s1 s3 in format 2
+      n2 runs 2.0, and holds s2 in format 2
+
+      """)
   })
 }
 
-test "no new format is written while a member stays offline" with scenarios {
+test "a target is too old only if it's older than every node's release" with scenarios {
   with_tool(() => {
-    ran = run_command("releases --offline n3@0 --patience 500")
-    expect ran.exit_code == 1 and ran.stderr.ends_with("still waiting for n3\n")
-    expect ran.stdout.contains("n2 installs 2.1") and not ran.stdout.contains("converts")
+    ran = run_command("releases --to 2.0 {each("--from 2.0", "--node n3=5.0")}")
+    expect ran.exit_code == 0 and ran.stdout.contains("== done: every node runs 2.0\n")
+  })
+}
+
+test "a replacement node that can't read the data is given none until it can" with scenarios {
+  with_tool(() => {
+    ran = run_command("releases --node n3=4.0")
+    (before, some(after)) = ran.stdout.cut_text("n3 installs 2.1") else panic("n3 steps back")
+    expect before.contains("n3 runs 4.0, and holds nothing") and before.contains("n2 installs 2.1")
+    expect not before.contains("n3 takes") and after.contains("n3 takes") and ran.exit_code == 0
+  })
+}
+
+test "with no route, nothing is touched" with scenarios {
+  with_tool(() => {
+    expect run_command("-", input: "a reads 1 writes 1\nb reads 2 writes 2") == CommandResult {
+      exit_code: 1,
+      stderr: "upgrader: no route from a to b: the releases between them can't convert format 1 "
+        + "to one that b reads\n",
+    }
   })
 }
 
@@ -79,13 +120,18 @@ test "the log marks the first conversion as the point of no return" with scenari
   })
 }
 
-test "a rollback that would strand data is refused with the shards named" with scenarios {
+test "a summary has the route and the milestones, and ends as the whole log does" with scenarios {
   with_tool(() => {
-    ran = run_command("releases --shards 3 --rollback 3.1")
-    expect ran.stdout.contains("== rollback to 3.1 refused: it would strand s1 s2 s3\n")
-    expect ran.exit_code == 3 and ran.stderr == "upgrader: a rollback was refused\n"
+    args = each("--loss 30", "--rollback 1.0", "--offline n3@0 --patience 200")
+    whole = run_command("releases {args}")
+    milestones = whole.stdout.lines().filter_map(line => line.cut_text("  == ").1)
+    stdout = "route: 2.1 -> 3.1 -> 5.0\n" + milestones.map(line => "== {line}\n").join("")
+    expect milestones.size > 1
+    expect run_command("releases {args} --summary") == CommandResult { ..whole, stdout }
   })
 }
+
+// ---- Rollbacks ----
 
 test "a rollback to a release that reads the data goes through, if it isn't newer" with scenarios {
   with_tool(() => {
@@ -95,51 +141,11 @@ test "a rollback to a release that reads the data goes through, if it isn't newe
   })
 }
 
-test "a rollback for after the upgrade doesn't wait for one at a later tick" with scenarios {
+test "a rollback that would strand data is refused with the shards named" with scenarios {
   with_tool(() => {
-    list = "a reads 1 writes 1\nb reads 1 writes 1\nc reads 1 writes 1"
-    ran = run_command("- --rollback b --rollback a@5000", input: list)
-    ends = ran.stdout.lines().filter_map(line => line.cut_text("== done: every node runs ").1)
-    expect ends == ["c", "b", "a"] and ran.exit_code == 0
-  })
-}
-
-test "while the coordinator's node is off, it's the one that's awaited" with scenarios {
-  with_tool(() => {
-    expect run_command("releases --offline n1@0 --patience 50").stderr.ends_with("waiting for n1\n")
-  })
-}
-
-test "a node that's gone is the one that's awaited, even while the others have power cuts"
-    with scenarios {
-  with_tool(() => {
-    // When these runs stop, n1 is in a brief cut, or n2 has been told to take a shard from n3.
-    ran = run_command("releases --offline n3@0 --power-cuts 5 --seed {each(17, 3)}")
-    expect ran.stderr.ends_with("still waiting for n3\n")
-  })
-}
-
-test "a node that's gone is still named when the coordinator's node goes too" with scenarios {
-  with_tool(() => {
-    ran = run_command("releases --offline n3@0 --offline n1@500 --patience 1000")
-    expect ran.stderr.ends_with("still waiting for n1 n3\n")
-  })
-}
-
-test "with no node gone, both ends of an unanswered move are awaited" with scenarios {
-  with_tool(() => {
-    // The run stops before n1 is due to go.
-    ran = run_command("releases --nodes 2 --shards 2 --loss 100 --patience 20 --offline n1@21")
-    expect ran.stderr.ends_with("still waiting for n1 n2\n")
-  })
-}
-
-test "a replacement node that can't read the data is given none until it can" with scenarios {
-  with_tool(() => {
-    ran = run_command("releases --node n3=4.0")
-    (before, some(after)) = ran.stdout.cut_text("n3 installs 2.1") else panic("n3 steps back")
-    expect before.contains("n3 runs 4.0, and holds nothing") and before.contains("n2 installs 2.1")
-    expect not before.contains("n3 takes") and after.contains("n3 takes") and ran.exit_code == 0
+    ran = run_command("releases --shards 3 --rollback 3.1")
+    expect ran.stdout.contains("== rollback to 3.1 refused: it would strand s1 s2 s3\n")
+    expect ran.exit_code == 3 and ran.stderr == "upgrader: a rollback was refused\n"
   })
 }
 
@@ -193,23 +199,16 @@ test "a rollback partway through a conversion leaves each shard in its own forma
   })
 }
 
-test "a target is too old only if it's older than every node's release" with scenarios {
+test "a rollback for after the upgrade doesn't wait for one at a later tick" with scenarios {
   with_tool(() => {
-    ran = run_command("releases --to 2.0 {each("--from 2.0", "--node n3=5.0")}")
-    expect ran.exit_code == 0 and ran.stdout.contains("== done: every node runs 2.0\n")
+    list = "a reads 1 writes 1\nb reads 1 writes 1\nc reads 1 writes 1"
+    ran = run_command("- --rollback b --rollback a@5000", input: list)
+    ends = ran.stdout.lines().filter_map(line => line.cut_text("== done: every node runs ").1)
+    expect ends == ["c", "b", "a"] and ran.exit_code == 0
   })
 }
 
-test "a summary has the route and the milestones, and ends as the whole log does" with scenarios {
-  with_tool(() => {
-    args = each("--loss 30", "--rollback 1.0", "--offline n3@0 --patience 200")
-    whole = run_command("releases {args}")
-    milestones = whole.stdout.lines().filter_map(line => line.cut_text("  == ").1)
-    stdout = "route: 2.1 -> 3.1 -> 5.0\n" + milestones.map(line => "== {line}\n").join("")
-    expect milestones.size > 1
-    expect run_command("releases {args} --summary") == CommandResult { ..whole, stdout }
-  })
-}
+// ---- Trials and bad releases ----
 
 test "a soak is any number of ticks from 0, which gives no trials" with scenarios {
   with_tool(() => {
@@ -220,12 +219,32 @@ test "a soak is any number of ticks from 0, which gives no trials" with scenario
   })
 }
 
-// Runs with --summary on the example list, or on the one that's given.
-fn summary(args: Str, list: Str = "") -> CommandResult {
-  run_command("{if list.is_empty() { "releases" } else { "-" }} --summary {args}", input: list)
+test "with no soak, a fault changes nothing" with scenarios {
+  with_tool(() => {
+    expect run_command("releases --bad 3.1@1") == run_command("releases")
+  })
 }
 
-const gave_up = "upgrader: the cluster gave up on the upgrade, since no route is left\n"
+test "a soak that's shorter than the fault misses it" with scenarios {
+  with_tool(() => {
+    ran = summary("--soak 20000 --bad 3.1@20001")
+    expect ran.exit_code == 0 and ran.stderr == ""
+    expect ran.stdout == """
+      route: 2.1 -> 3.1 -> 5.0
+      == next stop: 2.1, with format 2
+      == every member has confirmed format 2, so it may be written
+      == point of no return: nothing before 2.0 can read all the data now
+      == next stop: 3.1, with format 3
+      == every member has confirmed format 3, so it may be written
+      == point of no return: nothing before 3.0 can read all the data now
+      == next stop: 5.0, with format 4
+      == every member has confirmed format 4, so it may be written
+      == point of no return: nothing before 4.0 can read all the data now
+      == done: every node runs 5.0
+
+      """
+  })
+}
 
 test "the cluster goes around a release that fails its trial" with scenarios {
   with_tool(() => {
@@ -251,13 +270,69 @@ test "the cluster goes around a release that fails its trial" with scenarios {
   })
 }
 
-test "a soak that's shorter than the fault misses it" with scenarios {
+test "a new route starts from the data's format, and not the last good release's newest"
+    with scenarios {
   with_tool(() => {
-    ran = summary("--soak 20000 --bad 3.1@20001")
+    list = """
+      a reads 1 writes 1
+      b reads 1 2 3 writes 2 3
+      c reads 2 3 writes 3
+      d reads 2 3 4 writes 4
+      e reads 3 4 writes 4
+      f reads 4 writes 4
+      """
+
+    ran = summary("--soak 5 --bad d@5", list)
+    expect ran.stdout.starts_with("route: b -> d -> f\n== next stop: b, with format 2\n")
+    expect ran.stdout.contains("== new route: c -> e -> f\n") and ran.exit_code == 0
+  })
+}
+
+test "a node that comes back can still reject a release that the others passed" with scenarios {
+  with_tool(() => {
+    ran = summary("--to 3.0 --offline n3@0-2000 --soak 50 --bad n3=2.1@10")
+    expect ran.exit_code == 0 and ran.stderr == ""
+    expect ran.stdout == """
+      route: 2.1 -> 3.0
+      == next stop: 2.1, with format 2
+      == format 2 is held back until n3 confirms it
+      == 2.1 is rejected
+      == new route: 2.0 -> 3.0
+      == next stop: 2.0, with format 2
+      == every member has confirmed format 2, so it may be written
+      == point of no return: nothing before 2.0 can read all the data now
+      == next stop: 3.0, with format 3
+      == every member has confirmed format 3, so it may be written
+      == point of no return: nothing before 3.0 can read all the data now
+      == done: every node runs 3.0
+
+      """
+  })
+}
+
+test "a node on a rejected release is emptied, and isn't given the others' shards" with scenarios {
+  with_tool(() => {
+    ran = run_command("releases --soak 50 --bad n2=2.1@10 --offline n2@110")
+    (_, some(after)) = ran.stdout.cut_text("== 2.1 is rejected") else panic("n2 fails")
+    (while_rejected, _) = after.cut_text("n1 installs 2.0")
+    expect not while_rejected.contains("n1 takes") and while_rejected.count("n3 takes") == 3
+    expect after.contains("\nn1 runs 2.0,") and after.contains("\nn3 runs 2.0,")
+    expect ran.exit_code == 1 and ran.stderr.ends_with("still waiting for n2\n")
+  })
+}
+
+test "members that all run a rejected release can still get off it" with scenarios {
+  with_tool(() => {
+    ran = summary("--soak 50 --bad n3=2.1@10 --offline n3@190 --retire n3@200")
     expect ran.exit_code == 0 and ran.stderr == ""
     expect ran.stdout == """
       route: 2.1 -> 3.1 -> 5.0
       == next stop: 2.1, with format 2
+      == 2.1 is rejected
+      == new route: 2.0 -> 3.1 -> 5.0
+      == next stop: 2.0, with format 2
+      == retiring n3 is requested
+      == n3 is retired
       == every member has confirmed format 2, so it may be written
       == point of no return: nothing before 2.0 can read all the data now
       == next stop: 3.1, with format 3
@@ -266,7 +341,7 @@ test "a soak that's shorter than the fault misses it" with scenarios {
       == next stop: 5.0, with format 4
       == every member has confirmed format 4, so it may be written
       == point of no return: nothing before 4.0 can read all the data now
-      == done: every node runs 5.0
+      == done: every member runs 5.0
 
       """
   })
@@ -294,22 +369,84 @@ test "the cluster gives up when the target is rejected" with scenarios {
   })
 }
 
-test "giving up outranks a refused rollback" with scenarios {
+test "a run that gives up but can't finish ends with 1" with scenarios {
   with_tool(() => {
-    ran = summary("--nodes 2 --soak 30 --bad n2=2.1@5 --bad n1=2.0@30 --rollback 5.0")
-    expect ran.exit_code == 4 and ran.stderr == gave_up
+    ran = summary("--to 2.1 --soak 5 --bad 2.1@5 --offline n3@0 --node n3=2.0 --patience 300")
+    expect ran.stdout.contains("== no route is left\n")
+    expect ran.exit_code == 1 and ran.stderr.ends_with("still waiting for n3\n")
+  })
+}
+
+// ---- Rollbacks among trials ----
+
+test "a rollback ends a trial that would have failed" with scenarios {
+  with_tool(() => {
+    ran = summary("--soak 500 --bad 2.1@400 --rollback 1.0@200")
+    expect ran.exit_code == 0 and ran.stderr == ""
     expect ran.stdout == """
       route: 2.1 -> 3.1 -> 5.0
       == next stop: 2.1, with format 2
-      == 2.1 is rejected
-      == new route: 2.0 -> 3.1 -> 5.0
-      == next stop: 2.0, with format 2
-      == 2.0 is rejected
-      == no route is left
+      == a rollback to 1.0 is requested
       == rolling back to 1.0, which reads every shard
       == done: every node runs 1.0
-      == a rollback to 5.0 is requested
-      == rollback to 5.0 refused: it's newer than what any node runs
+
+      """
+  })
+}
+
+test "a rollback can't take the members forward to a release that none has tried" with scenarios {
+  with_tool(() => {
+    ran = summary("--soak 50 --bad 2.0@1 --rollback 2.0@31")
+    expect ran.exit_code == 3 and ran.stderr == "upgrader: a rollback was refused\n"
+    expect ran.stdout == """
+      route: 2.1 -> 3.1 -> 5.0
+      == next stop: 2.1, with format 2
+      == a rollback to 2.0 is requested
+      == rollback to 2.0 refused: no member has passed its trial
+      == every member has confirmed format 2, so it may be written
+      == point of no return: nothing before 2.0 can read all the data now
+      == next stop: 3.1, with format 3
+      == every member has confirmed format 3, so it may be written
+      == point of no return: nothing before 3.0 can read all the data now
+      == next stop: 5.0, with format 4
+      == every member has confirmed format 4, so it may be written
+      == point of no return: nothing before 4.0 can read all the data now
+      == done: every node runs 5.0
+
+      """
+  })
+}
+
+test "a trial that one rollback ended doesn't let another go forward" with scenarios {
+  with_tool(() => {
+    ran = summary("--soak 50 --bad 2.1@40 --rollback 1.0@30 --rollback 2.1@31")
+    expect ran.exit_code == 3 and ran.stderr == "upgrader: a rollback was refused\n"
+    expect ran.stdout == """
+      route: 2.1 -> 3.1 -> 5.0
+      == next stop: 2.1, with format 2
+      == a rollback to 1.0 is requested
+      == rolling back to 1.0, which reads every shard
+      == a rollback to 2.1 is requested
+      == rollback to 2.1 refused: no member has passed its trial
+      == done: every node runs 1.0
+
+      """
+  })
+}
+
+test "a rollback may go forward after one member's pass, and back with none" with scenarios {
+  with_tool(() => {
+    ran = summary("--soak 50 --rollback 2.1@31 --rollback 2.0")
+    expect ran.exit_code == 0 and ran.stderr == ""
+    expect ran.stdout == """
+      route: 2.1 -> 3.1 -> 5.0
+      == next stop: 2.1, with format 2
+      == a rollback to 2.1 is requested
+      == rolling back to 2.1, which reads every shard
+      == done: every node runs 2.1
+      == a rollback to 2.0 is requested
+      == rolling back to 2.0, which reads every shard
+      == done: every node runs 2.0
 
       """
   })
@@ -347,74 +484,28 @@ test "rollbacks and their limit ignore a rejected release" with scenarios {
   })
 }
 
-test "a rollback ends a trial that would have failed" with scenarios {
+test "giving up outranks a refused rollback" with scenarios {
   with_tool(() => {
-    ran = summary("--soak 500 --bad 2.1@400 --rollback 1.0@200")
-    expect ran.exit_code == 0 and ran.stderr == ""
+    ran = summary("--nodes 2 --soak 30 --bad n2=2.1@5 --bad n1=2.0@30 --rollback 5.0")
+    expect ran.exit_code == 4 and ran.stderr == gave_up
     expect ran.stdout == """
       route: 2.1 -> 3.1 -> 5.0
       == next stop: 2.1, with format 2
-      == a rollback to 1.0 is requested
+      == 2.1 is rejected
+      == new route: 2.0 -> 3.1 -> 5.0
+      == next stop: 2.0, with format 2
+      == 2.0 is rejected
+      == no route is left
       == rolling back to 1.0, which reads every shard
       == done: every node runs 1.0
+      == a rollback to 5.0 is requested
+      == rollback to 5.0 refused: it's newer than what any node runs
 
       """
   })
 }
 
-test "a node that comes back can still reject a release that the others passed" with scenarios {
-  with_tool(() => {
-    ran = summary("--to 3.0 --offline n3@0-2000 --soak 50 --bad n3=2.1@10")
-    expect ran.exit_code == 0 and ran.stderr == ""
-    expect ran.stdout == """
-      route: 2.1 -> 3.0
-      == next stop: 2.1, with format 2
-      == format 2 is held back until n3 confirms it
-      == 2.1 is rejected
-      == new route: 2.0 -> 3.0
-      == next stop: 2.0, with format 2
-      == every member has confirmed format 2, so it may be written
-      == point of no return: nothing before 2.0 can read all the data now
-      == next stop: 3.0, with format 3
-      == every member has confirmed format 3, so it may be written
-      == point of no return: nothing before 3.0 can read all the data now
-      == done: every node runs 3.0
-
-      """
-  })
-}
-
-test "with no soak, a fault changes nothing" with scenarios {
-  with_tool(() => {
-    expect run_command("releases --bad 3.1@1") == run_command("releases")
-  })
-}
-
-test "a new route starts from the data's format, and not the last good release's newest"
-    with scenarios {
-  with_tool(() => {
-    list = """
-      a reads 1 writes 1
-      b reads 1 2 3 writes 2 3
-      c reads 2 3 writes 3
-      d reads 2 3 4 writes 4
-      e reads 3 4 writes 4
-      f reads 4 writes 4
-      """
-
-    ran = summary("--soak 5 --bad d@5", list)
-    expect ran.stdout.starts_with("route: b -> d -> f\n== next stop: b, with format 2\n")
-    expect ran.stdout.contains("== new route: c -> e -> f\n") and ran.exit_code == 0
-  })
-}
-
-test "a run that gives up but can't finish ends with 1" with scenarios {
-  with_tool(() => {
-    ran = summary("--to 2.1 --soak 5 --bad 2.1@5 --offline n3@0 --node n3=2.0 --patience 300")
-    expect ran.stdout.contains("== no route is left\n")
-    expect ran.exit_code == 1 and ran.stderr.ends_with("still waiting for n3\n")
-  })
-}
+// ---- Retirements ----
 
 test "the upgrade goes on once a dead node is retired" with scenarios {
   with_tool(() => {
@@ -484,6 +575,64 @@ test "a retired node stays out when its power comes back, and can be retired aga
   })
 }
 
+test "only the listing at the end says that a node is retired" with scenarios {
+  with_tool(() => {
+    ran = run_command("releases --shards 1 --retire n2@0")
+    expect ran.stdout.lines()[2] == "n2 runs 1.0, and holds nothing"
+    expect ran.exit_code == 0 and ran.stdout.ends_with("""
+      n1 runs 5.0, and holds nothing
+      n2 is retired
+      n3 runs 5.0, and holds s1 in format 4
+
+      """)
+  })
+}
+
+test "the coordinator's node can't be retired, and nor can one of the last two" with scenarios {
+  with_tool(() => {
+    ran = summary(
+      "--to 2.1 --nodes 4 --shards 2 --offline n3@0 --offline n4@0 "
+        + "--retire n4@1000 --retire n3@2000 --retire n2@3000 --retire n1@4000"
+    )
+    expect ran.exit_code == 3 and ran.stderr == "upgrader: a retirement was refused\n"
+    expect ran.stdout == """
+      route: 2.1
+      == next stop: 2.1, with format 2
+      == format 2 is held back until n3 confirms it
+      == format 2 is held back until n4 confirms it
+      == retiring n4 is requested
+      == n4 is retired
+      == retiring n3 is requested
+      == n3 is retired
+      == every member has confirmed format 2, so it may be written
+      == point of no return: nothing before 2.0 can read all the data now
+      == done: every member runs 2.1
+      == retiring n2 is requested
+      == retiring n2 refused: a cluster needs two members
+      == retiring n1 is requested
+      == retiring n1 refused: it runs the coordinator
+
+      """
+  })
+}
+
+test "a node that holds shards isn't retired, whether it's dead or not" with scenarios {
+  with_tool(() => {
+    (outage, exit_code, message) = each(
+      ("--offline n3@0", 1, "the simulation stopped while the cluster was still waiting for n3"),
+      ("--offline n3@0-200", 3, "a retirement was refused"),
+      ("--soak 0", 3, "a retirement was refused"),
+    )
+
+    ran = summary("--retire n3@0 --patience 300 {outage}")
+    expect ran.stdout.contains("== retiring n3 refused: it still holds s3 s6\n")
+    expect ran.exit_code == exit_code and ran.stderr == "upgrader: {message}\n"
+    expect not ran.stdout.contains("is retired") and not ran.stdout.contains("every member runs")
+  })
+}
+
+// ---- Retirements among rollbacks and rejections ----
+
 test "a rollback finishes once a dead node is retired" with scenarios {
   with_tool(() => {
     ran = summary("--shards 2 --offline n3@0 --rollback 1.0@600 --retire n3@2000")
@@ -520,29 +669,27 @@ test "a retirement doesn't queue behind a rollback that's waiting for the node" 
   })
 }
 
-test "the coordinator's node can't be retired, and nor can one of the last two" with scenarios {
+test "a rejection is logged before a retirement at the same tick" with scenarios {
   with_tool(() => {
-    ran = summary(
-      "--to 2.1 --nodes 4 --shards 2 --offline n3@0 --offline n4@0 "
-        + "--retire n4@1000 --retire n3@2000 --retire n2@3000 --retire n1@4000"
-    )
-    expect ran.exit_code == 3 and ran.stderr == "upgrader: a retirement was refused\n"
+    ran = summary("--shards 2 --soak 50 --bad 2.1@40 --retire n3@51")
+    expect ran.exit_code == 0 and ran.stderr == ""
     expect ran.stdout == """
-      route: 2.1
+      route: 2.1 -> 3.1 -> 5.0
       == next stop: 2.1, with format 2
-      == format 2 is held back until n3 confirms it
-      == format 2 is held back until n4 confirms it
-      == retiring n4 is requested
-      == n4 is retired
+      == 2.1 is rejected
+      == new route: 2.0 -> 3.1 -> 5.0
       == retiring n3 is requested
       == n3 is retired
+      == next stop: 2.0, with format 2
       == every member has confirmed format 2, so it may be written
       == point of no return: nothing before 2.0 can read all the data now
-      == done: every member runs 2.1
-      == retiring n2 is requested
-      == retiring n2 refused: a cluster needs two members
-      == retiring n1 is requested
-      == retiring n1 refused: it runs the coordinator
+      == next stop: 3.1, with format 3
+      == every member has confirmed format 3, so it may be written
+      == point of no return: nothing before 3.0 can read all the data now
+      == next stop: 5.0, with format 4
+      == every member has confirmed format 4, so it may be written
+      == point of no return: nothing before 4.0 can read all the data now
+      == done: every member runs 5.0
 
       """
   })
@@ -567,34 +714,6 @@ test "a cluster that gave up finishes once a dead node is retired" with scenario
   })
 }
 
-test "only the listing at the end says that a node is retired" with scenarios {
-  with_tool(() => {
-    ran = run_command("releases --shards 1 --retire n2@0")
-    expect ran.stdout.lines()[2] == "n2 runs 1.0, and holds nothing"
-    expect ran.exit_code == 0 and ran.stdout.ends_with("""
-      n1 runs 5.0, and holds nothing
-      n2 is retired
-      n3 runs 5.0, and holds s1 in format 4
-
-      """)
-  })
-}
-
-test "a node that holds shards isn't retired, whether it's dead or not" with scenarios {
-  with_tool(() => {
-    (outage, exit_code, message) = each(
-      ("--offline n3@0", 1, "the simulation stopped while the cluster was still waiting for n3"),
-      ("--offline n3@0-200", 3, "a retirement was refused"),
-      ("--soak 0", 3, "a retirement was refused"),
-    )
-
-    ran = summary("--retire n3@0 --patience 300 {outage}")
-    expect ran.stdout.contains("== retiring n3 refused: it still holds s3 s6\n")
-    expect ran.exit_code == exit_code and ran.stderr == "upgrader: {message}\n"
-    expect not ran.stdout.contains("is retired") and not ran.stdout.contains("every member runs")
-  })
-}
-
 test "both kinds of refusal are reported, and giving up outranks them" with scenarios {
   with_tool(() => {
     expect summary("--retire n1@0 --retire n1@1 --rollback 1.0").stderr
@@ -604,113 +723,52 @@ test "both kinds of refusal are reported, and giving up outranks them" with scen
   })
 }
 
-test "a rollback can't take the members forward to a release that none has tried" with scenarios {
-  with_tool(() => {
-    ran = summary("--soak 50 --bad 2.0@1 --rollback 2.0@31")
-    expect ran.exit_code == 3 and ran.stderr == "upgrader: a rollback was refused\n"
-    expect ran.stdout == """
-      route: 2.1 -> 3.1 -> 5.0
-      == next stop: 2.1, with format 2
-      == a rollback to 2.0 is requested
-      == rollback to 2.0 refused: no member has passed its trial
-      == every member has confirmed format 2, so it may be written
-      == point of no return: nothing before 2.0 can read all the data now
-      == next stop: 3.1, with format 3
-      == every member has confirmed format 3, so it may be written
-      == point of no return: nothing before 3.0 can read all the data now
-      == next stop: 5.0, with format 4
-      == every member has confirmed format 4, so it may be written
-      == point of no return: nothing before 4.0 can read all the data now
-      == done: every node runs 5.0
+// ---- Stalled runs ----
 
-      """
+test "a run that gets nowhere stops, and says who is awaited" with scenarios {
+  with_tool(() => {
+    ran = run_command("releases --loss 100 --patience 200")
+    expect ran.exit_code == 1 and ran.stdout.ends_with("n3 runs 1.0, and holds s3 s6 in format 1\n")
+    expect ran.stderr
+      == "upgrader: the simulation stopped while the cluster was still waiting for n1 n2 n3\n"
   })
 }
 
-test "a trial that one rollback ended doesn't let another go forward" with scenarios {
+test "no new format is written while a member stays offline" with scenarios {
   with_tool(() => {
-    ran = summary("--soak 50 --bad 2.1@40 --rollback 1.0@30 --rollback 2.1@31")
-    expect ran.exit_code == 3 and ran.stderr == "upgrader: a rollback was refused\n"
-    expect ran.stdout == """
-      route: 2.1 -> 3.1 -> 5.0
-      == next stop: 2.1, with format 2
-      == a rollback to 1.0 is requested
-      == rolling back to 1.0, which reads every shard
-      == a rollback to 2.1 is requested
-      == rollback to 2.1 refused: no member has passed its trial
-      == done: every node runs 1.0
-
-      """
+    ran = run_command("releases --offline n3@0 --patience 500")
+    expect ran.exit_code == 1 and ran.stderr.ends_with("still waiting for n3\n")
+    expect ran.stdout.contains("n2 installs 2.1") and not ran.stdout.contains("converts")
   })
 }
 
-test "a rollback may go forward after one member's pass, and back with none" with scenarios {
+test "while the coordinator's node is off, it's the one that's awaited" with scenarios {
   with_tool(() => {
-    ran = summary("--soak 50 --rollback 2.1@31 --rollback 2.0")
-    expect ran.exit_code == 0 and ran.stderr == ""
-    expect ran.stdout == """
-      route: 2.1 -> 3.1 -> 5.0
-      == next stop: 2.1, with format 2
-      == a rollback to 2.1 is requested
-      == rolling back to 2.1, which reads every shard
-      == done: every node runs 2.1
-      == a rollback to 2.0 is requested
-      == rolling back to 2.0, which reads every shard
-      == done: every node runs 2.0
-
-      """
+    expect run_command("releases --offline n1@0 --patience 50").stderr.ends_with("waiting for n1\n")
   })
 }
 
-test "a node on a rejected release is emptied, and isn't given the others' shards" with scenarios {
+test "a node that's gone is the one that's awaited, even while the others have power cuts"
+    with scenarios {
   with_tool(() => {
-    ran = run_command("releases --soak 50 --bad n2=2.1@10 --offline n2@110")
-    (_, some(after)) = ran.stdout.cut_text("== 2.1 is rejected") else panic("n2 fails")
-    (while_rejected, _) = after.cut_text("n1 installs 2.0")
-    expect not while_rejected.contains("n1 takes") and while_rejected.count("n3 takes") == 3
-    expect after.contains("\nn1 runs 2.0,") and after.contains("\nn3 runs 2.0,")
-    expect ran.exit_code == 1 and ran.stderr.ends_with("still waiting for n2\n")
+    // When these runs stop, n1 is in a brief cut, or n2 has been told to take a shard from n3.
+    ran = run_command("releases --offline n3@0 --power-cuts 5 --seed {each(17, 3)}")
+    expect ran.stderr.ends_with("still waiting for n3\n")
   })
 }
 
-test "members that all run a rejected release can still get off it" with scenarios {
+test "a node that's gone is still named when the coordinator's node goes too" with scenarios {
   with_tool(() => {
-    ran = summary("--soak 50 --bad n3=2.1@10 --offline n3@190 --retire n3@200")
-    expect ran.exit_code == 0 and ran.stderr == ""
-    expect ran.stdout == """
-      route: 2.1 -> 3.1 -> 5.0
-      == next stop: 2.1, with format 2
-      == 2.1 is rejected
-      == new route: 2.0 -> 3.1 -> 5.0
-      == next stop: 2.0, with format 2
-      == retiring n3 is requested
-      == n3 is retired
-      == every member has confirmed format 2, so it may be written
-      == point of no return: nothing before 2.0 can read all the data now
-      == next stop: 3.1, with format 3
-      == every member has confirmed format 3, so it may be written
-      == point of no return: nothing before 3.0 can read all the data now
-      == next stop: 5.0, with format 4
-      == every member has confirmed format 4, so it may be written
-      == point of no return: nothing before 4.0 can read all the data now
-      == done: every member runs 5.0
-
-      """
+    ran = run_command("releases --offline n3@0 --offline n1@500 --patience 1000")
+    expect ran.stderr.ends_with("still waiting for n1 n3\n")
   })
 }
 
-test "a comment ends at a lone CR" with scenarios {
+test "with no node gone, both ends of an unanswered move are awaited" with scenarios {
   with_tool(() => {
-    ran = summary("--soak 0", "1.0 reads 1 writes 1 # first\r2.0 reads 1 2 writes 2\r")
-    expect ran.exit_code == 0 and ran.stderr == ""
-    expect ran.stdout == """
-      route: 2.0
-      == next stop: 2.0, with format 2
-      == every member has confirmed format 2, so it may be written
-      == point of no return: nothing before 2.0 can read all the data now
-      == done: every node runs 2.0
-
-      """
+    // The run stops before n1 is due to go.
+    ran = run_command("releases --nodes 2 --shards 2 --loss 100 --patience 20 --offline n1@21")
+    expect ran.stderr.ends_with("still waiting for n1 n2\n")
   })
 }
 
@@ -723,22 +781,6 @@ test "a stalled run says when power cuts keep restarting a trial" with scenarios
         + "and power cuts keep restarting the trial on n1\n",
     }
   })
-}
-
-// Going by the log, the nodes that have lost power during a trial that's still open.
-fn restarted_trials(log: Str) -> Set<Text> {
-  var was_cut = Map<Text, Bool>()
-  for line in log.lines() {
-    match line.words().list() {
-      [_, _, name, "installs", _] => was_cut[name] = false
-      [_, _, name, "passes" | "fails", ..] => _ = was_cut.swap_remove(name)
-      [_, _, "!!", name, "loses", "power", ..] if was_cut.has(name) => was_cut[name] = true
-      [_, _, "==", "rolling", "back", ..] => return Set()
-      else => {}
-    }
-  }
-
-  Set.of(was_cut.keys().filter(name => was_cut[name]))
 }
 
 test "any stalled run names just the awaited, living nodes whose trials were restarted"
@@ -773,31 +815,5 @@ test "any stalled run names just the awaited, living nodes whose trials were res
     }
 
     expect counts.has_all(Set.of([0, 1, 2]))
-  })
-}
-
-test "a rejection is logged before a retirement at the same tick" with scenarios {
-  with_tool(() => {
-    ran = summary("--shards 2 --soak 50 --bad 2.1@40 --retire n3@51")
-    expect ran.exit_code == 0 and ran.stderr == ""
-    expect ran.stdout == """
-      route: 2.1 -> 3.1 -> 5.0
-      == next stop: 2.1, with format 2
-      == 2.1 is rejected
-      == new route: 2.0 -> 3.1 -> 5.0
-      == retiring n3 is requested
-      == n3 is retired
-      == next stop: 2.0, with format 2
-      == every member has confirmed format 2, so it may be written
-      == point of no return: nothing before 2.0 can read all the data now
-      == next stop: 3.1, with format 3
-      == every member has confirmed format 3, so it may be written
-      == point of no return: nothing before 3.0 can read all the data now
-      == next stop: 5.0, with format 4
-      == every member has confirmed format 4, so it may be written
-      == point of no return: nothing before 4.0 can read all the data now
-      == done: every member runs 5.0
-
-      """
   })
 }
