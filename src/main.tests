@@ -19,6 +19,21 @@ pub fn bad_input(message: Str) -> CommandResult {
 
 const gave_up = "upgrader: the cluster gave up on the upgrade, since no route is left\n"
 
+fn conversion(format: Int, oldest_reader: Str) -> Text {
+  """
+    == every member has confirmed format {format}, so it may be written
+    == point of no return: nothing before {oldest_reader} can read all the data now
+    """
+}
+
+// What a summary says of the example's conversions, and of its stops if nothing interrupts them.
+const conversion_to_2 = conversion(2, oldest_reader: "2.0")
+const conversion_to_3 = conversion(3, oldest_reader: "3.0")
+const conversion_to_4 = conversion(4, oldest_reader: "4.0")
+const stop_at_2_1 = "== next stop: 2.1, with format 2\n{conversion_to_2}"
+const stop_at_3_1 = "== next stop: 3.1, with format 3\n{conversion_to_3}"
+const stop_at_5_0 = "== next stop: 5.0, with format 4\n{conversion_to_4}"
+
 // Going by the log, the nodes that have lost power during a trial that's still open.
 fn restarted_trials(log: Str) -> Set<Text> {
   var was_cut = Map<Text, Bool>()
@@ -53,8 +68,7 @@ test "a comment ends at a lone CR" with scenarios {
     expect ran.stdout == """
       route: 2.0
       == next stop: 2.0, with format 2
-      == every member has confirmed format 2, so it may be written
-      == point of no return: nothing before 2.0 can read all the data now
+      {conversion_to_2}
       == done: every node runs 2.0
 
       """
@@ -231,15 +245,9 @@ test "a soak that's shorter than the fault misses it" with scenarios {
     expect ran.exit_code == 0 and ran.stderr == ""
     expect ran.stdout == """
       route: 2.1 -> 3.1 -> 5.0
-      == next stop: 2.1, with format 2
-      == every member has confirmed format 2, so it may be written
-      == point of no return: nothing before 2.0 can read all the data now
-      == next stop: 3.1, with format 3
-      == every member has confirmed format 3, so it may be written
-      == point of no return: nothing before 3.0 can read all the data now
-      == next stop: 5.0, with format 4
-      == every member has confirmed format 4, so it may be written
-      == point of no return: nothing before 4.0 can read all the data now
+      {stop_at_2_1}
+      {stop_at_3_1}
+      {stop_at_5_0}
       == done: every node runs 5.0
 
       """
@@ -252,18 +260,13 @@ test "the cluster goes around a release that fails its trial" with scenarios {
     expect ran.exit_code == 0 and ran.stderr == ""
     expect ran.stdout == """
       route: 2.1 -> 3.1 -> 5.0
-      == next stop: 2.1, with format 2
-      == every member has confirmed format 2, so it may be written
-      == point of no return: nothing before 2.0 can read all the data now
+      {stop_at_2_1}
       == next stop: 3.1, with format 3
       == 3.1 is rejected
       == new route: 3.0 -> 5.0
       == next stop: 3.0, with format 3
-      == every member has confirmed format 3, so it may be written
-      == point of no return: nothing before 3.0 can read all the data now
-      == next stop: 5.0, with format 4
-      == every member has confirmed format 4, so it may be written
-      == point of no return: nothing before 4.0 can read all the data now
+      {conversion_to_3}
+      {stop_at_5_0}
       == done: every node runs 5.0
 
       """
@@ -299,11 +302,9 @@ test "a node that comes back can still reject a release that the others passed" 
       == 2.1 is rejected
       == new route: 2.0 -> 3.0
       == next stop: 2.0, with format 2
-      == every member has confirmed format 2, so it may be written
-      == point of no return: nothing before 2.0 can read all the data now
+      {conversion_to_2}
       == next stop: 3.0, with format 3
-      == every member has confirmed format 3, so it may be written
-      == point of no return: nothing before 3.0 can read all the data now
+      {conversion_to_3}
       == done: every node runs 3.0
 
       """
@@ -333,14 +334,9 @@ test "members that all run a rejected release can still get off it" with scenari
       == next stop: 2.0, with format 2
       == retiring n3 is requested
       == n3 is retired
-      == every member has confirmed format 2, so it may be written
-      == point of no return: nothing before 2.0 can read all the data now
-      == next stop: 3.1, with format 3
-      == every member has confirmed format 3, so it may be written
-      == point of no return: nothing before 3.0 can read all the data now
-      == next stop: 5.0, with format 4
-      == every member has confirmed format 4, so it may be written
-      == point of no return: nothing before 4.0 can read all the data now
+      {conversion_to_2}
+      {stop_at_3_1}
+      {stop_at_5_0}
       == done: every member runs 5.0
 
       """
@@ -353,12 +349,8 @@ test "the cluster gives up when the target is rejected" with scenarios {
     expect ran.exit_code == 4 and ran.stderr == gave_up
     expect ran.stdout == """
       route: 2.1 -> 3.1 -> 5.0
-      == next stop: 2.1, with format 2
-      == every member has confirmed format 2, so it may be written
-      == point of no return: nothing before 2.0 can read all the data now
-      == next stop: 3.1, with format 3
-      == every member has confirmed format 3, so it may be written
-      == point of no return: nothing before 3.0 can read all the data now
+      {stop_at_2_1}
+      {stop_at_3_1}
       == next stop: 5.0, with format 4
       == 5.0 is rejected
       == no route is left
@@ -403,14 +395,9 @@ test "a rollback can't take the members forward to a release that none has tried
       == next stop: 2.1, with format 2
       == a rollback to 2.0 is requested
       == rollback to 2.0 refused: no member has passed its trial
-      == every member has confirmed format 2, so it may be written
-      == point of no return: nothing before 2.0 can read all the data now
-      == next stop: 3.1, with format 3
-      == every member has confirmed format 3, so it may be written
-      == point of no return: nothing before 3.0 can read all the data now
-      == next stop: 5.0, with format 4
-      == every member has confirmed format 4, so it may be written
-      == point of no return: nothing before 4.0 can read all the data now
+      {conversion_to_2}
+      {stop_at_3_1}
+      {stop_at_5_0}
       == done: every node runs 5.0
 
       """
@@ -517,14 +504,9 @@ test "the upgrade goes on once a dead node is retired" with scenarios {
       == format 2 is held back until n3 confirms it
       == retiring n3 is requested
       == n3 is retired
-      == every member has confirmed format 2, so it may be written
-      == point of no return: nothing before 2.0 can read all the data now
-      == next stop: 3.1, with format 3
-      == every member has confirmed format 3, so it may be written
-      == point of no return: nothing before 3.0 can read all the data now
-      == next stop: 5.0, with format 4
-      == every member has confirmed format 4, so it may be written
-      == point of no return: nothing before 4.0 can read all the data now
+      {conversion_to_2}
+      {stop_at_3_1}
+      {stop_at_5_0}
       == done: every member runs 5.0
 
       """
@@ -541,8 +523,7 @@ test "a retired node's trial isn't waited for" with scenarios {
       == format 2 is held back until n3 confirms it
       == retiring n3 is requested
       == n3 is retired
-      == every member has confirmed format 2, so it may be written
-      == point of no return: nothing before 2.0 can read all the data now
+      {conversion_to_2}
       == done: every member runs 2.1
 
       """
@@ -562,8 +543,7 @@ test "a retired node stays out when its power comes back, and can be retired aga
       == format 2 is held back until n3 confirms it
       == retiring n3 is requested
       == n3 is retired
-      == every member has confirmed format 2, so it may be written
-      == point of no return: nothing before 2.0 can read all the data now
+      {conversion_to_2}
       == done: every member runs 2.1
       == a rollback to 2.0 is requested
       == rolling back to 2.0, which reads every shard
@@ -604,8 +584,7 @@ test "the coordinator's node can't be retired, and nor can one of the last two" 
       == n4 is retired
       == retiring n3 is requested
       == n3 is retired
-      == every member has confirmed format 2, so it may be written
-      == point of no return: nothing before 2.0 can read all the data now
+      {conversion_to_2}
       == done: every member runs 2.1
       == retiring n2 is requested
       == retiring n2 refused: a cluster needs two members
@@ -681,14 +660,9 @@ test "a rejection is logged before a retirement at the same tick" with scenarios
       == retiring n3 is requested
       == n3 is retired
       == next stop: 2.0, with format 2
-      == every member has confirmed format 2, so it may be written
-      == point of no return: nothing before 2.0 can read all the data now
-      == next stop: 3.1, with format 3
-      == every member has confirmed format 3, so it may be written
-      == point of no return: nothing before 3.0 can read all the data now
-      == next stop: 5.0, with format 4
-      == every member has confirmed format 4, so it may be written
-      == point of no return: nothing before 4.0 can read all the data now
+      {conversion_to_2}
+      {stop_at_3_1}
+      {stop_at_5_0}
       == done: every member runs 5.0
 
       """
