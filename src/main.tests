@@ -79,6 +79,8 @@ test "a release list that can't be used ends with 2" with scenarios {
   with_tool(() => {
     expect run_command("x") == bad_input("\"x\": no such file or folder")
     expect run_command("-", input: "") == bad_input("there are no releases in the list")
+    expect run_command("-", input: "a reads 1 writes 1\r\n# again\ra reads 1 2 writes 2\n")
+      == bad_input("line 3: a is listed twice")
     write_file("binary", [255])
     expect run_command("binary") == bad_input("the release list isn't UTF-8")
   })
@@ -113,12 +115,38 @@ test "a replacement node that can't read the data is given none until it can" wi
   })
 }
 
+test "one old node takes the whole cluster along the route from its release" with scenarios {
+  with_tool(() => {
+    ran = summary("--from 5.0 --node n3=1.0")
+    expect ran.exit_code == 0 and ran.stderr == ""
+    expect ran.stdout == """
+      route: 2.1 -> 3.1 -> 5.0
+      {stop_at_2_1}
+      {stop_at_3_1}
+      {stop_at_5_0}
+      == done: every node runs 5.0
+
+      """
+  })
+}
+
 test "with no route, nothing is touched" with scenarios {
   with_tool(() => {
     expect run_command("-", input: "a reads 1 writes 1\nb reads 2 writes 2") == CommandResult {
       exit_code: 1,
       stderr: "upgrader: no route from a to b: the releases between them can't convert format 1 "
         + "to one that b reads\n",
+    }
+  })
+}
+
+test "a release that reads the next format but doesn't write it is no way on" with scenarios {
+  with_tool(() => {
+    list = "a reads 1 writes 1\nb reads 1 2 writes 1\nc reads 2 writes 2\n"
+    expect run_command("-", input: list) == CommandResult {
+      exit_code: 1,
+      stderr: "upgrader: no route from a to c: the releases between them can't convert format 1 "
+        + "to one that c reads\n",
     }
   })
 }
@@ -131,6 +159,68 @@ test "the log marks the first conversion as the point of no return" with scenari
     expect lines[first + 1].ends_with(
       "point of no return: nothing before 2.0 can read all the data now"
     )
+  })
+}
+
+test "the log shows each lost message and power cut, and how the upgrade resumes" with scenarios {
+  with_tool(() => {
+    faults = "--loss 20 --duplicates 20 --power-cuts 5 --seed 7"
+    ran = run_command("releases --to 2.1 --nodes 2 --shards 1 {faults}")
+    expect ran.exit_code == 0 and ran.stderr == ""
+    expect ran.stdout == """
+      route: 2.1
+      n1 runs 1.0, and holds s1 in format 1
+      n2 runs 1.0, and holds nothing
+
+        tick  rollback  step
+           0  1.0       == next stop: 2.1, with format 2
+           8  1.0       n2 installs 2.1
+          13  1.0       n2 takes s1 from n1, in format 1
+          16  1.0       n1 drops its spare copy of s1
+          25  1.0       !! n1 loses power while trying to install 2.1
+          51  1.0       !! n1 has power again, and resumes from its disk
+          63  1.0       the coordinator repeats the order for n1 to install 2.1
+          63  1.0       !! the network loses the order for n1 to install 2.1
+          71  1.0       !! n1 loses power
+          90  1.0       !! n1 has power again, and resumes from its disk
+          99  1.0       !! n1 loses power
+         128  1.0       !! n1 has power again, and resumes from its disk
+         140  1.0       the coordinator repeats the order for n1 to install 2.1
+         140  1.0       !! the network loses the order for n1 to install 2.1
+         152  1.0       the coordinator repeats the order for n1 to install 2.1
+         160  1.0       n1 installs 2.1
+         163  1.0       n2 confirms support for format 2
+         163  1.0       !! the network loses a report from n2
+         164  1.0       n1 confirms support for format 2
+         174  1.0       the coordinator repeats the order for n2 to confirm support for format 2
+         176  1.0       n2 ignores an old order to confirm support for format 2
+         178  1.0       == every member has confirmed format 2, so it may be written
+         178  1.0       !! the network loses the order for n2 to convert s1 to format 2
+         190  1.0       the coordinator repeats the order for n2 to convert s1 to format 2
+         195  2.0       n2 converts s1 to format 2
+         195  2.0       == point of no return: nothing before 2.0 can read all the data now
+         197  2.0       == done: every node runs 2.1
+
+      n1 runs 2.1, and holds nothing
+      n2 runs 2.1, and holds s1 in format 2
+
+      """
+  })
+}
+
+test "the log says when a conversion brings an older release within reach" with scenarios {
+  with_tool(() => {
+    ran = summary("--from b", "a reads 2 writes 2\nb reads 1 writes 1\nc reads 1 2 writes 2\n")
+    expect ran.exit_code == 0 and ran.stderr == ""
+    expect ran.stdout == """
+      route: c
+      == next stop: c, with format 2
+      == every member has confirmed format 2, so it may be written
+      == point of no return: nothing before c can read all the data now
+      == a can read all the data now
+      == done: every node runs c
+
+      """
   })
 }
 
@@ -157,9 +247,18 @@ test "a rollback to a release that reads the data goes through, if it isn't newe
 
 test "a rollback that would strand data is refused with the shards named" with scenarios {
   with_tool(() => {
-    ran = run_command("releases --shards 3 --rollback 3.1")
-    expect ran.stdout.contains("== rollback to 3.1 refused: it would strand s1 s2 s3\n")
+    ran = summary("--shards 3 --rollback 3.1")
     expect ran.exit_code == 3 and ran.stderr == "upgrader: a rollback was refused\n"
+    expect ran.stdout == """
+      route: 2.1 -> 3.1 -> 5.0
+      {stop_at_2_1}
+      {stop_at_3_1}
+      {stop_at_5_0}
+      == done: every node runs 5.0
+      == a rollback to 3.1 is requested
+      == rollback to 3.1 refused: it would strand s1 s2 s3
+
+      """
   })
 }
 
@@ -607,6 +706,21 @@ test "a node that holds shards isn't retired, whether it's dead or not" with sce
     expect ran.stdout.contains("== retiring n3 refused: it still holds s3 s6\n")
     expect ran.exit_code == exit_code and ran.stderr == "upgrader: {message}\n"
     expect not ran.stdout.contains("is retired") and not ran.stdout.contains("every member runs")
+  })
+}
+
+test "a node that died holding shards goes on holding the upgrade back" with scenarios {
+  with_tool(() => {
+    ran = summary("--offline n3@0 --retire n3@1000")
+    expect ran.exit_code == 1 and ran.stderr.ends_with("still waiting for n3\n")
+    expect ran.stdout == """
+      route: 2.1 -> 3.1 -> 5.0
+      == next stop: 2.1, with format 2
+      == format 2 is held back until n3 confirms it
+      == retiring n3 is requested
+      == retiring n3 refused: it still holds s3 s6
+
+      """
   })
 }
 

@@ -4,6 +4,7 @@ import ./main { bad_input, with_tool }
 
 const no_node = "a node's name is missing"
 const no_release = "a release's name is missing"
+const not_a_tick = "'x' isn't a tick, which is a whole number below 2^63"
 
 test "options that make no sense end with 2" with scenarios {
   with_tool(() => {
@@ -85,5 +86,47 @@ test "any option says that a name is missing, whatever else is wrong with it" wi
     for option in ["--from=", "--to=", "--node=n2=", "--node=n9="] {
       expect run_command("releases {option}") == bad_input(no_release)
     }
+  })
+}
+
+test "of mistakes in several options, the same one is reported wherever it's given" with scenarios {
+  // Each outranks all those after it.
+  mistakes = [
+    ("--node=n2=", no_release),
+    ("--offline=@5", no_node),
+    ("--rollback=@5", no_release),
+    ("--retire=@5", no_node),
+    ("--bad=n2=@4", no_release),
+    ("--from=8", "8 isn't in the release list"),
+    ("--to=9", "9 isn't in the release list"),
+    ("--node=n3", "--node takes NODE=RELEASE, and not n3"),
+    ("--offline=n1@x", not_a_tick),
+    ("--rollback=7", "7 isn't in the release list"),
+    ("--retire=n3", "--retire takes NODE@TICK, and not n3"),
+    ("--bad=6@1", "6 isn't in the release list"),
+  ]
+
+  with_tool(() => {
+    for rank, (_, message) in mistakes {
+      given = mistakes[rank..].map(((option, _)) => option)
+      expect run_command("releases {given.join(" ")}") == bad_input(message)
+      expect run_command("releases {given.reversed().join(" ")}") == bad_input(message)
+    }
+  })
+}
+
+test "of several mistakes in one value, each option has one that it reports first" with scenarios {
+  with_tool(() => {
+    (option, message) = each(
+      ("--node n9=9", "n9 isn't one of the nodes, which are n1 to n3"),
+      ("--offline n9@x-y", not_a_tick),
+      ("--offline n9@9-5", "the outage n9@9-5 has to end after it starts"),
+      ("--rollback 9@x", not_a_tick),
+      ("--retire n9@x", "n9 isn't one of the nodes, which are n1 to n3"),
+      ("--bad n9=9@0", "a trial's first tick is 1, so n9=9@0 can't happen"),
+      ("--bad n9=9@1", "n9 isn't one of the nodes, which are n1 to n3"),
+    )
+
+    expect run_command("releases {option}") == bad_input(message)
   })
 }
