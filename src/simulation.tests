@@ -6,6 +6,129 @@ import ./network { Percent }
 import ./node { Node }
 import ./trials { Defect }
 
+// ---- Helpers: scenarios on the example list ----
+
+fn example_scenario(seed: u64) -> Scenario {
+  running = List.filled(3, release_named("1.0"))
+  Scenario { history: example(), running, target: release_named("5.0"), shard_count: 6, seed }
+}
+
+fn soaked(soak: Tick, seed: u64 = 1) -> Scenario {
+  Scenario { ..example_scenario(seed), target: release_named("2.1"), trials: Trials { soak } }
+}
+
+// Release 2.1 is bad on the node, and the way around it is 2.0.
+fn with_bad_release(node: NodeId?) -> Scenario {
+  defects = [30, 10, 20].map(at => Defect { node, release: release_named("2.1"), at })
+  Scenario { ..soaked(20), target: release_named("3.0"), trials: Trials { soak: 20, defects } }
+}
+
+// ---- Helpers: generated scenarios ----
+
+type History = List<Drawn> where 1 <= it.size <= 6
+type NodeCount = Size where 2 <= it <= 5
+type ShardCount = Size where 1 <= it <= 8
+type Loss = Int where 0 <= it <= 40
+type CutRate = Int where 0 <= it <= 20
+
+data DrawnOutage { node: u8, from: u8, length: u8 }
+
+data Setup {
+  drawn: History,
+  nodes: NodeCount,
+  replacements: List<(u8, u8)>,
+  shards: ShardCount,
+  seed: u64,
+  loss: Loss,
+  duplicates: Percent,
+  power_cuts: CutRate,
+  outages: List<DrawnOutage>,
+}
+
+fn Setup.scenario(self) -> Scenario { @scenario_over(helpers.history_of(@drawn)) }
+
+fn Setup.scenario_over(self, history: List<Release>) -> Scenario {
+  var running = List.filled(@nodes, history[0])
+  for (id, position) in @replacements {
+    running[Int(id) % @nodes] = history[Int(position) % history.size]
+  }
+
+  Scenario {
+    running,
+    target: history[history.size - 1],
+    history,
+    shard_count: @shards,
+    seed: @seed,
+    faults: Faults { loss: @loss, duplicates: @duplicates },
+    power_cuts: @power_cuts,
+    outages: @outages.map(outage => Outage {
+      node: Int(outage.node) % @nodes,
+      from: outage.from,
+      until: Int(outage.from) + outage.length + 1,
+    }),
+  }
+}
+
+// Most drawn lists need only one stop. Here the first node needs three or more, and the target
+// isn't the last release, so other nodes may start beyond it.
+fn Setup.long_scenario(self) -> Scenario {
+  var rng = random.new(@seed)
+  loop {
+    history = helpers.overlapping_history(edit rng)
+    routes = helpers.all_routes(history[0].newest_format(), history[1..7], history[7])
+    if routes.is_empty() or routes.any(stops => stops.size < 3) { continue }
+
+    var scenario = Scenario { ..@scenario_over(history), target: history[7] }
+    scenario.running[0] = history[0]
+    return scenario
+  }
+}
+
+type Retirements = List<(u8, u8)> where 1 <= it.size <= 6
+
+// With more nodes than shards, many of the requests are granted.
+fn Setup.roomy_scenario(self, drawn: Retirements, spacing: Int) -> Scenario {
+  scenario = Setup { ..self, shards: 1 + @shards % 3, nodes: max(@nodes, 3) }.long_scenario()
+  retirements = drawn.map(((id, at)) => {
+    Retirement { node: Int(id) % scenario.running.size, at: Int(at) * spacing }
+  })
+
+  Scenario { ..scenario, retirements }
+}
+
+type Requests = List<(u8, u8?)> where 1 <= it.size <= 3
+
+// A drawn tick is at most 255, so it's multiplied by `spacing` to cover a longer run.
+fn Scenario.with_requests(self, requests: Requests, spacing: Int) -> Scenario {
+  rollbacks = requests.map(((position, at)) => Rollback {
+    release: @history[Int(position) % @history.size],
+    at: at.map(tick => Int(tick) * spacing),
+  })
+
+  Scenario { ..self, rollbacks }
+}
+
+type Soak = Int where 1 <= it <= 80
+type Defects = List<(u8?, u8, Soak)> where 1 <= it.size <= 4
+
+// The first defect is in one of the route's releases, so that most runs meet it.
+fn Scenario.with_trials(self, soak: Soak, drawn: Defects) -> Scenario {
+  var defects = drawn.map(((node, position, at)) => Defect {
+    node: node.map(id => Int(id) % @running.size),
+    release: @history[Int(position) % @history.size],
+    at,
+  })
+
+  stops = Simulation(self).stops catch _ { return self }
+  defects[0].release = stops[Int(drawn[0].1) % stops.size].release
+  defects[0].at = 1 + defects[0].at % soak
+  Scenario { ..self, trials: Trials { soak, defects } }
+}
+
+type Departures = List<(u8, u8)> where 1 <= it.size <= 2
+
+// ---- Helpers: running a scenario and reading its log ----
+
 // Runs to the end while an audit checks every line, and returns the lines without their columns.
 fn Simulation.run_audited(edit self, scenario: Scenario) -> List<Text> {
   var audit = Audit(scenario.history, scenario.target, scenario.trials), log = List<Text>()
@@ -60,6 +183,31 @@ fn Simulation.member_disks(self) -> List<Node> {
     .map(id => @cluster.disks()[id])
 }
 
+fn position_of(log: [Text], line: Str) -> Int {
+  log.find(line) else panic("the log has no '{line}'")
+}
+
+// When the line first appears in the scenario's log.
+fn tick_of(scenario: Scenario, line: Str) -> Tick {
+  var world = Simulation(scenario)
+  while world.ending() is none {
+    if world.tick().first_where(entry => entry.event.text() == line) is some(entry) {
+      return entry.tick
+    }
+  }
+
+  panic("the log has no '{line}'")
+}
+
+// The lines that say who installs what, and how each trial ends.
+fn installs_and_trials(log: [Text]) -> Text {
+  log.filter(line => line.contains(" installs ") or line.contains(" its trial of ")).join(", ")
+}
+
+// ---- Helpers: how a run has to end ----
+
+const refused_rollback = Ending.finished_after_refusal([:rollback])
+
 // Every member runs the release, and the shards are spread evenly, with one copy each in the given
 // format.
 fn Simulation.expect_end(
@@ -77,12 +225,51 @@ fn Simulation.expect_end(
     == List.filled_by(scenario.shard_count, shard => shard)
 }
 
-const refused_rollback = Ending.finished_after_refusal([:rollback])
+fn expect_last_rollback_wins(scenario: Scenario) {
+  var world = Simulation(scenario) catch _ { return }
+  log = world.run_audited(scenario)
+  accepted = log.filter(line => line.starts_with("== rolling back"))
+  refusals = log.count(line => line.starts_with("== rollback to"))
+  if log.has("== no route is left") {
+    expect accepted.size + refusals == scenario.rollbacks.size + 1 and world.ending() == :gave_up
+  } else {
+    expect accepted.size + refusals == scenario.rollbacks.size
+    var refused = List<Request>()
+    for line in log.filter(line => line.contains("refused")) {
+      refused.push_unique(if line.starts_with("== retiring") { :retirement } else { :rollback })
+    }
 
-fn example_scenario(seed: u64) -> Scenario {
-  running = List.filled(3, release_named("1.0"))
-  Scenario { history: example(), running, target: release_named("5.0"), shard_count: 6, seed }
+    expect world.ending()
+      == if refused.is_empty() { Ending.finished } else { :finished_after_refusal(refused) }
+  }
+
+  disks = world.member_disks()
+  goal = disks[0].release
+  expect disks.all(node => node.release == goal)
+  expect disks.sum(node => node.shards.size) == scenario.shard_count
+  sizes = disks.map(node => node.shards.size)
+  expect sizes.all(size => sizes.all(other => size <= other + 1))
+  if accepted.last() is some(line) {
+    expect line.starts_with("== rolling back to {goal.name},")
+  } else {
+    expect goal == scenario.target
+  }
 }
+
+fn expect_only_the_gone_are_awaited(given: Scenario, departures: Departures) {
+  var scenario = Scenario { ..given, patience: 3000 }
+  nodes = scenario.running.size
+  gone = departures.map(((id, from)) => Outage { node: Int(id) % nodes, from, until: none })
+  scenario.outages.extend(gone)
+  var world = Simulation(scenario) catch _ { return }
+  _ = world.run_audited(scenario)
+
+  // A node may go after the cluster has finished with it.
+  some(:stalled(awaited, _)) = world.ending() else return
+  expect not awaited.is_empty() and awaited.all(id => gone.any(outage => outage.node == id))
+}
+
+// ---- Tests ----
 
 test "the example is upgraded by way of two releases" (seed: u64) {
   scenario = example_scenario(seed)
@@ -108,22 +295,6 @@ test "the upgrade survives lost, late and repeated messages" (seed: u64) {
   }
 
   world.expect_end(scenario, release_named("5.0"), 4)
-}
-
-fn position_of(log: [Text], line: Str) -> Int {
-  log.find(line) else panic("the log has no '{line}'")
-}
-
-// When the line first appears in the scenario's log.
-fn tick_of(scenario: Scenario, line: Str) -> Tick {
-  var world = Simulation(scenario)
-  while world.ending() is none {
-    if world.tick().first_where(entry => entry.event.text() == line) is some(entry) {
-      return entry.tick
-    }
-  }
-
-  panic("the log has no '{line}'")
 }
 
 test "the upgrade resumes after a power cut on any node at any tick" {
@@ -327,50 +498,6 @@ test "a rollback to a release that's being installed goes through only once some
   expect answers == Set.of(["2.1 refused", "2.1 accepted", "3.0 refused"])
 }
 
-type History = List<Drawn> where 1 <= it.size <= 6
-type NodeCount = Size where 2 <= it <= 5
-type ShardCount = Size where 1 <= it <= 8
-type Loss = Int where 0 <= it <= 40
-
-type CutRate = Int where 0 <= it <= 20
-data DrawnOutage { node: u8, from: u8, length: u8 }
-
-data Setup {
-  drawn: History,
-  nodes: NodeCount,
-  replacements: List<(u8, u8)>,
-  shards: ShardCount,
-  seed: u64,
-  loss: Loss,
-  duplicates: Percent,
-  power_cuts: CutRate,
-  outages: List<DrawnOutage>,
-}
-
-fn Setup.scenario(self) -> Scenario { @scenario_over(helpers.history_of(@drawn)) }
-
-fn Setup.scenario_over(self, history: List<Release>) -> Scenario {
-  var running = List.filled(@nodes, history[0])
-  for (id, position) in @replacements {
-    running[Int(id) % @nodes] = history[Int(position) % history.size]
-  }
-
-  Scenario {
-    running,
-    target: history[history.size - 1],
-    history,
-    shard_count: @shards,
-    seed: @seed,
-    faults: Faults { loss: @loss, duplicates: @duplicates },
-    power_cuts: @power_cuts,
-    outages: @outages.map(outage => Outage {
-      node: Int(outage.node) % @nodes,
-      from: outage.from,
-      until: Int(outage.from) + outage.length + 1,
-    }),
-  }
-}
-
 test "any cluster that has a route reaches its target" (setup: Setup) {
   scenario = setup.scenario()
   var world = Simulation(scenario) catch _ { return }
@@ -378,38 +505,11 @@ test "any cluster that has a route reaches its target" (setup: Setup) {
   world.expect_end(scenario, scenario.target, world.stops[world.stops.size - 1].format)
 }
 
-type Departures = List<(u8, u8)> where 1 <= it.size <= 2
-
 test "whatever else fails, a cluster that has lost nodes for good waits only for those" (
   setup: Setup,
   departures: Departures,
 ) {
   expect_only_the_gone_are_awaited(setup.scenario(), departures)
-}
-
-fn expect_only_the_gone_are_awaited(given: Scenario, departures: Departures) {
-  var scenario = Scenario { ..given, patience: 3000 }
-  nodes = scenario.running.size
-  gone = departures.map(((id, from)) => Outage { node: Int(id) % nodes, from, until: none })
-  scenario.outages.extend(gone)
-  var world = Simulation(scenario) catch _ { return }
-  _ = world.run_audited(scenario)
-
-  // A node may go after the cluster has finished with it.
-  some(:stalled(awaited, _)) = world.ending() else return
-  expect not awaited.is_empty() and awaited.all(id => gone.any(outage => outage.node == id))
-}
-
-type Requests = List<(u8, u8?)> where 1 <= it.size <= 3
-
-// A drawn tick is at most 255, so it's multiplied by `spacing` to cover a longer run.
-fn Scenario.with_requests(self, requests: Requests, spacing: Int) -> Scenario {
-  rollbacks = requests.map(((position, at)) => Rollback {
-    release: @history[Int(position) % @history.size],
-    at: at.map(tick => Int(tick) * spacing),
-  })
-
-  Scenario { ..self, rollbacks }
 }
 
 test "a rollback is requested at its tick, or with none as soon as the cluster is done" (
@@ -444,52 +544,6 @@ test "whatever fails, a cluster ends on the last rollback that it accepted" (
   requests: Requests,
 ) {
   expect_last_rollback_wins(setup.scenario().with_requests(requests, 3))
-}
-
-fn expect_last_rollback_wins(scenario: Scenario) {
-  var world = Simulation(scenario) catch _ { return }
-  log = world.run_audited(scenario)
-  accepted = log.filter(line => line.starts_with("== rolling back"))
-  refusals = log.count(line => line.starts_with("== rollback to"))
-  if log.has("== no route is left") {
-    expect accepted.size + refusals == scenario.rollbacks.size + 1 and world.ending() == :gave_up
-  } else {
-    expect accepted.size + refusals == scenario.rollbacks.size
-    var refused = List<Request>()
-    for line in log.filter(line => line.contains("refused")) {
-      refused.push_unique(if line.starts_with("== retiring") { :retirement } else { :rollback })
-    }
-
-    expect world.ending()
-      == if refused.is_empty() { Ending.finished } else { :finished_after_refusal(refused) }
-  }
-
-  disks = world.member_disks()
-  goal = disks[0].release
-  expect disks.all(node => node.release == goal)
-  expect disks.sum(node => node.shards.size) == scenario.shard_count
-  sizes = disks.map(node => node.shards.size)
-  expect sizes.all(size => sizes.all(other => size <= other + 1))
-  if accepted.last() is some(line) {
-    expect line.starts_with("== rolling back to {goal.name},")
-  } else {
-    expect goal == scenario.target
-  }
-}
-
-// Most drawn lists need only one stop. Here the first node needs three or more, and the target
-// isn't the last release, so other nodes may start beyond it.
-fn Setup.long_scenario(self) -> Scenario {
-  var rng = random.new(@seed)
-  loop {
-    history = helpers.overlapping_history(edit rng)
-    routes = helpers.all_routes(history[0].newest_format(), history[1..7], history[7])
-    if routes.is_empty() or routes.any(stops => stops.size < 3) { continue }
-
-    var scenario = Scenario { ..@scenario_over(history), target: history[7] }
-    scenario.running[0] = history[0]
-    return scenario
-  }
 }
 
 test "a long route is followed stop by stop, whatever fails" (setup: Setup) {
@@ -531,15 +585,6 @@ test "the data and the route start from the oldest node, wherever it is" (seed: 
       expect node.shards.is_empty() != node.release.reads.has(format)
     }
   }
-}
-
-fn soaked(soak: Tick, seed: u64 = 1) -> Scenario {
-  Scenario { ..example_scenario(seed), target: release_named("2.1"), trials: Trials { soak } }
-}
-
-// The lines that say who installs what, and how each trial ends.
-fn installs_and_trials(log: [Text]) -> Text {
-  log.filter(line => line.contains(" installs ") or line.contains(" its trial of ")).join(", ")
 }
 
 test "each node passes its trial before the next installs, and none is taken for silent" (
@@ -623,12 +668,6 @@ test "a rollback ends a trial, unless it's to the release on trial, and starts n
   world.expect_end(scenario, rollbacks[0].release, 1, ending)
 }
 
-// Release 2.1 is bad on the node, and the way around it is 2.0.
-fn with_bad_release(node: NodeId?) -> Scenario {
-  defects = [30, 10, 20].map(at => Defect { node, release: release_named("2.1"), at })
-  Scenario { ..soaked(20), target: release_named("3.0"), trials: Trials { soak: 20, defects } }
-}
-
 test "a trial fails at the earliest tick that applies, and the failed node installs first" {
   scenario = with_bad_release(1)
   var world = Simulation(scenario)
@@ -706,23 +745,6 @@ test "a rollback to a release that the route skips is refused until every node i
       expect at > last and log.has("== done: every node runs 2.0")
     }
   }
-}
-
-type Soak = Int where 1 <= it <= 80
-type Defects = List<(u8?, u8, Soak)> where 1 <= it.size <= 4
-
-// The first defect is in one of the route's releases, so that most runs meet it.
-fn Scenario.with_trials(self, soak: Soak, drawn: Defects) -> Scenario {
-  var defects = drawn.map(((node, position, at)) => Defect {
-    node: node.map(id => Int(id) % @running.size),
-    release: @history[Int(position) % @history.size],
-    at,
-  })
-
-  stops = Simulation(self).stops catch _ { return self }
-  defects[0].release = stops[Int(drawn[0].1) % stops.size].release
-  defects[0].at = 1 + defects[0].at % soak
-  Scenario { ..self, trials: Trials { soak, defects } }
 }
 
 test "whatever fails, a cluster with bad releases reaches its target or goes back to a good one" (
@@ -925,18 +947,6 @@ test "a rejection, and what it leads to, come before any request at the same tic
 
     expect_last_rollback_wins(scenario)
   }
-}
-
-type Retirements = List<(u8, u8)> where 1 <= it.size <= 6
-
-// With more nodes than shards, many of the requests are granted.
-fn Setup.roomy_scenario(self, drawn: Retirements, spacing: Int) -> Scenario {
-  scenario = Setup { ..self, shards: 1 + @shards % 3, nodes: max(@nodes, 3) }.long_scenario()
-  retirements = drawn.map(((id, at)) => {
-    Retirement { node: Int(id) % scenario.running.size, at: Int(at) * spacing }
-  })
-
-  Scenario { ..scenario, retirements }
 }
 
 test "whatever fails, retirements among rollbacks lose nothing, and the members finish" (
