@@ -269,7 +269,7 @@ fn expect_only_the_gone_are_awaited(given: Scenario, departures: Departures) {
   expect not awaited.is_empty() and awaited.all(id => gone.any(outage => outage.node == id))
 }
 
-// ---- Tests ----
+// ---- Upgrades and routes ----
 
 test "the example is upgraded by way of two releases" (seed: u64) {
   scenario = example_scenario(seed)
@@ -285,6 +285,49 @@ test "on a reliable network, no order is repeated" (seed: u64) {
   var world = Simulation(scenario)
   expect not world.run_audited(scenario).any(line => line.starts_with("the coordinator"))
 }
+
+test "the data and the route start from the oldest node, wherever it is" (seed: u64) {
+  var rng = random.new(seed)
+  history = helpers.overlapping_history(edit rng)
+  for _ in 0..20 {
+    positions = List.filled_by(3, _ => rng.below(history.size))
+    running = positions.map(position => history[position])
+    from = positions.sorted()[0]
+    to = rng.between(from, history.size - 1)
+    format = history[from].writes.sorted()[history[from].writes.size - 1]
+    routes = helpers.all_routes(format, history[min(from + 1, to)..to], history[to])
+    world = Simulation(Scenario { history, running, target: history[to], shard_count: 3 }) catch _ {
+      expect routes.is_empty()
+      continue
+    }
+
+    expect routes.has(world.stops) and routes.all(other => world.stops.size <= other.size)
+    for node in world.cluster.disks() {
+      expect node.shards.all((_, held) => held == format)
+      expect node.shards.is_empty() != node.release.reads.has(format)
+    }
+  }
+}
+
+test "any cluster that has a route reaches its target" (setup: Setup) {
+  scenario = setup.scenario()
+  var world = Simulation(scenario) catch _ { return }
+  _ = world.run_audited(scenario)
+  world.expect_end(scenario, scenario.target, world.stops[world.stops.size - 1].format)
+}
+
+test "a long route is followed stop by stop, whatever fails" (setup: Setup) {
+  scenario = setup.long_scenario()
+  var world = Simulation(scenario)
+  log = world.run_audited(scenario)
+  expect log.filter(line => line.starts_with("== next stop")) == world.stops.map(stop => {
+    "== next stop: {stop.release.name}, with format {stop.format}"
+  })
+
+  world.expect_end(scenario, scenario.target, world.stops[world.stops.size - 1].format)
+}
+
+// ---- Lost messages and power cuts ----
 
 test "the upgrade survives lost, late and repeated messages" (seed: u64) {
   scenario = Scenario { ..example_scenario(seed), faults: Faults { loss: 40, duplicates: 30 } }
@@ -312,76 +355,6 @@ test "the upgrade resumes after a power cut on any node at any tick" {
 
   expect interrupted.has("!! n1 loses power while trying to install 2.1")
   expect interrupted.any(line => line.contains("while trying to convert"))
-}
-
-test "the others upgrade while a node is offline, but the new format waits for it" (seed: u64) {
-  scenario = Scenario {
-    ..example_scenario(seed),
-    outages: [Outage { node: 2, from: 0, until: 900 }],
-  }
-
-  var world = Simulation(scenario)
-  log = world.run_audited(scenario)
-  in_order = [
-    position_of(log, "n1 installs 2.1"),
-    position_of(log, "n2 installs 2.1"),
-    position_of(log, "!! n3 has power again, and resumes from its disk"),
-    position_of(log, "n3 confirms support for format 2"),
-    log.find_where(line => line.contains("converts")) else panic("something is converted"),
-  ]
-
-  expect in_order.is_sorted()
-  expect position_of(log, "== format 2 is held back until n3 confirms it") < in_order[2]
-  world.expect_end(scenario, scenario.target, 4)
-}
-
-test "whenever a node goes for good, the others install, and it's the one that's awaited" {
-  set_time_limit(120s)
-  nodes = each(3, 4)
-  small = Scenario {
-    ..example_scenario(1),
-    running: List.filled(nodes, release_named("1.0")),
-    target: release_named("2.1"),
-    patience: 300,
-  }
-
-  for gone in 1..nodes {
-    for from in 0..70 {
-      scenario = Scenario { ..small, outages: [Outage { node: gone, from, until: none }] }
-      var world = Simulation(scenario)
-      _ = world.run_audited(scenario)
-      expect world.ending() == :stalled([gone], [])
-      for id, node in world.cluster.disks() { expect id == gone or node.release == small.target }
-    }
-  }
-}
-
-test "a confirmation still counts after its node goes offline" {
-  small = Scenario { ..example_scenario(1), target: release_named("2.1"), patience: 300 }
-  confirmed_at = tick_of(small, "n3 confirms support for format 2")
-  scenario = Scenario {
-    ..small,
-    outages: [Outage { node: 2, from: confirmed_at + 1, until: none }],
-  }
-
-  var world = Simulation(scenario)
-  log = world.run_audited(scenario)
-  expect log[position_of(log, "!! n3 loses power")..].any(line => line.contains("converts"))
-}
-
-test "patience is counted from the last change to a disk, or from the last event that's scheduled" {
-  gone = Outage { node: 2, from: 0, until: none }
-  stuck = Scenario { ..example_scenario(1), outages: [gone], patience: 300 }
-  (scenario, quiet_from) = each(
-    (stuck, tick_of(stuck, "n2 installs 2.1")),
-    (Scenario { ..stuck, outages: [gone, Outage { node: 1, from: 900, until: 1000 }] }, 1000),
-    (Scenario { ..stuck, rollbacks: [Rollback { release: release_named("5.0"), at: 1000 }] }, 1000),
-  )
-
-  var world = Simulation(scenario)
-  _ = world.run_audited(scenario)
-  last_tick = world.now - 1
-  expect world.ending() == :stalled([2], []) and last_tick == quiet_from + 300
 }
 
 test "the coordinator restarts when its own node installs, and has to find a silent member anew" (
@@ -413,6 +386,128 @@ test "a power cut restarts the coordinator too, but only on its own node" {
   expect log.count(line => line.contains("is held back")) == 1
 }
 
+// ---- Nodes that are offline or gone ----
+
+test "the others upgrade while a node is offline, but the new format waits for it" (seed: u64) {
+  scenario = Scenario {
+    ..example_scenario(seed),
+    outages: [Outage { node: 2, from: 0, until: 900 }],
+  }
+
+  var world = Simulation(scenario)
+  log = world.run_audited(scenario)
+  in_order = [
+    position_of(log, "n1 installs 2.1"),
+    position_of(log, "n2 installs 2.1"),
+    position_of(log, "!! n3 has power again, and resumes from its disk"),
+    position_of(log, "n3 confirms support for format 2"),
+    log.find_where(line => line.contains("converts")) else panic("something is converted"),
+  ]
+
+  expect in_order.is_sorted()
+  expect position_of(log, "== format 2 is held back until n3 confirms it") < in_order[2]
+  world.expect_end(scenario, scenario.target, 4)
+}
+
+test "a confirmation still counts after its node goes offline" {
+  small = Scenario { ..example_scenario(1), target: release_named("2.1"), patience: 300 }
+  confirmed_at = tick_of(small, "n3 confirms support for format 2")
+  scenario = Scenario {
+    ..small,
+    outages: [Outage { node: 2, from: confirmed_at + 1, until: none }],
+  }
+
+  var world = Simulation(scenario)
+  log = world.run_audited(scenario)
+  expect log[position_of(log, "!! n3 loses power")..].any(line => line.contains("converts"))
+}
+
+test "whenever a node goes for good, the others install, and it's the one that's awaited" {
+  set_time_limit(120s)
+  nodes = each(3, 4)
+  small = Scenario {
+    ..example_scenario(1),
+    running: List.filled(nodes, release_named("1.0")),
+    target: release_named("2.1"),
+    patience: 300,
+  }
+
+  for gone in 1..nodes {
+    for from in 0..70 {
+      scenario = Scenario { ..small, outages: [Outage { node: gone, from, until: none }] }
+      var world = Simulation(scenario)
+      _ = world.run_audited(scenario)
+      expect world.ending() == :stalled([gone], [])
+      for id, node in world.cluster.disks() { expect id == gone or node.release == small.target }
+    }
+  }
+}
+
+test "whatever else fails, a cluster that has lost nodes for good waits only for those" (
+  setup: Setup,
+  departures: Departures,
+) {
+  expect_only_the_gone_are_awaited(setup.scenario(), departures)
+}
+
+test "with trials too, a cluster that has lost nodes for good waits only for those" (
+  setup: Setup,
+  soak: Soak,
+  defects: Defects,
+  departures: Departures,
+) {
+  expect_only_the_gone_are_awaited(setup.long_scenario().with_trials(soak, defects), departures)
+}
+
+test "a cluster that has lost nodes for good waits only for those that it hasn't retired" (
+  setup: Setup,
+  soak: Soak,
+  defects: Defects,
+  departures: Departures,
+) {
+  scenario = setup.roomy_scenario(departures, 4).with_trials(soak, defects)
+  expect_only_the_gone_are_awaited(scenario, departures)
+}
+
+// ---- Patience ----
+
+test "patience is counted from the last change to a disk, or from the last event that's scheduled" {
+  gone = Outage { node: 2, from: 0, until: none }
+  stuck = Scenario { ..example_scenario(1), outages: [gone], patience: 300 }
+  (scenario, quiet_from) = each(
+    (stuck, tick_of(stuck, "n2 installs 2.1")),
+    (Scenario { ..stuck, outages: [gone, Outage { node: 1, from: 900, until: 1000 }] }, 1000),
+    (Scenario { ..stuck, rollbacks: [Rollback { release: release_named("5.0"), at: 1000 }] }, 1000),
+  )
+
+  var world = Simulation(scenario)
+  _ = world.run_audited(scenario)
+  last_tick = world.now - 1
+  expect world.ending() == :stalled([2], []) and last_tick == quiet_from + 300
+}
+
+test "patience is counted from a request to retire a node, even one that's refused" {
+  scenario = Scenario {
+    ..example_scenario(1),
+    outages: [Outage { node: 2, from: 0, until: none }],
+    retirements: [Retirement { node: 2, at: 1000 }],
+    patience: 300,
+  }
+
+  var world = Simulation(scenario)
+  _ = world.run_audited(scenario)
+  expect world.ending() == :stalled([2], []) and world.now - 1 == 1300
+}
+
+test "the soak is added to the patience" {
+  gone = Outage { node: 2, from: 0, until: none }
+  scenario = Scenario { ..soaked(50), outages: [gone], patience: 300 }
+  var world = Simulation(scenario)
+  _ = world.run_audited(scenario)
+  expect world.ending() == :stalled([2], [])
+  expect world.now - 1 == tick_of(scenario, "n2 passes its trial of 2.1") + 350
+}
+
 test "an outage that outlasts the simulation's patience is still waited out" {
   outages = [Outage { node: 1, from: 0, until: 1000 }]
   scenario = Scenario { ..example_scenario(1), outages, patience: 100 }
@@ -429,6 +524,35 @@ test "patience doesn't run out between the end of the upgrade and the rollback t
   while world.now <= done_at { _ = world.tick() }
   world.patience = 1
   expect world.ending() is none
+}
+
+// ---- Rollbacks ----
+
+test "a rollback is requested at its tick, or with none as soon as the cluster is done" (
+  setup: Setup,
+  requests: Requests,
+) {
+  scenario = setup.scenario().with_requests(requests, 3)
+  var world = Simulation(scenario) catch _ { return }
+  var timed = scenario.rollbacks.filter(one => one.at is not none).sorted_by(one => one.at else 0)
+  var untimed = scenario.rollbacks.filter(one => one.at is none)
+  while world.ending() is none {
+    now = world.now
+    was_done = world.coordinator.is_finished()
+    requested =
+      world.tick().map(entry => entry.event).filter(event => event is :rollback_requested(_))
+
+    // A request waits for the coordinator's node to have power.
+    var due = List<Rollback>()
+    if world.machines[0].is_on {
+      while timed.first()?.at is some(at) and at <= now { due.push(timed.remove(0)) }
+      if was_done and due.is_empty() and not untimed.is_empty() { due.push(untimed.remove(0)) }
+    }
+
+    expect requested == due.map(one => Event.rollback_requested(one.release))
+  }
+
+  expect timed.is_empty() and untimed.is_empty()
 }
 
 test "a rollback at any tick either goes through or is refused, and then the upgrade goes on" {
@@ -498,63 +622,11 @@ test "a rollback to a release that's being installed goes through only once some
   expect answers == Set.of(["2.1 refused", "2.1 accepted", "3.0 refused"])
 }
 
-test "any cluster that has a route reaches its target" (setup: Setup) {
-  scenario = setup.scenario()
-  var world = Simulation(scenario) catch _ { return }
-  _ = world.run_audited(scenario)
-  world.expect_end(scenario, scenario.target, world.stops[world.stops.size - 1].format)
-}
-
-test "whatever else fails, a cluster that has lost nodes for good waits only for those" (
-  setup: Setup,
-  departures: Departures,
-) {
-  expect_only_the_gone_are_awaited(setup.scenario(), departures)
-}
-
-test "a rollback is requested at its tick, or with none as soon as the cluster is done" (
-  setup: Setup,
-  requests: Requests,
-) {
-  scenario = setup.scenario().with_requests(requests, 3)
-  var world = Simulation(scenario) catch _ { return }
-  var timed = scenario.rollbacks.filter(one => one.at is not none).sorted_by(one => one.at else 0)
-  var untimed = scenario.rollbacks.filter(one => one.at is none)
-  while world.ending() is none {
-    now = world.now
-    was_done = world.coordinator.is_finished()
-    requested =
-      world.tick().map(entry => entry.event).filter(event => event is :rollback_requested(_))
-
-    // A request waits for the coordinator's node to have power.
-    var due = List<Rollback>()
-    if world.machines[0].is_on {
-      while timed.first()?.at is some(at) and at <= now { due.push(timed.remove(0)) }
-      if was_done and due.is_empty() and not untimed.is_empty() { due.push(untimed.remove(0)) }
-    }
-
-    expect requested == due.map(one => Event.rollback_requested(one.release))
-  }
-
-  expect timed.is_empty() and untimed.is_empty()
-}
-
 test "whatever fails, a cluster ends on the last rollback that it accepted" (
   setup: Setup,
   requests: Requests,
 ) {
   expect_last_rollback_wins(setup.scenario().with_requests(requests, 3))
-}
-
-test "a long route is followed stop by stop, whatever fails" (setup: Setup) {
-  scenario = setup.long_scenario()
-  var world = Simulation(scenario)
-  log = world.run_audited(scenario)
-  expect log.filter(line => line.starts_with("== next stop")) == world.stops.map(stop => {
-    "== next stop: {stop.release.name}, with format {stop.format}"
-  })
-
-  world.expect_end(scenario, scenario.target, world.stops[world.stops.size - 1].format)
 }
 
 test "rollbacks along a long route are answered and carried out" (
@@ -564,28 +636,7 @@ test "rollbacks along a long route are answered and carried out" (
   expect_last_rollback_wins(setup.long_scenario().with_requests(requests, 6))
 }
 
-test "the data and the route start from the oldest node, wherever it is" (seed: u64) {
-  var rng = random.new(seed)
-  history = helpers.overlapping_history(edit rng)
-  for _ in 0..20 {
-    positions = List.filled_by(3, _ => rng.below(history.size))
-    running = positions.map(position => history[position])
-    from = positions.sorted()[0]
-    to = rng.between(from, history.size - 1)
-    format = history[from].writes.sorted()[history[from].writes.size - 1]
-    routes = helpers.all_routes(format, history[min(from + 1, to)..to], history[to])
-    world = Simulation(Scenario { history, running, target: history[to], shard_count: 3 }) catch _ {
-      expect routes.is_empty()
-      continue
-    }
-
-    expect routes.has(world.stops) and routes.all(other => world.stops.size <= other.size)
-    for node in world.cluster.disks() {
-      expect node.shards.all((_, held) => held == format)
-      expect node.shards.is_empty() != node.release.reads.has(format)
-    }
-  }
-}
+// ---- Trials ----
 
 test "each node passes its trial before the next installs, and none is taken for silent" (
   seed: u64,
@@ -643,30 +694,7 @@ test "the last good release needs no trial, and nor does a node that starts on t
   expect installs_and_trials(world.run_audited(scenario)) == expected
 }
 
-test "the soak is added to the patience" {
-  gone = Outage { node: 2, from: 0, until: none }
-  scenario = Scenario { ..soaked(50), outages: [gone], patience: 300 }
-  var world = Simulation(scenario)
-  _ = world.run_audited(scenario)
-  expect world.ending() == :stalled([2], [])
-  expect world.now - 1 == tick_of(scenario, "n2 passes its trial of 2.1") + 350
-}
-
-test "a rollback ends a trial, unless it's to the release on trial, and starts none" {
-  (names, expected, ending) = each(
-    (["1.0"][..], "n1 installs 1.0", Ending.finished),
-    (["2.1"][..], "n1 passes its trial of 2.1, n2 installs 2.1, n3 installs 2.1", Ending.finished),
-    (["1.0", "2.1"][..], "n1 installs 1.0", refused_rollback),
-  )
-
-  // The trial has one tick to go.
-  at = tick_of(soaked(50), "n1 passes its trial of 2.1") - 1
-  rollbacks = names.map(name => Rollback { release: release_named(name), at })
-  scenario = Scenario { ..soaked(50), rollbacks }
-  var world = Simulation(scenario)
-  expect installs_and_trials(world.run_audited(scenario)) == "n1 installs 2.1, {expected}"
-  world.expect_end(scenario, rollbacks[0].release, 1, ending)
-}
+// ---- Bad releases ----
 
 test "a trial fails at the earliest tick that applies, and the failed node installs first" {
   scenario = with_bad_release(1)
@@ -701,6 +729,76 @@ test "a release that two nodes fail is rejected once" {
       .filter(line => line.contains("fails") or line.contains("reject"))
     == ["n3 fails its trial of 2.1", "== 2.1 is rejected", "n2 fails its trial of 2.1"]
   world.expect_end(scenario, scenario.target, 3)
+}
+
+test "whatever fails, a cluster with bad releases reaches its target or goes back to a good one" (
+  setup: Setup,
+  is_long: Bool,
+  soak: Soak,
+  defects: Defects,
+) {
+  scenario = if is_long { setup.long_scenario() } else { setup.scenario() }
+  expect_last_rollback_wins(scenario.with_trials(soak, defects))
+}
+
+// The node that fails goes off, so the others have to manage without it. If they roll back, they
+// may be moving shards by the time that its failure is heard of.
+test "whatever fails, nodes that passed a release get their data off it once it's rejected" (
+  seed: u64,
+) {
+  set_time_limit(120s)
+  var rng = random.new(seed)
+  nodes = rng.between(3, 6)
+  bad = rng.between(1, nodes - 1)
+  var scenario = Scenario {
+    ..with_bad_release(bad),
+    running: List.filled(nodes, release_named("1.0")),
+    shard_count: rng.between(1, 12),
+    seed,
+    faults: Faults { loss: rng.below(30), duplicates: rng.below(30) },
+    power_cuts: rng.below(4),
+  }
+
+  from = tick_of(scenario, "n{bad + 1} fails its trial of 2.1") + rng.between(1, 6)
+  until = from + rng.between(100, 800)
+  scenario.outages = [Outage { node: bad, from, until }]
+  expect_last_rollback_wins(scenario)
+  scenario.rollbacks = [Rollback { release: release_named("1.0"), at: until - rng.below(20) }]
+  expect_last_rollback_wins(scenario)
+}
+
+test "a move may be repeated after its source has lost the shard and left a rejected release" {
+  setup = Setup {
+    drawn: [Drawn { always_writes: 0, support: [:reads_only; 4] }],
+    nodes: 5,
+    replacements: [(4, 2), (153, 2), (212, 163), (226, 2)],
+    shards: 8,
+    seed: 27,
+    loss: 38,
+    duplicates: 36,
+    power_cuts: 18,
+    outages: [DrawnOutage { node: 182, from: 138, length: 26 }],
+  }
+
+  expect_last_rollback_wins(setup.long_scenario().with_trials(1, [(37, 235, 1), (37, 250, 1)]))
+}
+
+// ---- Rollbacks among trials ----
+
+test "a rollback ends a trial, unless it's to the release on trial, and starts none" {
+  (names, expected, ending) = each(
+    (["1.0"][..], "n1 installs 1.0", Ending.finished),
+    (["2.1"][..], "n1 passes its trial of 2.1, n2 installs 2.1, n3 installs 2.1", Ending.finished),
+    (["1.0", "2.1"][..], "n1 installs 1.0", refused_rollback),
+  )
+
+  // The trial has one tick to go.
+  at = tick_of(soaked(50), "n1 passes its trial of 2.1") - 1
+  rollbacks = names.map(name => Rollback { release: release_named(name), at })
+  scenario = Scenario { ..soaked(50), rollbacks }
+  var world = Simulation(scenario)
+  expect installs_and_trials(world.run_audited(scenario)) == "n1 installs 2.1, {expected}"
+  world.expect_end(scenario, rollbacks[0].release, 1, ending)
 }
 
 test "a rollback to the release on trial is answered once the trial has failed" {
@@ -747,77 +845,6 @@ test "a rollback to a release that the route skips is refused until every node i
   }
 }
 
-test "whatever fails, a cluster with bad releases reaches its target or goes back to a good one" (
-  setup: Setup,
-  is_long: Bool,
-  soak: Soak,
-  defects: Defects,
-) {
-  scenario = if is_long { setup.long_scenario() } else { setup.scenario() }
-  expect_last_rollback_wins(scenario.with_trials(soak, defects))
-}
-
-test "whatever fails, rollbacks among trials are answered and carried out" (
-  setup: Setup,
-  soak: Soak,
-  defects: Defects,
-  requests: Requests,
-) {
-  scenario = setup.long_scenario().with_trials(soak, defects)
-  expect_last_rollback_wins(scenario.with_requests(requests, 6))
-}
-
-test "with trials too, a cluster that has lost nodes for good waits only for those" (
-  setup: Setup,
-  soak: Soak,
-  defects: Defects,
-  departures: Departures,
-) {
-  expect_only_the_gone_are_awaited(setup.long_scenario().with_trials(soak, defects), departures)
-}
-
-// The node that fails goes off, so the others have to manage without it. If they roll back, they
-// may be moving shards by the time that its failure is heard of.
-test "whatever fails, nodes that passed a release get their data off it once it's rejected" (
-  seed: u64,
-) {
-  set_time_limit(120s)
-  var rng = random.new(seed)
-  nodes = rng.between(3, 6)
-  bad = rng.between(1, nodes - 1)
-  var scenario = Scenario {
-    ..with_bad_release(bad),
-    running: List.filled(nodes, release_named("1.0")),
-    shard_count: rng.between(1, 12),
-    seed,
-    faults: Faults { loss: rng.below(30), duplicates: rng.below(30) },
-    power_cuts: rng.below(4),
-  }
-
-  from = tick_of(scenario, "n{bad + 1} fails its trial of 2.1") + rng.between(1, 6)
-  until = from + rng.between(100, 800)
-  scenario.outages = [Outage { node: bad, from, until }]
-  expect_last_rollback_wins(scenario)
-  scenario.rollbacks = [Rollback { release: release_named("1.0"), at: until - rng.below(20) }]
-  expect_last_rollback_wins(scenario)
-}
-
-test "a move may be repeated after its source has lost the shard and left a rejected release" {
-  setup = Setup {
-    drawn: [Drawn { always_writes: 0, support: [:reads_only; 4] }],
-    nodes: 5,
-    replacements: [(4, 2), (153, 2), (212, 163), (226, 2)],
-    shards: 8,
-    seed: 27,
-    loss: 38,
-    duplicates: 36,
-    power_cuts: 18,
-    outages: [DrawnOutage { node: 182, from: 138, length: 26 }],
-  }
-
-  expect_last_rollback_wins(setup.long_scenario().with_trials(1, [(37, 235, 1), (37, 250, 1)]))
-}
-
 test "a failure that's heard of after a rollback rejects its release, and plans nothing" {
   at = tick_of(with_bad_release(none), "n1 fails its trial of 2.1")
   rollbacks = [Rollback { release: release_named("1.0"), at }]
@@ -830,6 +857,44 @@ test "a failure that's heard of after a rollback rejects its release, and plans 
   ]
 
   world.expect_end(scenario, release_named("1.0"), 1)
+}
+
+test "whatever fails, rollbacks among trials are answered and carried out" (
+  setup: Setup,
+  soak: Soak,
+  defects: Defects,
+  requests: Requests,
+) {
+  scenario = setup.long_scenario().with_trials(soak, defects)
+  expect_last_rollback_wins(scenario.with_requests(requests, 6))
+}
+
+// ---- Retirements ----
+
+test "retirements are requested by tick, and wait for the coordinator's node to have power" {
+  retirements = [(3, 60), (1, 50), (2, 60), (1, 5000)].map(((node, at)) => Retirement { node, at })
+  scenario = Scenario {
+    ..example_scenario(1),
+    running: List.filled(4, release_named("1.0")),
+    shard_count: 1,
+    outages: [Outage { node: 0, from: 0, until: 100 }],
+    retirements,
+    patience: 50,
+  }
+
+  var world = Simulation(scenario)
+  expect world.run_audited(scenario).filter(line => line.contains("retir")) == [
+    "== retiring n2 is requested",
+    "== n2 is retired",
+    "== retiring n4 is requested",
+    "== n4 is retired",
+    "== retiring n3 is requested",
+    "== retiring n3 refused: a cluster needs two members",
+    "== retiring n2 is requested",
+    "== n2 is retired",
+  ]
+
+  expect tick_of(scenario, "== n2 is retired") == 100 and world.now - 1 == 5000
 }
 
 test "a retirement at any tick is granted or refused for its shards, and the upgrade finishes" {
@@ -877,44 +942,7 @@ test "whenever a node goes for good, it can be retired unless it has a shard's o
   expect answers.size == 2
 }
 
-test "retirements are requested by tick, and wait for the coordinator's node to have power" {
-  retirements = [(3, 60), (1, 50), (2, 60), (1, 5000)].map(((node, at)) => Retirement { node, at })
-  scenario = Scenario {
-    ..example_scenario(1),
-    running: List.filled(4, release_named("1.0")),
-    shard_count: 1,
-    outages: [Outage { node: 0, from: 0, until: 100 }],
-    retirements,
-    patience: 50,
-  }
-
-  var world = Simulation(scenario)
-  expect world.run_audited(scenario).filter(line => line.contains("retir")) == [
-    "== retiring n2 is requested",
-    "== n2 is retired",
-    "== retiring n4 is requested",
-    "== n4 is retired",
-    "== retiring n3 is requested",
-    "== retiring n3 refused: a cluster needs two members",
-    "== retiring n2 is requested",
-    "== n2 is retired",
-  ]
-
-  expect tick_of(scenario, "== n2 is retired") == 100 and world.now - 1 == 5000
-}
-
-test "patience is counted from a request to retire a node, even one that's refused" {
-  scenario = Scenario {
-    ..example_scenario(1),
-    outages: [Outage { node: 2, from: 0, until: none }],
-    retirements: [Retirement { node: 2, at: 1000 }],
-    patience: 300,
-  }
-
-  var world = Simulation(scenario)
-  _ = world.run_audited(scenario)
-  expect world.ending() == :stalled([2], []) and world.now - 1 == 1300
-}
+// ---- Retirements among rollbacks and rejections ----
 
 test "a retirement around a failure rejects the release only if the failure was heard of" {
   set_time_limit(120s)
@@ -966,14 +994,4 @@ test "whatever fails, retirements among trials and rollbacks do the same" (
 ) {
   scenario = setup.roomy_scenario(retirements, 3).with_trials(soak, defects)
   expect_last_rollback_wins(scenario.with_requests(requests, 6))
-}
-
-test "a cluster that has lost nodes for good waits only for those that it hasn't retired" (
-  setup: Setup,
-  soak: Soak,
-  defects: Defects,
-  departures: Departures,
-) {
-  scenario = setup.roomy_scenario(departures, 4).with_trials(soak, defects)
-  expect_only_the_gone_are_awaited(scenario, departures)
 }
