@@ -208,8 +208,16 @@ fn installs_and_trials(log: [Text]) -> Text {
 
 const refused_rollback = Ending.finished_after_refusal([:rollback])
 
-// Every member runs the release, and the shards are spread evenly, with one copy each in the given
-// format.
+// Every member runs the release, and the shards are spread evenly, with one copy each.
+fn Simulation.expect_balanced_on(self, scenario: Scenario, release: Release) {
+  disks = @member_disks()
+  expect disks.all(node => node.release == release)
+  expect disks.all(node => disks.all(other => node.shards.size <= other.shards.size + 1))
+  expect disks.flat_map(node => node.shards.keys()).sorted()
+    == List.filled_by(scenario.shard_count, shard => shard)
+}
+
+// The run has ended on the release, with every shard in the format.
 fn Simulation.expect_end(
   self,
   scenario: Scenario,
@@ -218,42 +226,44 @@ fn Simulation.expect_end(
   ending: Ending = :finished,
 ) {
   expect @ending() == ending
-  disks = @member_disks()
-  expect disks.all(node => node.release == release and node.shards.all((_, held) => held == format))
-  expect disks.all(node => disks.all(other => node.shards.size <= other.shards.size + 1))
-  expect disks.flat_map(node => node.shards.keys()).sorted()
-    == List.filled_by(scenario.shard_count, shard => shard)
+  @expect_balanced_on(scenario, release)
+  expect @member_disks().all(node => node.shards.all((_, held) => held == format))
 }
 
-fn expect_last_rollback_wins(scenario: Scenario) {
+fn has_given_up(log: [Text]) -> Bool { log.has("== no route is left") }
+
+// Giving up adds a rollback that nobody asked for.
+fn expect_every_rollback_answered(scenario: Scenario, log: [Text]) {
+  accepted = log.count(line => line.starts_with("== rolling back"))
+  refused = log.count(line => line.starts_with("== rollback to"))
+  expect accepted + refused == scenario.rollbacks.size + if has_given_up(log) { 1 } else { 0 }
+}
+
+fn expected_ending(log: [Text]) -> Ending {
+  if has_given_up(log) { return :gave_up }
+  var refused = List<Request>()
+  for line in log.filter(line => line.contains("refused")) {
+    refused.push_unique(if line.starts_with("== retiring") { :retirement } else { :rollback })
+  }
+
+  if refused.is_empty() { :finished } else { :finished_after_refusal(refused) }
+}
+
+// The release of the last rollback that was accepted, or else the target.
+fn expected_release(scenario: Scenario, log: [Text]) -> Release {
+  accepted = log.last_where(line => line.starts_with("== rolling back")) else return scenario.target
+  scenario.history.first_where(one => accepted.starts_with("== rolling back to {one.name},"))
+    else panic("'{accepted}' names a release")
+}
+
+// For a scenario whose end isn't known beforehand: if it has a route, it finishes as its log says
+// that it should.
+fn expect_run_settles(scenario: Scenario) {
   var world = Simulation(scenario) catch _ { return }
   log = world.run_audited(scenario)
-  accepted = log.filter(line => line.starts_with("== rolling back"))
-  refusals = log.count(line => line.starts_with("== rollback to"))
-  if log.has("== no route is left") {
-    expect accepted.size + refusals == scenario.rollbacks.size + 1 and world.ending() == :gave_up
-  } else {
-    expect accepted.size + refusals == scenario.rollbacks.size
-    var refused = List<Request>()
-    for line in log.filter(line => line.contains("refused")) {
-      refused.push_unique(if line.starts_with("== retiring") { :retirement } else { :rollback })
-    }
-
-    expect world.ending()
-      == if refused.is_empty() { Ending.finished } else { :finished_after_refusal(refused) }
-  }
-
-  disks = world.member_disks()
-  goal = disks[0].release
-  expect disks.all(node => node.release == goal)
-  expect disks.sum(node => node.shards.size) == scenario.shard_count
-  sizes = disks.map(node => node.shards.size)
-  expect sizes.all(size => sizes.all(other => size <= other + 1))
-  if accepted.last() is some(line) {
-    expect line.starts_with("== rolling back to {goal.name},")
-  } else {
-    expect goal == scenario.target
-  }
+  expect_every_rollback_answered(scenario, log)
+  expect world.ending() == expected_ending(log)
+  world.expect_balanced_on(scenario, expected_release(scenario, log))
 }
 
 fn expect_only_the_gone_are_awaited(given: Scenario, departures: Departures) {
@@ -626,14 +636,14 @@ test "whatever fails, a cluster ends on the last rollback that it accepted" (
   setup: Setup,
   requests: Requests,
 ) {
-  expect_last_rollback_wins(setup.scenario().with_requests(requests, 3))
+  expect_run_settles(setup.scenario().with_requests(requests, 3))
 }
 
 test "rollbacks along a long route are answered and carried out" (
   setup: Setup,
   requests: Requests,
 ) {
-  expect_last_rollback_wins(setup.long_scenario().with_requests(requests, 6))
+  expect_run_settles(setup.long_scenario().with_requests(requests, 6))
 }
 
 // ---- Trials ----
@@ -738,7 +748,7 @@ test "whatever fails, a cluster with bad releases reaches its target or goes bac
   defects: Defects,
 ) {
   scenario = if is_long { setup.long_scenario() } else { setup.scenario() }
-  expect_last_rollback_wins(scenario.with_trials(soak, defects))
+  expect_run_settles(scenario.with_trials(soak, defects))
 }
 
 // The node that fails goes off, so the others have to manage without it. If they roll back, they
@@ -762,9 +772,9 @@ test "whatever fails, nodes that passed a release get their data off it once it'
   from = tick_of(scenario, "n{bad + 1} fails its trial of 2.1") + rng.between(1, 6)
   until = from + rng.between(100, 800)
   scenario.outages = [Outage { node: bad, from, until }]
-  expect_last_rollback_wins(scenario)
+  expect_run_settles(scenario)
   scenario.rollbacks = [Rollback { release: release_named("1.0"), at: until - rng.below(20) }]
-  expect_last_rollback_wins(scenario)
+  expect_run_settles(scenario)
 }
 
 test "a move may be repeated after its source has lost the shard and left a rejected release" {
@@ -780,7 +790,7 @@ test "a move may be repeated after its source has lost the shard and left a reje
     outages: [DrawnOutage { node: 182, from: 138, length: 26 }],
   }
 
-  expect_last_rollback_wins(setup.long_scenario().with_trials(1, [(37, 235, 1), (37, 250, 1)]))
+  expect_run_settles(setup.long_scenario().with_trials(1, [(37, 235, 1), (37, 250, 1)]))
 }
 
 // ---- Rollbacks among trials ----
@@ -822,7 +832,7 @@ test "rollbacks at any tick around a failure end on a release that isn't rejecte
   names = each(["1.0"][..], ["2.1"][..], ["1.0", "2.1"][..])
   for at in 0..110 {
     rollbacks = names.map(name => Rollback { release: release_named(name), at })
-    expect_last_rollback_wins(Scenario { ..with_bad_release(1), shard_count: 2, rollbacks })
+    expect_run_settles(Scenario { ..with_bad_release(1), shard_count: 2, rollbacks })
   }
 }
 
@@ -866,7 +876,7 @@ test "whatever fails, rollbacks among trials are answered and carried out" (
   requests: Requests,
 ) {
   scenario = setup.long_scenario().with_trials(soak, defects)
-  expect_last_rollback_wins(scenario.with_requests(requests, 6))
+  expect_run_settles(scenario.with_requests(requests, 6))
 }
 
 // ---- Retirements ----
@@ -973,7 +983,7 @@ test "a rejection, and what it leads to, come before any request at the same tic
       scenario.rollbacks = [Rollback { release: release_named("1.0"), at }]
     }
 
-    expect_last_rollback_wins(scenario)
+    expect_run_settles(scenario)
   }
 }
 
@@ -982,7 +992,7 @@ test "whatever fails, retirements among rollbacks lose nothing, and the members 
   retirements: Retirements,
   requests: Requests,
 ) {
-  expect_last_rollback_wins(setup.roomy_scenario(retirements, 3).with_requests(requests, 3))
+  expect_run_settles(setup.roomy_scenario(retirements, 3).with_requests(requests, 3))
 }
 
 test "whatever fails, retirements among trials and rollbacks do the same" (
@@ -993,5 +1003,5 @@ test "whatever fails, retirements among trials and rollbacks do the same" (
   requests: Requests,
 ) {
   scenario = setup.roomy_scenario(retirements, 3).with_trials(soak, defects)
-  expect_last_rollback_wins(scenario.with_requests(requests, 6))
+  expect_run_settles(scenario.with_requests(requests, 6))
 }
