@@ -1,5 +1,9 @@
 // What the tests of several modules share.
 import random
+import ./cluster { Cluster, Receipt }
+import ./events { Journal }
+import ./ledger { Placement }
+import ./node { Action, NodeId }
 import ./releases { Format, Release }
 import ./route { Stop }
 
@@ -11,6 +15,31 @@ pub fn example() -> List<Release> {
 
 pub fn release_named(name: Str) -> Release {
   example().first_where(release => release.name == name) else panic("it's in the example")
+}
+
+pub fn empty_journal() -> Journal { Journal { tick: 0, oldest: release_named("1.0") } }
+
+// Nodes that run the named releases, with a shard in format 1 on each of `homes`.
+pub fn cluster_of(names: [Str], homes: [NodeId] = [0], has_trials: Bool = false) -> Cluster {
+  shards = homes.map(home => Placement { home, format: 1 })
+  Cluster(names.map(name => release_named(name)), shards, has_trials)
+}
+
+pub fn deliver_latest(edit cluster: Cluster) -> Receipt { cluster.deliver(cluster.next_id - 1) }
+
+// Gives an order, and delivers each message that follows from it.
+pub fn complete(edit cluster: Cluster, to: NodeId, action: Action) {
+  expect cluster.issue(to, action)
+  while not cluster.ledger.members[to].is_idle() {
+    expect deliver_latest(edit cluster) is not :refused(_)
+  }
+}
+
+// The node fails a trial of the release, and the ledger hears so.
+pub fn fail_trial(edit cluster: Cluster, id: NodeId, name: Str) {
+  complete(edit cluster, id, :install(release_named(name), true))
+  cluster.end_trial(id, false)
+  complete(edit cluster, id, :report)
 }
 
 // With only four formats, generated releases often have some in common.

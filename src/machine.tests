@@ -1,5 +1,4 @@
-import ./helpers { release_named }
-import ./ledger { Placement }
+import ./helpers { cluster_of, empty_journal, release_named }
 import ./node { Order }
 
 fn install(number: Int) -> Message {
@@ -19,11 +18,10 @@ test "a machine does one slow job at a time, and still answers quick or old orde
 }
 
 test "a power cut throws away the job and its order" {
-  release = release_named("1.0")
-  var cluster = Cluster([release, release], [Placement { home: 1, format: 1 }])
-  var machine = Machine(0), journal = Journal { tick: 0, oldest: release }
+  var cluster = cluster_of(["1.0", "1.0"], [1])
+  var machine = Machine(0), journal = empty_journal()
   expect cluster.issue(0, :install(release_named("2.0"), false))
-  expect machine.admit(0, cluster.in_flight[0], Node(release), 0) is :started
+  expect machine.admit(0, cluster.in_flight[0], Node(release_named("1.0")), 0) is :started
   for is_on in [false, true] { machine.set_power(is_on, edit cluster, edit journal) }
   expect machine.finish_job(100) is none and cluster.in_flight.is_empty()
 }

@@ -1,13 +1,11 @@
-import ./helpers { release_named }
-import ./ledger { Placement }
+import ./helpers { cluster_of, empty_journal }
 
 test "each message arrives once, twice or never, as the faults say" (seed: u64) {
   (faults, copies) =
     each((Faults {}, 1), (Faults { duplicates: 100 }, 2), (Faults { loss: 100 }, 0))
 
-  release = release_named("1.0")
-  var cluster = Cluster([release, release], [Placement { home: 0, format: 1 }])
-  var network = Network(faults, seed), journal = Journal { tick: 0, oldest: release }
+  var cluster = cluster_of(["1.0", "1.0"])
+  var network = Network(faults, seed), journal = empty_journal()
   expect cluster.issue(1, :report)
   for _ in 1..100 { cluster.resend(1) }
   network.collect(edit cluster, 0, edit journal)

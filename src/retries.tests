@@ -1,11 +1,9 @@
-import ./helpers { release_named }
-import ./ledger { Placement }
+import ./helpers { cluster_of, complete, empty_journal, fail_trial }
 import ./node { Order }
 
 test "an unanswered order is repeated, and a move is given up on after four tries" {
-  release = release_named("1.0")
-  var cluster = Cluster([release, release], [Placement { home: 0, format: 1 }])
-  var retries = Retries(), journal = Journal { tick: 0, oldest: release }
+  var cluster = cluster_of(["1.0", "1.0"])
+  var retries = Retries(), journal = empty_journal()
   expect cluster.issue(1, :store(0, 1, 0))
   for now in 0..200 {
     journal.tick = now
@@ -28,25 +26,23 @@ test "an unanswered order is repeated, and a move is given up on after four trie
 
 // A rollback that's waiting for its answer cancels the orders at every tick.
 test "canceling an order again does nothing" {
-  release = release_named("1.0")
-  var cluster = Cluster([release, release], [Placement { home: 0, format: 1 }])
-  var retries = Retries(), journal = Journal { tick: 0, oldest: release }
+  var cluster = cluster_of(["1.0", "1.0"])
+  var retries = Retries(), journal = empty_journal()
   expect cluster.issue(1, :confirm(1))
   for now in 0..5 { retries.cancel(edit cluster, 1, now, edit journal) }
   expect journal.entries.size == 1 and cluster.in_flight.size == 2
 }
 
 test "a retired node is no longer silent, and a move that it was to send is canceled" {
-  release = release_named("1.0")
-  var cluster = Cluster([release, release, release], [Placement { home: 2, format: 1 }])
-  var retries = Retries(), journal = Journal { tick: 0, oldest: release }
+  var cluster = cluster_of(["1.0", "1.0", "1.0"], [2])
+  var retries = Retries(), journal = empty_journal()
   expect cluster.issue(2, :report)
   for now in 0..50 { retries.chase(edit cluster, now, edit journal) }
   expect retries.silent.has(2)
 
   // The shard is sent for twice, and n1 gets it.
-  expect cluster.issue(1, :store(0, 1, 2)) and cluster.issue(0, :store(0, 1, 2))
-  for _ in 0..3 { _ = cluster.deliver(cluster.next_id - 1) }
+  expect cluster.issue(1, :store(0, 1, 2))
+  complete(edit cluster, 0, :store(0, 1, 2))
   expect cluster.retire(2) is none
   journal.entries.clear()
   retries.forget(edit cluster, 2, 50, edit journal)
@@ -57,14 +53,10 @@ test "a retired node is no longer silent, and a move that it was to send is canc
 }
 
 test "a move onto a release is canceled as soon as that's rejected" {
-  (good, bad) = (release_named("1.0"), release_named("2.1"))
-  var cluster = Cluster([good, bad, good], [Placement { home: 0, format: 1 }])
-  var retries = Retries(), journal = Journal { tick: 0, oldest: good }
-  expect cluster.issue(1, :store(0, 1, 0)) and cluster.issue(2, :install(bad, true))
-  _ = cluster.deliver(cluster.next_id - 1)
-  cluster.end_trial(2, false)
-  cluster.resend(2)
-  for _ in 0..2 { _ = cluster.deliver(cluster.next_id - 1) }
+  var cluster = cluster_of(["1.0", "2.1", "1.0"])
+  var retries = Retries(), journal = empty_journal()
+  expect cluster.issue(1, :store(0, 1, 0))
+  fail_trial(edit cluster, 2, "2.1")
   retries.chase(edit cluster, 0, edit journal)
   expect journal.entries.map(entry => entry.event.text())
     == ["the coordinator cancels the order for n2 to take s1 from n1, in format 1"]

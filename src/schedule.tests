@@ -1,22 +1,12 @@
 import ./cluster { Cluster }
-import ./helpers { release_named }
-import ./ledger { Placement }
-
-// Nodes that run the named releases, with a shard in format 1 on each of `homes`.
-fn cluster_of(names: [Str], homes: [NodeId]) -> Cluster {
-  Cluster(names.map(name => release_named(name)), homes.map(home => Placement { home, format: 1 }))
-}
+import ./helpers { cluster_of, complete, fail_trial, release_named }
 
 // Carries out proposals one at a time until there are none, and describes them.
 fn follow(edit cluster: Cluster, propose: fn(Ledger) -> Proposal?) -> Text {
   var steps = List<Text>()
   loop {
     proposal = tidy(cluster.ledger) else propose(cluster.ledger) else return steps.join(", ")
-    expect cluster.issue(proposal.to, proposal.action)
-    while not cluster.in_flight.is_empty() {
-      expect cluster.deliver(cluster.next_id - 1) is not :refused(_)
-    }
-
+    complete(edit cluster, proposal.to, proposal.action)
     steps.push(match proposal.action {
       :store(shard, _, _) => "{proposal.to} takes {shard}"
       :drop(shard) => "{proposal.to} drops {shard}"
@@ -94,20 +84,14 @@ test "a retired node is left out of installs, confirmations and the spreading of
 
 test "a retired node isn't told to drop its spare copy" {
   var cluster = cluster_of(["1.0", "1.0", "1.0"], [2])
-  expect cluster.issue(1, :store(0, 1, 2))
-  while not cluster.in_flight.is_empty() { _ = cluster.deliver(cluster.next_id - 1) }
+  complete(edit cluster, 1, :store(0, 1, 2))
   expect tidy(cluster.ledger) == Proposal { to: 2, action: :drop(0) }
   expect cluster.retire(2) is none and tidy(cluster.ledger) is none
 }
 
 test "a shard stays on a rejected release only if no peer on another is answering" {
   var cluster = cluster_of(["1.1", "1.1", "1.0", "1.0"], [0, 1, 1, 2, 2, 2])
-  expect cluster.issue(3, :install(release_named("1.1"), true))
-  _ = cluster.deliver(0)
-  cluster.end_trial(3, false)
-  cluster.resend(3)
-  for _ in 0..2 { _ = cluster.deliver(cluster.next_id - 1) }
-
+  fail_trial(edit cluster, 3, "1.1")
   (silent, to) = each<(List<NodeId>, NodeId)>(([3], 2), ([2, 3], 1))
   expect roll(cluster.ledger, release_named("2.0"), Set.of(silent))
     == Proposal { to, action: :store(0, 1, 0) }
