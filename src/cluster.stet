@@ -3,7 +3,7 @@
 // Nothing here knows about time. A caller may deliver, repeat or lose any message at any point, and
 // may give any order that the ledger permits, so the claims cover every network and every schedule.
 // They cover power cuts too, since a node that's off just loses its messages.
-import ./ledger { Ledger, Member, Placement, Refusal, Verdict, coordinator_host }
+import ./ledger { Ledger, NodeRecord, Placement, Refusal, Verdict, coordinator_host }
 import ./node { Action, Node, NodeId, Order, Outcome, ShardId }
 import ./releases { Format, Release }
 
@@ -21,7 +21,7 @@ pub type Cluster {
   pub readonly in_flight: Map<MessageId, Message> = Map(),
   pub readonly next_id: MessageId = 0,
 }
-  claim @nodes.size == @ledger.members.size
+  claim @nodes.size == @ledger.records.size
 
   // No shard is lost: some node has it, can read it, and hasn't been retired.
   claim every shard, placement in @ledger.shards {
@@ -42,11 +42,9 @@ pub type Cluster {
     every at: NodeId, shard: ShardId, format: Format {
       if holds(@nodes, at, shard, format) and @is_member(at) {
         (any source: NodeId { holds(old @nodes, source, shard, format) })
-          or every id, member in old @nodes {
+          or every id, node in old @nodes {
             if (old self).is_member(id) {
-              member.confirmed == format
-                and member.release.reads.has(format)
-                and member.trial is :cleared
+              node.confirmed == format and node.release.reads.has(format) and node.trial is :cleared
             }
           }
       }
@@ -121,7 +119,7 @@ pub type Cluster {
   // An accepted rollback's release isn't rejected, and no member has failed it or still could.
   claim if @ledger.rollback_to is some(release) {
     not @ledger.rejected.has(release)
-      and (every member in @ledger.members { member.on_trial_of() != release })
+      and (every record in @ledger.records { record.on_trial_of() != release })
       and every id, node in @nodes {
         not @is_member(id) or node.release != release or node.trial is :cleared | :called_off
       }
@@ -138,11 +136,11 @@ pub type Cluster {
 
   // A retired node stays retired, and no order is given to it or left for it to answer.
   claim every method {
-    every id, before in (old @ledger).members {
+    every id, before in (old @ledger).records {
       if before.is_retired {
         not @is_member(id)
-          and @ledger.members[id].issued == before.issued
-          and @ledger.members[id].pending is none
+          and @ledger.records[id].issued == before.issued
+          and @ledger.records[id].pending is none
       }
     }
   }
@@ -150,7 +148,7 @@ pub type Cluster {
   // An order that's for a retired node, or asks one for a shard, was already on its way.
   claim every method {
     every _, message in @in_flight {
-      if involves_retired(message, (old @ledger).members) {
+      if involves_retired(message, (old @ledger).records) {
         any _, earlier in old @in_flight { order_in(earlier) == order_in(message) }
       }
     }
@@ -159,22 +157,22 @@ pub type Cluster {
   // The rest say how the ledger and the messages relate to the disks, which is why those rules
   // hold.
   claim every shard, placement in @ledger.shards {
-    knows_format(@ledger.members[placement.home], @nodes[placement.home], shard, placement.format)
+    knows_format(@ledger.records[placement.home], @nodes[placement.home], shard, placement.format)
   }
 
-  claim every id, member in @ledger.members { member.is_retired or knows_node(member, @nodes[id]) }
-  claim every id, member in @ledger.members {
-    member.is_retired or knows_trial(member, @nodes[id], @ledger.rejected)
+  claim every id, record in @ledger.records { record.is_retired or knows_node(record, @nodes[id]) }
+  claim every id, record in @ledger.records {
+    record.is_retired or knows_trial(record, @nodes[id], @ledger.rejected)
   }
   claim if @ledger.is_converting() {
-    every member in @ledger.members { member.is_retired or member.is_cleared() }
+    every record in @ledger.records { record.is_retired or record.is_cleared() }
   }
   claim every _, message in @in_flight {
-    is_accounted_for(message, @ledger.members, @ledger.shards, @nodes)
+    is_accounted_for(message, @ledger.records, @ledger.shards, @nodes)
   }
 
 spec fn Cluster.is_member(self, id: Int) -> Bool {
-  @ledger.members.get(id) is some(member) and not member.is_retired
+  @ledger.records.get(id) is some(record) and not record.is_retired
 }
 
 // The format of the copy that counts, as it really is.
@@ -213,7 +211,7 @@ spec fn endangers_shard(message: Message, nodes: [Node], rejected: [Release]) ->
     and rejected.has(receiver.release)
 }
 
-spec fn involves_retired(message: Message, members: [Member]) -> Bool {
+spec fn involves_retired(message: Message, members: [NodeRecord]) -> Bool {
   match message {
     :order(order) => members.get(order.to)?.is_retired == true
     :hand_over(source, order) =>
@@ -223,40 +221,40 @@ spec fn involves_retired(message: Message, members: [Member]) -> Bool {
 }
 
 // The ledger has a shard's true format, unless it's waiting to hear of the conversion.
-spec fn knows_format(home: Member, node: Node, shard: Int, format: Format) -> Bool {
+spec fn knows_format(home: NodeRecord, node: Node, shard: Int, format: Format) -> Bool {
   node.shards.get(shard) == format
     or (home.pending is some(:convert(converted, to))
       and converted == shard
       and node.shards.get(shard) == to)
 }
 
-spec fn knows_node(member: Member, node: Node) -> Bool {
-  node.last_order <= member.issued
-    and (not member.is_idle() or node.last_order == member.issued)
-    and (member.may_change_promise() or node.confirmed == member.seen.confirmed)
-    and (node.release == member.seen.release
-      or (member.pending is some(:install(release, _))
+spec fn knows_node(record: NodeRecord, node: Node) -> Bool {
+  node.last_order <= record.issued
+    and (not record.is_idle() or node.last_order == record.issued)
+    and (record.may_change_promise() or node.confirmed == record.seen.confirmed)
+    and (node.release == record.seen.release
+      or (record.pending is some(:install(release, _))
         and release == node.release
         and node.shards.is_empty()))
 }
 
 // The number that a member's pending action was ordered with.
-spec fn pending_number(member: Member) -> Int {
-  if member.is_canceled { member.issued - 1 } else { member.issued }
+spec fn pending_number(record: NodeRecord) -> Int {
+  if record.is_canceled { record.issued - 1 } else { record.issued }
 }
 
 // No trial and no failure is hidden from the ledger, and no install that's still to come can wipe
 // one out.
-spec fn knows_trial(member: Member, node: Node, rejected: [Release]) -> Bool {
-  is_awaited = member.on_trial_of() == node.release
-    and (member.seen.trial is :running or node.last_order >= pending_number(member))
+spec fn knows_trial(record: NodeRecord, node: Node, rejected: [Release]) -> Bool {
+  is_awaited = record.on_trial_of() == node.release
+    and (record.seen.trial is :running or node.last_order >= pending_number(record))
 
-  (member.seen.trial is not :running or member.pending is not some(:install(_, _)))
+  (record.seen.trial is not :running or record.pending is not some(:install(_, _)))
     and match node.trial {
       :cleared => true
       :running => is_awaited
-      :failed => is_awaited or (rejected.has(node.release) and not member.is_cleared())
-      :called_off => not member.is_cleared()
+      :failed => is_awaited or (rejected.has(node.release) and not record.is_cleared())
+      :called_off => not record.is_cleared()
     }
 }
 
@@ -273,7 +271,7 @@ spec fn writes_nothing_new(action: Action, shards: [Placement]) -> Bool {
 // since.
 spec fn is_accounted_for(
   message: Message,
-  members: [Member],
+  members: [NodeRecord],
   shards: [Placement],
   nodes: [Node],
 ) -> Bool {
@@ -322,8 +320,8 @@ pub fn Cluster.new(running: [Release], shards: [Placement], has_trials: Bool = f
 pub fn Cluster.disks(self) -> [Node] { @nodes }
 
 fn Cluster.post(edit self, take message: Message) {
-  proved require is_accounted_for(message, @ledger.members, @ledger.shards, @nodes)
-  proved require not involves_retired(message, @ledger.members)
+  proved require is_accounted_for(message, @ledger.records, @ledger.shards, @nodes)
+  proved require not involves_retired(message, @ledger.records)
     or any _, earlier in @in_flight { order_in(earlier) == order_in(message) }
   proved require not endangers_shard(message, @nodes, @ledger.rejected)
     or any _, earlier in @in_flight { order_in(earlier) == order_in(message) }
@@ -472,11 +470,11 @@ spec fn Cluster.runs_only_older(self, release: Release) -> Bool {
 
 // By the members' last reports, one is short of the release, and none is cleared on it.
 spec fn Cluster.skips_trial(self, release: Release) -> Bool {
-  (any member in @ledger.members {
-    not member.is_retired and member.seen.release.position < release.position
+  (any record in @ledger.records {
+    not record.is_retired and record.seen.release.position < release.position
   })
-    and every member in @ledger.members {
-      member.is_retired or member.seen.release != release or member.seen.trial is not :cleared
+    and every record in @ledger.records {
+      record.is_retired or record.seen.release != release or record.seen.trial is not :cleared
     }
 }
 
@@ -484,10 +482,10 @@ spec fn Cluster.skips_trial(self, release: Release) -> Bool {
 pub fn Cluster.roll_back(edit self, release: Release) -> Verdict {
   // The answer is put off only by a member's conversion, its install or its trial of the release.
   claim if result is :undecided {
-    any member in @ledger.members {
-      not member.is_retired
-        and (member.pending is some(:convert(_, _) | :install(_, _))
-          or member.on_trial_of() == release)
+    any record in @ledger.records {
+      not record.is_retired
+        and (record.pending is some(:convert(_, _) | :install(_, _))
+          or record.on_trial_of() == release)
     }
   }
 
@@ -503,7 +501,7 @@ pub fn Cluster.roll_back(edit self, release: Release) -> Verdict {
       and @skips_trial(release)
       and @strands_nothing(release)
       and not @ledger.rejected.has(release)
-      and every member in @ledger.members { member.on_trial_of() != release }
+      and every record in @ledger.records { record.on_trial_of() != release }
   }
 
   claim if result is :accepted { @strands_nothing(release) and @ledger.rollback_to == release }
@@ -511,8 +509,8 @@ pub fn Cluster.roll_back(edit self, release: Release) -> Verdict {
   claim result is :accepted or identical(self, old self)
 
   // Only an install that's under way can make the reports vouch for a release that the disks don't.
-  spec is_installing = any member in (old @ledger).members {
-    member.pending is some(:install(_, _))
+  spec is_installing = any record in (old @ledger).records {
+    record.pending is some(:install(_, _))
   }
 
   claim if result is :accepted and @ledger.has_trials and not is_installing {
@@ -530,7 +528,7 @@ pub fn Cluster.roll_back(edit self, release: Release) -> Verdict {
 pub fn Cluster.retire(edit self, id: NodeId) -> Refusal? {
   // It's granted unless there's a reason not to, and each reason is true of the real nodes.
   spec was_member = (old self).is_member(id)
-  spec others = (old @ledger).members.count(member => not member.is_retired) - 1
+  spec others = (old @ledger).records.count(record => not record.is_retired) - 1
   claim (result == :runs_coordinator) == (was_member and id == coordinator_host)
   claim (result == :too_few_members) == (was_member and id != coordinator_host and others < 2)
   claim if result is some(:holds(named)) {

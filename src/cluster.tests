@@ -34,7 +34,7 @@ test "an order whose answer was lost is answered again, and obeyed once" {
   cluster.resend(1)
   expect deliver_latest(edit cluster) is :stale(_)
   expect deliver_latest(edit cluster) is :heard_from(1)
-  expect cluster.ledger.members[1].seen.release.name == "2.0"
+  expect cluster.ledger.records[1].seen.release.name == "2.0"
 }
 
 test "a late order to drop a shard doesn't destroy it after it has moved back" {
@@ -259,7 +259,7 @@ test "a retirement is refused for the coordinator, then for too few members, the
   expect cluster.retire(2) is none
   expect cluster.retire(0) == :runs_coordinator and cluster.retire(1) == :too_few_members
   expect cluster.retire(2) is none
-  expect cluster.ledger.members.map(member => member.is_retired) == [false, false, true]
+  expect cluster.ledger.records.map(record => record.is_retired) == [false, false, true]
 }
 
 test "a node can be retired once its shard is known to have moved, though it keeps a spare copy" {

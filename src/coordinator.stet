@@ -113,14 +113,14 @@ fn Coordinator.go_around(edit self, edit cluster: Cluster, now: Tick, edit journ
 }
 
 fn Coordinator.cancel_orders(edit self, edit cluster: Cluster, now: Tick, edit journal: Journal) {
-  for id in 0..cluster.ledger.members.size { @retries.cancel(edit cluster, id, now, edit journal) }
+  for id in 0..cluster.ledger.records.size { @retries.cancel(edit cluster, id, now, edit journal) }
 }
 
 // A node on trial always has an order to answer. That's how its result is heard, and how a node
 // that has gone silent is told from one that's only taking its time.
 fn Coordinator.watch_trials(edit self, edit cluster: Cluster, now: Tick) {
-  for id in 0..cluster.ledger.members.size {
-    if cluster.ledger.members[id].seen.trial is not :running { continue }
+  for id in 0..cluster.ledger.records.size {
+    if cluster.ledger.records[id].seen.trial is not :running { continue }
     action: Action = if cluster.ledger.rollback_to is none { :report } else { :call_off }
     if cluster.issue(id, action) { @retries.note_sent(id, now) }
   }
@@ -173,7 +173,7 @@ fn Coordinator.report_holdups(edit self, ledger: Ledger, edit journal: Journal) 
   format = @stops[@at].format
   for id in @retries.silent {
     is_holding_up = ledger.rollback_to is none
-      and not ledger.members[id].has_confirmed(format)
+      and not ledger.records[id].has_confirmed(format)
       and not schedule.all_converted(ledger, format)
 
     if is_holding_up and @reported_holdups.add((format, id)) { journal.add(:held_back(format, id)) }
@@ -215,8 +215,8 @@ fn Coordinator.advance(edit self, ledger: Ledger, edit journal: Journal) -> Bool
         @phase = :finishing
       }
     }
-    :finishing if ledger.members.all(member => member.is_idle()) and @propose(ledger) is none => {
-      journal.add(:finished(@goal(ledger), ledger.members.any(member => member.is_retired)))
+    :finishing if ledger.records.all(record => record.is_idle()) and @propose(ledger) is none => {
+      journal.add(:finished(@goal(ledger), ledger.records.any(record => record.is_retired)))
       @phase = :finished
     }
     else => return false

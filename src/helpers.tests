@@ -30,7 +30,7 @@ pub fn deliver_latest(edit cluster: Cluster) -> Receipt { cluster.deliver(cluste
 // Gives an order, and delivers each message that follows from it.
 pub fn complete(edit cluster: Cluster, to: NodeId, action: Action) {
   expect cluster.issue(to, action)
-  while not cluster.ledger.members[to].is_idle() {
+  while not cluster.ledger.records[to].is_idle() {
     expect deliver_latest(edit cluster) is not :refused(_)
   }
 }

@@ -7,7 +7,8 @@ import ./releases { Format, Release }
 
 pub const coordinator_host = 0
 
-pub data Member {
+// What's known of a node. A node is a member until it's retired, even while it's offline.
+pub data NodeRecord {
   seen: Node,               // its last report
   issued: Int = 0,          // the number of its latest order
   pending: Action? = none,  // what it may have done since that report
@@ -15,32 +16,32 @@ pub data Member {
   is_retired: Bool = false,  // if so it's no longer a member, and the rest is out of date
 }
 
-pub fn Member.is_idle(self) -> Bool { @pending is none }
+pub fn NodeRecord.is_idle(self) -> Bool { @pending is none }
 
-pub fn Member.can_take_order(self) -> Bool { @is_idle() and not @is_retired }
+pub fn NodeRecord.can_take_order(self) -> Bool { @is_idle() and not @is_retired }
 
-pub fn Member.is_converting(self) -> Bool { @pending is some(:convert(_, _)) }
+pub fn NodeRecord.is_converting(self) -> Bool { @pending is some(:convert(_, _)) }
 
-pub fn Member.is_receiving(self) -> Bool { @pending is some(:store(_, _, _)) }
+pub fn NodeRecord.is_receiving(self) -> Bool { @pending is some(:store(_, _, _)) }
 
-pub fn Member.may_change_promise(self) -> Bool { @pending is some(:confirm(_) | :withdraw) }
+pub fn NodeRecord.may_change_promise(self) -> Bool { @pending is some(:confirm(_) | :withdraw) }
 
-pub fn Member.has_confirmed(self, format: Format) -> Bool {
+pub fn NodeRecord.has_confirmed(self, format: Format) -> Bool {
   @seen.confirmed == format and not @may_change_promise()
 }
 
 // The release whose trial it may have begun, and whose result hasn't been heard.
-pub fn Member.on_trial_of(self) -> read Release? {
+pub fn NodeRecord.on_trial_of(self) -> read Release? {
   if @is_retired { return none }
   if @pending is some(:install(release, true)) { return release }
   if @seen.trial is :running { @seen.release } else { none }
 }
 
-pub fn Member.is_cleared(self) -> Bool { @seen.trial is :cleared and @on_trial_of() is none }
+pub fn NodeRecord.is_cleared(self) -> Bool { @seen.trial is :cleared and @on_trial_of() is none }
 
 // Whether it runs this release or a later one, or none if that hangs on an install that may or may
 // not have happened. What a retired node runs doesn't count.
-fn Member.has_reached(self, release: Release) -> Bool? {
+fn NodeRecord.has_reached(self, release: Release) -> Bool? {
   if @is_retired { return false }
   had_reached = @seen.release.position >= release.position
   some(:install(next, _)) = @pending else return had_reached
@@ -51,22 +52,22 @@ fn Member.has_reached(self, release: Release) -> Bool? {
 pub data Placement { home: NodeId, format: Format }
 
 pub type Ledger {
-  pub readonly members: List<Member>,
+  pub readonly records: List<NodeRecord>,  // by id, so a retired node keeps its place
   pub readonly shards: List<Placement>,
   pub readonly has_trials: Bool,
   pub readonly rollback_to: Release? = none,
   pub readonly rejected: List<Release> = [],  // in the order that their failures were heard of
 }
-  claim every placement in @shards { placement.home < @members.size }
-  claim every id, member in @members { agrees_with_homes(@shards, id, member.pending) }
+  claim every placement in @shards { placement.home < @records.size }
+  claim every id, record in @records { agrees_with_homes(@shards, id, record.pending) }
 
   // A retired node has no order to answer, and is no shard's home.
-  claim every member in @members { not member.is_retired or member.is_idle() }
-  claim every placement in @shards { not @members[placement.home].is_retired }
+  claim every record in @records { not record.is_retired or record.is_idle() }
+  claim every placement in @shards { not @records[placement.home].is_retired }
 
   // While a shard is being converted, every member's promise stands and no shard is being moved.
-  claim every converter in @members {
-    every other in @members {
+  claim every converter in @records {
+    every other in @records {
       if converter.pending is some(:convert(_, format)) {
         (other.is_retired or other.has_confirmed(format)) and not other.is_receiving()
       }
@@ -75,7 +76,7 @@ pub type Ledger {
 
   // Once a rollback is accepted, its release goes on being able to read every shard.
   claim if @rollback_to is some(release) {
-    (every member in @members { not member.is_converting() })
+    (every record in @records { not record.is_converting() })
       and every placement in @shards { release.reads.has(placement.format) }
   }
 
@@ -95,26 +96,26 @@ pub spec fn agrees_with_homes(shards: [Placement], id: Int, pending: Action?) ->
 pub fn Ledger.new(nodes: [Node], shards: [Placement], has_trials: Bool) -> Ledger {
   proved require every placement in shards { placement.home < nodes.size }
 
-  members = nodes.map(seen => Member { seen, issued: seen.last_order })
-  Ledger { members, shards, has_trials }
+  members = nodes.map(seen => NodeRecord { seen, issued: seen.last_order })
+  Ledger { records: members, shards, has_trials }
 }
 
-pub fn Ledger.is_converting(self) -> Bool { @members.any(member => member.is_converting()) }
+pub fn Ledger.is_converting(self) -> Bool { @records.any(record => record.is_converting()) }
 
-pub fn Ledger.is_moving(self) -> Bool { @members.any(member => member.is_receiving()) }
+pub fn Ledger.is_moving(self) -> Bool { @records.any(record => record.is_receiving()) }
 
 pub fn Ledger.is_confirmed(self, format: Format) -> Bool {
-  @members.all(member => member.is_retired or member.has_confirmed(format))
+  @records.all(record => record.is_retired or record.has_confirmed(format))
 }
 
-pub fn Ledger.is_retired(self, id: NodeId) -> Bool { @members[id].is_retired }
+pub fn Ledger.is_retired(self, id: NodeId) -> Bool { @records[id].is_retired }
 
 // Whether the order is for a retired node, or needs one to send a shard.
 pub fn Ledger.needs_retired(self, order: Order) -> Bool {
   @is_retired(order.to) or (order.action is :store(_, _, source) and @is_retired(source))
 }
 
-pub fn Ledger.runs_rejected(self, id: NodeId) -> Bool { @rejected.has(@members[id].seen.release) }
+pub fn Ledger.runs_rejected(self, id: NodeId) -> Bool { @rejected.has(@records[id].seen.release) }
 
 // A move between two rejected releases does no harm, and may be the only way to get off them.
 pub fn Ledger.is_harmful_move(self, source: NodeId, to: NodeId) -> Bool {
@@ -122,28 +123,28 @@ pub fn Ledger.is_harmful_move(self, source: NodeId, to: NodeId) -> Bool {
 }
 
 pub fn Ledger.permits(self, to: NodeId, action: Action) -> Bool {
-  member = @members[to]
-  if not member.can_take_order() { return false }
+  record = @records[to]
+  if not record.can_take_order() { return false }
   match action {
     :report | :call_off => true
 
     // An install would wipe out a result that hasn't been heard.
-    :install(release, on_trial) => member.seen.trial is not :running
+    :install(release, on_trial) => record.seen.trial is not :running
       and not @rejected.has(release)
       and (not on_trial or (@rollback_to is none and not @is_converting()))
     :store(shard, format, source) => source != to
       and @shards[shard] == Placement { home: source, format }
-      and member.is_cleared()
-      and member.seen.release.reads.has(format)
+      and record.is_cleared()
+      and record.seen.release.reads.has(format)
       and not @is_harmful_move(source, to)
       and not @is_converting()
     :drop(shard) => @shards[shard].home != to
-    :confirm(_) => member.is_cleared() and not @is_converting()
+    :confirm(_) => record.is_cleared() and not @is_converting()
     :withdraw => not @is_converting()
     :convert(shard, format) => @shards[shard].home == to
       and @shards[shard].format < format
       and @is_confirmed(format)
-      and @members.all(other => other.is_retired or other.is_cleared())
+      and @records.all(other => other.is_retired or other.is_cleared())
       and not @is_moving()
       and @rollback_to is none
   }
@@ -152,37 +153,37 @@ pub fn Ledger.permits(self, to: NodeId, action: Action) -> Bool {
 // Records an order, unless it isn't safe to give it now.
 pub fn Ledger.issue(edit self, to: NodeId, action: Action) -> Bool {
   if not @permits(to, action) { return false }
-  @members[to].issued += 1
-  @members[to].pending = action
+  @records[to].issued += 1
+  @records[to].pending = action
   true
 }
 
 // Replaces a member's order with a request for a report. The old order may still arrive first, so
 // it stays pending until that report comes.
 pub fn Ledger.cancel(edit self, to: NodeId) {
-  if @members[to].is_idle() or @members[to].is_canceled { return }
-  @members[to].issued += 1
-  @members[to].is_canceled = true
+  if @records[to].is_idle() or @records[to].is_canceled { return }
+  @records[to].issued += 1
+  @records[to].is_canceled = true
 }
 
 // The order that a member has yet to answer.
 pub fn Ledger.outstanding(self, to: NodeId) -> Order? {
-  member = @members[to]
-  action = try member.pending
-  Order { to, number: member.issued, action: if member.is_canceled { :report } else { action } }
+  record = @records[to]
+  action = try record.pending
+  Order { to, number: record.issued, action: if record.is_canceled { :report } else { action } }
 }
 
 // Takes in a report, if it answers the member's latest order.
 pub fn Ledger.settle(edit self, from: NodeId, report: Node) -> Bool {
   // A node doesn't change its promise unless it's told to.
-  proved require from < @members.size
-  proved require report.last_order != @members[from].issued
-    or @members[from].is_retired
-    or @members[from].may_change_promise()
-    or report.confirmed == @members[from].seen.confirmed
+  proved require from < @records.size
+  proved require report.last_order != @records[from].issued
+    or @records[from].is_retired
+    or @records[from].may_change_promise()
+    or report.confirmed == @records[from].seen.confirmed
 
-  action = @members[from].pending else return false
-  if report.last_order != @members[from].issued { return false }
+  action = @records[from].pending else return false
+  if report.last_order != @records[from].issued { return false }
 
   match action {
     // After a canceled move, the shard may have found another home.
@@ -197,18 +198,18 @@ pub fn Ledger.settle(edit self, from: NodeId, report: Node) -> Bool {
   }
 
   if report.trial is :failed { @rejected.push_unique(report.release) }
-  @members[from] = Member { seen: report, issued: report.last_order }
+  @records[from] = NodeRecord { seen: report, issued: report.last_order }
   true
 }
 
 fn Ledger.is_step_forward(self, release: Release) -> Bool {
-  @members.any(member => not member.is_retired and member.seen.release.position < release.position)
+  @records.any(record => not record.is_retired and record.seen.release.position < release.position)
 }
 
 // Whether some member runs the release, having passed its trial or needed none.
 fn Ledger.is_tried(self, release: Release) -> Bool {
-  @members.any(member => {
-    not member.is_retired and member.seen.release == release and member.seen.trial is :cleared
+  @records.any(record => {
+    not record.is_retired and record.seen.release == release and record.seen.trial is :cleared
   })
 }
 
@@ -218,8 +219,8 @@ pub type Verdict = accepted | strands(List<ShardId>) | too_new | rejected | untr
 // If the verdict depends on either, there's none until that's over. Nor is there while the release
 // is on trial.
 pub fn Ledger.roll_back(edit self, release: Release) -> Verdict {
-  if @members.all(member => member.has_reached(release) == false) { return :too_new }
-  if not @members.any(member => member.has_reached(release) == true) { return :undecided }
+  if @records.all(record => record.has_reached(release) == false) { return :too_new }
+  if not @records.any(record => record.has_reached(release) == true) { return :undecided }
   if @is_converting() { return :undecided }
 
   var stranded = List<ShardId>()
@@ -233,7 +234,7 @@ pub fn Ledger.roll_back(edit self, release: Release) -> Verdict {
 
   if not stranded.is_empty() { return :strands(stranded) }
   if @rejected.has(release) { return :rejected }
-  if @members.any(member => member.on_trial_of() == release) { return :undecided }
+  if @records.any(record => record.on_trial_of() == release) { return :undecided }
   if @has_trials and @is_step_forward(release) and not @is_tried(release) { return :untried }
   @rollback_to = release
   :accepted
@@ -246,7 +247,7 @@ pub type Refusal = runs_coordinator | too_few_members | holds(List<ShardId>)
 pub fn Ledger.retire(edit self, id: NodeId) -> Refusal? {
   if @is_retired(id) { return none }
   if id == coordinator_host { return :runs_coordinator }
-  if @members.count(member => not member.is_retired) <= 2 { return :too_few_members }
+  if @records.count(record => not record.is_retired) <= 2 { return :too_few_members }
 
   var held = List<ShardId>()
   for shard, placement in @shards {
@@ -254,7 +255,7 @@ pub fn Ledger.retire(edit self, id: NodeId) -> Refusal? {
   }
 
   if not held.is_empty() { return :holds(held) }
-  @members[id].is_retired = true
-  @members[id].pending = none
+  @records[id].is_retired = true
+  @records[id].pending = none
   none
 }

@@ -15,9 +15,9 @@ fn Bench.deliver(edit self, to: NodeId) {
 
 fn Bench.answer(edit self, from: NodeId) -> Bool {
   // The bench stands in for the cluster, which proves this of every report that it delivers.
-  require from < @ledger.members.size and from < @nodes.size
-  require @ledger.members[from].may_change_promise()
-    or @nodes[from].confirmed == @ledger.members[from].seen.confirmed
+  require from < @ledger.records.size and from < @nodes.size
+  require @ledger.records[from].may_change_promise()
+    or @nodes[from].confirmed == @ledger.records[from].seen.confirmed
 
   @ledger.settle(from, @nodes[from])
 }

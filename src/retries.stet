@@ -39,7 +39,7 @@ pub fn Retries.forget(
   edit journal: Journal,
 ) {
   _ = @silent.swap_remove(retired)
-  for id in 0..cluster.ledger.members.size {
+  for id in 0..cluster.ledger.records.size {
     if cluster.ledger.outstanding(id) is some(order) and cluster.ledger.needs_retired(order) {
       @cancel(edit cluster, id, now, edit journal)
     }
@@ -48,7 +48,7 @@ pub fn Retries.forget(
 
 // Repeats each order that's overdue. A silent member keeps being asked, however long it takes.
 pub fn Retries.chase(edit self, edit cluster: Cluster, now: Tick, edit journal: Journal) {
-  for id in 0..cluster.ledger.members.size {
+  for id in 0..cluster.ledger.records.size {
     order = cluster.ledger.outstanding(id) else {
       _ = @waits.swap_remove(id)
       if @silent.swap_remove(id) { journal.add(:answers_again(id)) }

@@ -135,9 +135,9 @@ pub fn Simulation.ending(self) -> Ending? {
 fn Simulation.awaited(self) -> List<NodeId> {
   var needed = Set<NodeId>()
   if not @machines[coordinator_host].is_on { needed.add(coordinator_host) }
-  for id, member in @cluster.ledger.members {
-    if not member.is_idle() { needed.add(id) }
-    if member.pending is some(:store(_, _, source)) and not @cluster.ledger.is_retired(source) {
+  for id, record in @cluster.ledger.records {
+    if not record.is_idle() { needed.add(id) }
+    if record.pending is some(:store(_, _, source)) and not @cluster.ledger.is_retired(source) {
       needed.add(source)
     }
   }

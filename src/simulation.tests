@@ -135,7 +135,7 @@ fn Simulation.run_audited(edit self, scenario: Scenario) -> List<Text> {
   for id, node in @cluster.disks() { audit.add_node(events.describe_node(id, node)) }
   while @ending() is none {
     expect @now < 50_000
-    issued = @cluster.ledger.members.map(member => member.issued)
+    issued = @cluster.ledger.records.map(record => record.issued)
     for entry in @tick() {
       audit.read(entry.text())
       log.push(entry.event.text())
