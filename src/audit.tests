@@ -150,7 +150,7 @@ fn Audit.oldest_reachable(self) -> Release {
     else panic("no release reads all the data")
 }
 
-// An old copy that's about to be dropped doesn't count, so each shard is judged by its newest.
+// A spare that's about to be dropped doesn't count, so each shard is judged by its newest.
 fn Audit.stranded_by(self, release: Release) -> Set<Text> {
   var newest = Map<Text, u32>()
   for _, node in @nodes {

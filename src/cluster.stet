@@ -231,7 +231,7 @@ spec fn knows_format(home: NodeRecord, node: Node, shard: Int, format: Format) -
 spec fn knows_node(record: NodeRecord, node: Node) -> Bool {
   node.last_order <= record.issued
     and (not record.is_idle() or node.last_order == record.issued)
-    and (record.may_change_promise() or node.confirmed == record.seen.confirmed)
+    and (record.may_change_confirmation() or node.confirmed == record.seen.confirmed)
     and (node.release == record.seen.release
       or (record.pending is some(:install(release, _))
         and release == node.release
@@ -538,7 +538,7 @@ pub fn Cluster.retire(edit self, id: NodeId) -> Refusal? {
     }
   }
 
-  // Only that node is struck off, and a refusal changes nothing.
+  // Only that node is retired, and a refusal changes nothing.
   claim every other in 0..@nodes.size {
     @is_member(other) == ((old self).is_member(other) and (other != id or result is not none))
   }

@@ -8,7 +8,7 @@ import ./retries { Retries }
 import ./route { Stop }
 import ./schedule { Proposal }
 
-type Phase = starting | rolling | confirming | converting | finishing | finished
+type Phase = starting | installing | confirming | converting | finishing | finished
 
 pub type Request = rollback | retirement
 
@@ -158,7 +158,7 @@ fn Coordinator.answer_rollback(
     }
     :accepted => {
       journal.add(:rollback_accepted(release))
-      @phase = :rolling
+      @phase = :installing
     }
     :undecided => {}
   }
@@ -192,13 +192,13 @@ fn Coordinator.advance(edit self, ledger: Ledger, edit journal: Journal) -> Bool
   match @phase {
     :starting => {
       journal.add(:heading_for(stop))
-      @phase = :rolling
+      @phase = :installing
     }
-    :rolling if ledger.rollback_to is some(release) => {
+    :installing if ledger.rollback_to is some(release) => {
       if not schedule.all_run(ledger, release) { return false }
       @phase = :finishing
     }
-    :rolling if schedule.all_run(ledger, stop.release) => {
+    :installing if schedule.all_run(ledger, stop.release) => {
       is_converted = schedule.all_converted(ledger, stop.format)
       @phase = if is_converted { :converting } else { :confirming }
     }
@@ -226,8 +226,8 @@ fn Coordinator.advance(edit self, ledger: Ledger, edit journal: Journal) -> Bool
 }
 
 fn Coordinator.propose(self, ledger: Ledger) -> Proposal? {
-  schedule.tidy(ledger) else match @phase {
-    :rolling => schedule.roll(ledger, @goal(ledger), @retries.silent, @needs_trial(ledger))
+  schedule.drop_spare(ledger) else match @phase {
+    :installing => schedule.install(ledger, @goal(ledger), @retries.silent, @needs_trial(ledger))
     :confirming | :converting => schedule.convert(ledger, @stops[@at].format)
     :finishing => schedule.balance(ledger)
     :starting | :finished => none

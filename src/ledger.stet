@@ -24,10 +24,12 @@ pub fn NodeRecord.is_converting(self) -> Bool { @pending is some(:convert(_, _))
 
 pub fn NodeRecord.is_receiving(self) -> Bool { @pending is some(:store(_, _, _)) }
 
-pub fn NodeRecord.may_change_promise(self) -> Bool { @pending is some(:confirm(_) | :withdraw) }
+pub fn NodeRecord.may_change_confirmation(self) -> Bool {
+  @pending is some(:confirm(_) | :withdraw)
+}
 
 pub fn NodeRecord.has_confirmed(self, format: Format) -> Bool {
-  @seen.confirmed == format and not @may_change_promise()
+  @seen.confirmed == format and not @may_change_confirmation()
 }
 
 // The release whose trial it may have begun, and whose result hasn't been heard.
@@ -48,7 +50,7 @@ fn NodeRecord.has_reached(self, release: Release) -> Bool? {
   if (next.position >= release.position) == had_reached { had_reached } else { none }
 }
 
-// The copy of a shard that counts. Any other copy is a leftover from a move.
+// The copy of a shard that counts. Any other copy is a spare.
 pub data Placement { home: NodeId, format: Format }
 
 pub type Ledger {
@@ -65,7 +67,7 @@ pub type Ledger {
   claim every record in @records { not record.is_retired or record.is_idle() }
   claim every placement in @shards { not @records[placement.home].is_retired }
 
-  // While a shard is being converted, every member's promise stands and no shard is being moved.
+  // During a conversion, every member's confirmation stands and no shard is being moved.
   claim every converter in @records {
     every other in @records {
       if converter.pending is some(:convert(_, format)) {
@@ -175,11 +177,11 @@ pub fn Ledger.outstanding(self, to: NodeId) -> Order? {
 
 // Takes in a report, if it answers the member's latest order.
 pub fn Ledger.settle(edit self, from: NodeId, report: Node) -> Bool {
-  // A node doesn't change its promise unless it's told to.
+  // A node doesn't change its confirmation unless it's told to.
   proved require from < @records.size
   proved require report.last_order != @records[from].issued
     or @records[from].is_retired
-    or @records[from].may_change_promise()
+    or @records[from].may_change_confirmation()
     or report.confirmed == @records[from].seen.confirmed
 
   action = @records[from].pending else return false
@@ -242,7 +244,7 @@ pub fn Ledger.roll_back(edit self, release: Release) -> Verdict {
 
 pub type Refusal = runs_coordinator | too_few_members | holds(List<ShardId>)
 
-// Strikes a node off, or else says why not. Its order is forgotten, so no report from it is taken
+// Retires a node, or else says why not. Its order is forgotten, so no report from it is taken
 // in, and a shard that was on its way there stays at its home.
 pub fn Ledger.retire(edit self, id: NodeId) -> Refusal? {
   if @is_retired(id) { return none }

@@ -16,7 +16,7 @@ fn Bench.deliver(edit self, to: NodeId) {
 fn Bench.answer(edit self, from: NodeId) -> Bool {
   // The bench stands in for the cluster, which proves this of every report that it delivers.
   require from < @ledger.records.size and from < @nodes.size
-  require @ledger.records[from].may_change_promise()
+  require @ledger.records[from].may_change_confirmation()
     or @nodes[from].confirmed == @ledger.records[from].seen.confirmed
 
   @ledger.settle(from, @nodes[from])
@@ -64,7 +64,7 @@ test "a conversion waits until the last member's confirmation is heard" {
   expect bench.ledger.shards[0].format == 2
 }
 
-test "a conversion and a change of promise never overlap" {
+test "a conversion and a change of confirmation never overlap" {
   var bench = Bench(["2.0", "2.0"])
   expect bench.complete(0, :confirm(2)) and bench.complete(1, :confirm(2))
   change = each(Action.withdraw, :confirm(1))

@@ -332,13 +332,13 @@ test "a soak is any number of ticks from 0, which gives no trials" with scenario
   })
 }
 
-test "with no soak, a fault changes nothing" with scenarios {
+test "with no soak, a defect changes nothing" with scenarios {
   with_tool(() => {
     expect run_command("releases --bad 3.1@1") == run_command("releases")
   })
 }
 
-test "a soak that's shorter than the fault misses it" with scenarios {
+test "a soak that's shorter than the defect misses it" with scenarios {
   with_tool(() => {
     ran = summary("--soak 20000 --bad 3.1@20001")
     expect ran.exit_code == 0 and ran.stderr == ""

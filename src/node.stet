@@ -14,7 +14,7 @@ pub type Action =
   | install(release: Release, on_trial: Bool)
   // Ends a trial that has no result yet.
   | call_off
-  // Promises to keep running a release that reads the format. It replaces any earlier promise.
+  // Binds the node to releases that read the format. It replaces any earlier confirmation.
   | confirm(Format)
   | withdraw
   | convert(shard: ShardId, format: Format)
@@ -37,7 +37,7 @@ pub type Node {
   // A node can read every shard that it holds.
   claim every _, format in @shards { @release.reads.has(format) }
 
-  // A node keeps its promise.
+  // A node reads the format that it has confirmed.
   claim if @confirmed is some(format) { @release.reads.has(format) }
 
   // No shard is on a node that has failed its trial or has yet to pass it.

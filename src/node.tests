@@ -60,7 +60,7 @@ test "a node never puts a shard back in an older format" {
   expect node.shards.get(0) == 2
 }
 
-test "a node replaces a leftover copy with one that's as new or newer" {
+test "a node replaces a spare copy with one that's as new or newer" {
   var node = Node(release_named("2.0"))
   node.preload(0, 1)
   format: Format = each(1, 2)

@@ -33,9 +33,9 @@ test "an outage has to name a node and a time" with scenarios {
   })
 }
 
-test "a fault has to name a release, any node, and a tick from 1" with scenarios {
+test "a defect has to name a release, any node, and a tick from 1" with scenarios {
   with_tool(() => {
-    (fault, message) = each(
+    (defect, message) = each(
       ("3.5@10", "3.5 isn't in the release list"),
       ("n2=3.5@10", "3.5 isn't in the release list"),
       ("n4=3.1@10", "n4 isn't one of the nodes, which are n1 to n3"),
@@ -44,7 +44,7 @@ test "a fault has to name a release, any node, and a tick from 1" with scenarios
       ("3.1@0", "a trial's first tick is 1, so 3.1@0 can't happen"),
     )
 
-    expect run_command("releases --soak {each(0, 50)} --bad {fault}") == bad_input(message)
+    expect run_command("releases --soak {each(0, 50)} --bad {defect}") == bad_input(message)
   })
 }
 

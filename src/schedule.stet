@@ -32,8 +32,8 @@ fn idle_members(ledger: Ledger) -> List<NodeId> {
 
 fn ids(ledger: Ledger) -> List<NodeId> { List.filled_by(ledger.records.size, id => id) }
 
-// Drops a copy that a move has left behind.
-pub fn tidy(ledger: Ledger) -> Proposal? {
+// Drops a spare copy that a move has left behind.
+pub fn drop_spare(ledger: Ledger) -> Proposal? {
   for id, record in ledger.records {
     if not record.can_take_order() { continue }
     for shard, _ in record.seen.shards {
@@ -45,7 +45,7 @@ pub fn tidy(ledger: Ledger) -> Proposal? {
 }
 
 // Brings the nodes to a release one at a time, and works around those that are silent.
-pub fn roll(
+pub fn install(
   ledger: Ledger,
   release: Release,
   silent: Set<NodeId>,
@@ -56,7 +56,7 @@ pub fn roll(
   if behind.any(id => ledger.records[id].on_trial_of() is not none) { return none }
 
   // A node whose trial ended without a pass goes first, and any other that has to step back goes
-  // last. Otherwise the emptiest goes first, so the one that's being drained stays at the front.
+  // last. Otherwise the emptiest goes first, so the one that's being emptied stays at the front.
   queue = behind.sorted_by(id => {
     seen = ledger.records[id].seen
     (seen.trial is :cleared, seen.release.position > release.position, seen.shards.size)
@@ -145,7 +145,7 @@ pub fn convert(ledger: Ledger, format: Format) -> Proposal? {
   none
 }
 
-// Draining leaves the shards bunched up, so this spreads them out again, one at a time.
+// Emptying the nodes leaves the shards bunched up, so this spreads them out again, one at a time.
 pub fn balance(ledger: Ledger) -> Proposal? {
   if not ledger.records.all(record => record.is_idle()) { return none }
 

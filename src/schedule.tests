@@ -5,7 +5,7 @@ import ./helpers { cluster_of, complete, fail_trial, release_named }
 fn follow(edit cluster: Cluster, propose: fn(Ledger) -> Proposal?) -> Text {
   var steps = List<Text>()
   loop {
-    proposal = tidy(cluster.ledger) else propose(cluster.ledger) else return steps.join(", ")
+    proposal = drop_spare(cluster.ledger) else propose(cluster.ledger) else return steps.join(", ")
     complete(edit cluster, proposal.to, proposal.action)
     steps.push(match proposal.action {
       :store(shard, _, _) => "{proposal.to} takes {shard}"
@@ -22,21 +22,21 @@ fn follow(edit cluster: Cluster, propose: fn(Ledger) -> Proposal?) -> Text {
 
 test "each node is emptied before it installs, onto a peer that already has" {
   var cluster = cluster_of(["1.0", "1.0", "1.0"], [0, 1])
-  expect follow(edit cluster, ledger => roll(ledger, release_named("2.0"), Set()))
+  expect follow(edit cluster, ledger => install(ledger, release_named("2.0"), Set()))
     == "2 installs, 2 takes 0, 0 drops 0, 0 installs, 0 takes 1, 1 drops 1, 1 installs"
   expect all_run(cluster.ledger, release_named("2.0"))
 }
 
 test "a silent node is passed over, and is given nothing" {
   var cluster = cluster_of(["1.0", "1.0", "1.0"], [0])
-  expect follow(edit cluster, ledger => roll(ledger, release_named("2.0"), Set.of([2])))
+  expect follow(edit cluster, ledger => install(ledger, release_named("2.0"), Set.of([2])))
     == "1 installs, 1 takes 0, 0 drops 0, 0 installs"
   expect not all_run(cluster.ledger, release_named("2.0"))
 }
 
 test "a node with no peer to take its shards waits" {
   cluster = cluster_of(["1.0", "1.0"], [0])
-  expect roll(cluster.ledger, release_named("2.0"), Set.of([1])) is none
+  expect install(cluster.ledger, release_named("2.0"), Set.of([1])) is none
 }
 
 test "everyone confirms before anyone converts" {
@@ -48,7 +48,7 @@ test "everyone confirms before anyone converts" {
 
 test "a newer node steps back first if there's nobody else to take the shards" {
   var cluster = cluster_of(["1.0", "4.0"], [0])
-  expect follow(edit cluster, ledger => roll(ledger, release_named("2.0"), Set()))
+  expect follow(edit cluster, ledger => install(ledger, release_named("2.0"), Set()))
     == "1 installs, 1 takes 0, 0 drops 0, 0 installs"
 }
 
@@ -61,7 +61,7 @@ test "shards are spread until no node has two more than another" {
 test "a shard that's on its way to one peer isn't sent to another" {
   var cluster = cluster_of(["1.0", "2.0", "2.0"], [0, 0])
   expect cluster.issue(1, :store(0, 1, 0))
-  expect roll(cluster.ledger, release_named("2.0"), Set())
+  expect install(cluster.ledger, release_named("2.0"), Set())
     == Proposal { to: 2, action: :store(1, 1, 0) }
 }
 
@@ -74,7 +74,7 @@ test "shards aren't spread by counts that a move is about to change" {
 test "a retired node is left out of installs, confirmations and the spreading of shards" {
   var cluster = cluster_of(["1.0", "1.0", "1.0"], [0, 0])
   expect cluster.retire(1) is none
-  steps = follow(edit cluster, ledger => roll(ledger, release_named("2.0"), Set()))
+  steps = follow(edit cluster, ledger => install(ledger, release_named("2.0"), Set()))
   expect steps == "2 installs, 2 takes 0, 0 drops 0, 2 takes 1, 0 drops 1, 0 installs"
   expect all_run(cluster.ledger, release_named("2.0"))
   expect follow(edit cluster, ledger => convert(ledger, 2))
@@ -85,14 +85,14 @@ test "a retired node is left out of installs, confirmations and the spreading of
 test "a retired node isn't told to drop its spare copy" {
   var cluster = cluster_of(["1.0", "1.0", "1.0"], [2])
   complete(edit cluster, 1, :store(0, 1, 2))
-  expect tidy(cluster.ledger) == Proposal { to: 2, action: :drop(0) }
-  expect cluster.retire(2) is none and tidy(cluster.ledger) is none
+  expect drop_spare(cluster.ledger) == Proposal { to: 2, action: :drop(0) }
+  expect cluster.retire(2) is none and drop_spare(cluster.ledger) is none
 }
 
 test "a shard stays on a rejected release only if no peer on another is answering" {
   var cluster = cluster_of(["1.1", "1.1", "1.0", "1.0"], [0, 1, 1, 2, 2, 2])
   fail_trial(edit cluster, 3, "1.1")
   (silent, to) = each<(List<NodeId>, NodeId)>(([3], 2), ([2, 3], 1))
-  expect roll(cluster.ledger, release_named("2.0"), Set.of(silent))
+  expect install(cluster.ledger, release_named("2.0"), Set.of(silent))
     == Proposal { to, action: :store(0, 1, 0) }
 }
