@@ -3,7 +3,7 @@
 // Nothing here knows about time. A caller may deliver, repeat or lose any message at any point, and
 // may give any order that the ledger permits, so the claims cover every network and every schedule.
 // They cover power cuts too, since a node that's off just loses its messages.
-import ./ledger { Ledger, NodeRecord, Placement, Refusal, Verdict, coordinator_host }
+import ./ledger { Ledger, NodeRecord, Placement, RetirementRefusal, Verdict, coordinator_host }
 import ./node { Action, Node, NodeId, Order, Outcome, ShardId }
 import ./releases { Format, Release }
 
@@ -489,14 +489,17 @@ pub fn Cluster.roll_back(edit self, release: Release) -> Verdict {
     }
   }
 
-  claim if (old @ledger).is_converting() { result is :undecided | :too_new }
-  claim result is :undecided or (result is :too_new) == @runs_only_older(release)
-  claim if result is :strands(named) {
+  claim if (old @ledger).is_converting() { result is :undecided | :refused(:too_new) }
+  claim result is :undecided or (result is :refused(:too_new)) == @runs_only_older(release)
+  claim if result is :refused(:strands(named)) {
     named.size > 0 and every shard: ShardId { named.has(shard) == @would_strand(release, shard) }
   }
 
-  claim if result is :rejected { @ledger.rejected.has(release) and @strands_nothing(release) }
-  claim if result is :untried {
+  claim if result is :refused(:rejected) {
+    @ledger.rejected.has(release) and @strands_nothing(release)
+  }
+
+  claim if result is :refused(:untried) {
     @ledger.has_trials
       and @skips_trial(release)
       and @strands_nothing(release)
@@ -525,7 +528,7 @@ pub fn Cluster.roll_back(edit self, release: Release) -> Verdict {
   @ledger.roll_back(release)
 }
 
-pub fn Cluster.retire(edit self, id: NodeId) -> Refusal? {
+pub fn Cluster.retire(edit self, id: NodeId) -> RetirementRefusal? {
   // It's granted unless there's a reason not to, and each reason is true of the real nodes.
   spec was_member = (old self).is_member(id)
   spec others = (old @ledger).records.count(record => not record.is_retired) - 1

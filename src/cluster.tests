@@ -77,7 +77,7 @@ test "a rollback isn't judged while a conversion's outcome is unknown" {
   expect deliver_latest(edit cluster) is :obeyed(_)
   expect cluster.roll_back(release_named("1.0")) is :undecided
   expect deliver_latest(edit cluster) is :heard_from(0)
-  expect cluster.roll_back(release_named("1.0")) == :strands([0])
+  expect cluster.roll_back(release_named("1.0")) == :refused(:strands([0]))
   expect cluster.roll_back(release_named("2.0")) is :accepted
 }
 
@@ -92,14 +92,14 @@ test "a rollback to a release that only one node may have installed waits to lea
   has_installed = each(true, false)
   expect cluster.issue(1, :install(release_named("2.0"), false))
   if has_installed { expect deliver_latest(edit cluster) is :obeyed(_) }
-  expect cluster.roll_back(release_named("2.1")) is :too_new
+  expect cluster.roll_back(release_named("2.1")) is :refused(:too_new)
   expect cluster.roll_back(release_named("2.0")) is :undecided
 
   cluster.cancel(1)
   expect deliver_latest(edit cluster) is :obeyed(_)
     and deliver_latest(edit cluster) is :heard_from(1)
   expect cluster.roll_back(release_named("2.0"))
-    == if has_installed { Verdict.accepted } else { :too_new }
+    == if has_installed { Verdict.accepted } else { :refused(:too_new) }
 }
 
 test "a rollback also waits if the only node on its release may have stepped back" {
@@ -202,11 +202,11 @@ test "a rollback doesn't wait for another release's trial, and no trial starts a
 test "a rollback to a rejected release is refused, unless an older rule refuses it first" {
   var cluster = cluster_of(["1.0", "1.0"])
   fail_trial(edit cluster, 1, "2.1")
-  expect cluster.roll_back(release_named("2.1")) is :rejected
+  expect cluster.roll_back(release_named("2.1")) is :refused(:rejected)
   fail_trial(edit cluster, 1, "3.0")
-  expect cluster.roll_back(release_named("3.0")) == :strands([0])
+  expect cluster.roll_back(release_named("3.0")) == :refused(:strands([0]))
   complete(edit cluster, 1, :install(release_named("1.0"), false))
-  expect cluster.roll_back(release_named("2.1")) is :too_new
+  expect cluster.roll_back(release_named("2.1")) is :refused(:too_new)
 }
 
 test "a failure that a rollback overtook is still heard of, before any rollback to its release" {
@@ -215,7 +215,7 @@ test "a failure that a rollback overtook is still heard of, before any rollback 
   expect cluster.roll_back(release_named("2.0")) is :accepted
   expect cluster.roll_back(release_named("2.1")) is :undecided
   complete(edit cluster, 1, :call_off)
-  expect cluster.roll_back(release_named("2.1")) is :rejected
+  expect cluster.roll_back(release_named("2.1")) is :refused(:rejected)
 }
 
 test "the oldest release that a rollback can reach isn't a rejected one" {
@@ -226,12 +226,12 @@ test "the oldest release that a rollback can reach isn't a rejected one" {
 
 test "with trials, a rollback goes forward only to a release that some member is cleared on" {
   (name, has_trials, verdict) = each(
-    ("2.0", true, Verdict.untried),
+    ("2.0", true, Verdict.refused(:untried)),
     ("2.0", false, Verdict.accepted),
     ("2.1", true, Verdict.accepted),
     ("1.0", true, Verdict.accepted),
-    ("3.0", true, Verdict.strands([0])),
-    ("5.0", true, Verdict.too_new),
+    ("3.0", true, Verdict.refused(:strands([0]))),
+    ("5.0", true, Verdict.refused(:too_new)),
   )
 
   var cluster = cluster_of(["1.1", "2.1", "4.0"], [0], has_trials)
@@ -240,7 +240,7 @@ test "with trials, a rollback goes forward only to a release that some member is
 
 test "whether a release is tried goes by the last reports, and doesn't wait for an install" {
   (names, next, verdict) = each(
-    (["1.0", "2.1", "1.0"], "2.0", Verdict.untried),
+    (["1.0", "2.1", "1.0"], "2.0", Verdict.refused(:untried)),
     (["1.0", "2.1", "2.0"], "1.0", :accepted),
     (["2.1", "2.1", "2.1"], "1.0", :accepted),
   )
@@ -312,7 +312,7 @@ test "a conversion doesn't wait for a retired node's confirmation or trial" {
 }
 
 test "a rollback is judged without a retired node's install or trial" {
-  (name, verdict) = each(("2.0", Verdict.too_new), ("2.1", :accepted))
+  (name, verdict) = each(("2.0", Verdict.refused(:too_new)), ("2.1", :accepted))
   var cluster = cluster_of([name, name, name])
   expect cluster.issue(2, :install(release_named("2.1"), true))
   for _ in 0..each(0, 1, 2) { _ = deliver_latest(edit cluster) }
@@ -334,7 +334,7 @@ test "a retired node's failure counts only if it was heard of first" {
 
 test "a retired node neither vouches for a release nor has to go forward to it" {
   (names, verdict) =
-    each((["1.0", "2.1", "2.0"], Verdict.untried), (["2.1", "2.1", "1.0"], :accepted))
+    each((["1.0", "2.1", "2.0"], Verdict.refused(:untried)), (["2.1", "2.1", "1.0"], :accepted))
   var cluster = cluster_of(names, has_trials: true)
   expect cluster.retire(2) is none and cluster.roll_back(release_named("2.0")) == verdict
 }

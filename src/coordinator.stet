@@ -134,38 +134,27 @@ fn Coordinator.answer_rollback(
   now: Tick,
   edit journal: Journal,
 ) -> Bool {
-  verdict = cluster.roll_back(release)
-  match verdict {
-    :too_new => {
-      journal.add(:rollback_not_older(release))
-      @refused.push_unique(:rollback)
-      return true
-    }
-    :strands(shards) => {
-      journal.add(:rollback_strands(release, shards))
-      @refused.push_unique(:rollback)
-      return true
-    }
-    :rejected => {
-      journal.add(:rollback_rejected(release))
-      @refused.push_unique(:rollback)
-      return true
-    }
-    :untried => {
-      journal.add(:rollback_untried(release))
-      @refused.push_unique(:rollback)
-      return true
-    }
+  match cluster.roll_back(release) {
     :accepted => {
       journal.add(:rollback_accepted(release))
       @phase = :installing
-    }
-    :undecided => {}
-  }
 
-  // The orders that are still out were meant for the upgrade.
-  @cancel_orders(edit cluster, now, edit journal)
-  verdict is :accepted
+      // The orders that are still out were meant for the goal that this one replaces.
+      @cancel_orders(edit cluster, now, edit journal)
+      true
+    }
+    :refused(refusal) => {
+      journal.add(:rollback_refused(release, refusal))
+      @refused.push_unique(:rollback)
+      true
+    }
+    :undecided => {
+      // A conversion or an install that's still out could defeat the rollback. Canceling stops it
+      // if it hasn't happened yet, and either way brings the report that says whether it did.
+      @cancel_orders(edit cluster, now, edit journal)
+      false
+    }
+  }
 }
 
 // Says, just once, that a format can't be written because of a member that doesn't answer.

@@ -1,6 +1,6 @@
 // What happens in a run, and how the log words it.
 import ./cluster { Message }
-import ./ledger { Refusal }
+import ./ledger { RetirementRefusal, RollbackRefusal }
 import ./node { Action, Node, NodeId, Order, ShardId }
 import ./releases { Format, Release }
 import ./route { Stop }
@@ -17,14 +17,11 @@ pub type Event =
   | finished(Release, is_any_retired: Bool)
   | rollback_requested(Release)
   | rollback_accepted(Release)
-  | rollback_strands(Release, List<ShardId>)
-  | rollback_not_older(Release)
-  | rollback_rejected(Release)
-  | rollback_untried(Release)
+  | rollback_refused(Release, RollbackRefusal)
   | rollback_limit(was: Release, oldest: Release)
   | retirement_requested(NodeId)
   | retired(NodeId)
-  | retirement_refused(NodeId, Refusal)
+  | retirement_refused(NodeId, RetirementRefusal)
   | trial_ended(NodeId, Release, has_passed: Bool)
   | obeyed(Order)
   | refused(Order)
@@ -77,7 +74,16 @@ fn describe_order(order: Order) -> Text {
   "the order for {node_name(order.to)} {to_do(order.action)}"
 }
 
-fn reason(refusal: Refusal) -> Text {
+fn rollback_reason(refusal: RollbackRefusal) -> Text {
+  match refusal {
+    :too_new => "it's newer than what any node runs"
+    :strands(shards) => "it would strand {shard_names(shards)}"
+    :rejected => "it failed its trial"
+    :untried => "no member has passed its trial"
+  }
+}
+
+fn retirement_reason(refusal: RetirementRefusal) -> Text {
   match refusal {
     :runs_coordinator => "it runs the coordinator"
     :too_few_members => "a cluster needs two members"
@@ -97,13 +103,8 @@ pub fn Event.text(self) -> Text {
       "== done: every {if is_any_retired { "member" } else { "node" }} runs {release.name}"
     :rollback_requested(release) => "== a rollback to {release.name} is requested"
     :rollback_accepted(release) => "== rolling back to {release.name}, which reads every shard"
-    :rollback_strands(release, shards) =>
-      "== rollback to {release.name} refused: it would strand {shard_names(shards)}"
-    :rollback_not_older(release) =>
-      "== rollback to {release.name} refused: it's newer than what any node runs"
-    :rollback_rejected(release) => "== rollback to {release.name} refused: it failed its trial"
-    :rollback_untried(release) =>
-      "== rollback to {release.name} refused: no member has passed its trial"
+    :rollback_refused(release, refusal) =>
+      "== rollback to {release.name} refused: {rollback_reason(refusal)}"
     :rollback_limit(was, oldest) => if oldest.position > was.position {
       "== point of no return: nothing before {oldest.name} can read all the data now"
     } else {
@@ -111,7 +112,8 @@ pub fn Event.text(self) -> Text {
     }
     :retirement_requested(id) => "== retiring {node_name(id)} is requested"
     :retired(id) => "== {describe_retired(id)}"
-    :retirement_refused(id, refusal) => "== retiring {node_name(id)} refused: {reason(refusal)}"
+    :retirement_refused(id, refusal) =>
+      "== retiring {node_name(id)} refused: {retirement_reason(refusal)}"
     :trial_ended(id, release, has_passed) =>
       "{node_name(id)} {if has_passed { "passes" } else { "fails" }} its trial of {release.name}"
     :obeyed(order) => {

@@ -215,13 +215,14 @@ fn Ledger.is_tried(self, release: Release) -> Bool {
   })
 }
 
-pub type Verdict = accepted | strands(List<ShardId>) | too_new | rejected | untried | undecided
+pub type RollbackRefusal = too_new | strands(List<ShardId>) | rejected | untried
+pub type Verdict = accepted | refused(RollbackRefusal) | undecided
 
 // A shard's format isn't known while it's being converted, nor a node's release while it installs.
 // If the verdict depends on either, there's none until that's over. Nor is there while the release
 // is on trial.
 pub fn Ledger.roll_back(edit self, release: Release) -> Verdict {
-  if @records.all(record => record.has_reached(release) == false) { return :too_new }
+  if @records.all(record => record.has_reached(release) == false) { return :refused(:too_new) }
   if not @records.any(record => record.has_reached(release) == true) { return :undecided }
   if @is_converting() { return :undecided }
 
@@ -234,19 +235,22 @@ pub fn Ledger.roll_back(edit self, release: Release) -> Verdict {
     if not release.reads.has(placement.format) { stranded.push(shard) }
   }
 
-  if not stranded.is_empty() { return :strands(stranded) }
-  if @rejected.has(release) { return :rejected }
+  if not stranded.is_empty() { return :refused(:strands(stranded)) }
+  if @rejected.has(release) { return :refused(:rejected) }
   if @records.any(record => record.on_trial_of() == release) { return :undecided }
-  if @has_trials and @is_step_forward(release) and not @is_tried(release) { return :untried }
+  if @has_trials and @is_step_forward(release) and not @is_tried(release) {
+    return :refused(:untried)
+  }
+
   @rollback_to = release
   :accepted
 }
 
-pub type Refusal = runs_coordinator | too_few_members | holds(List<ShardId>)
+pub type RetirementRefusal = runs_coordinator | too_few_members | holds(List<ShardId>)
 
 // Retires a node, or else says why not. Its order is forgotten, so no report from it is taken
 // in, and a shard that was on its way there stays at its home.
-pub fn Ledger.retire(edit self, id: NodeId) -> Refusal? {
+pub fn Ledger.retire(edit self, id: NodeId) -> RetirementRefusal? {
   if @is_retired(id) { return none }
   if id == coordinator_host { return :runs_coordinator }
   if @records.count(record => not record.is_retired) <= 2 { return :too_few_members }
