@@ -56,6 +56,42 @@ pub Options is cli.Cli {
 // A mistake in the release list or the options.
 pub data BadInput { message: Text }
 
+type NameKind = node | release
+
+fn check_name(name: Str, kind: NameKind) {
+  if name.is_empty() { fail BadInput { message: "a {kind.name}'s name is missing" } }
+}
+
+// The parts of NAME@TICKS. `text` is the whole of it, for messages.
+data NameAtTicks { text: Str, name: Str, ticks: Str? }
+
+fn split_at_ticks(text: Str, kind: NameKind) -> NameAtTicks {
+  (name, ticks) = text.cut('@')
+  check_name(name, kind)
+  NameAtTicks { text, name, ticks }
+}
+
+// The parts of NODE=RELEASE.
+data NodeAndRelease { node: Str, release: Str? }
+
+fn split_node_and_release(text: Str) -> NodeAndRelease {
+  (node, release) = text.cut('=')
+  check_name(node, :node)
+  if release is some(name) { check_name(name, :release) }
+  NodeAndRelease { node, release }
+}
+
+// The parts of RELEASE@TICK or NODE=RELEASE@TICK.
+data DefectParts { text: Str, node: Str?, release: Str, tick: Str? }
+
+fn split_defect(text: Str) -> DefectParts {
+  NameAtTicks { name, ticks, .. } = split_at_ticks(text, :release)
+  NodeAndRelease { node, release: some(release) } = split_node_and_release(name)
+    else return DefectParts { text, node: none, release: name, tick: ticks }
+
+  DefectParts { text, node, release, tick: ticks }
+}
+
 fn find_release(history: [Release], name: Str) -> Release {
   history.first_where(release => release.name == name)
     else fail BadInput { message: "{name} isn't in the release list" }
@@ -69,96 +105,65 @@ fn find_node(name: Str, count: Size) -> NodeId {
   fail BadInput { message: "{name} isn't one of the nodes, which are n1 to n{count}" }
 }
 
-fn parse_exception(text: Str, history: [Release], node_count: Size) -> (NodeId, Release) {
-  (name, some(release)) = text.cut('=')
-    else fail BadInput { message: "--node takes NODE=RELEASE, and not {text}" }
-
-  (find_node(name, node_count), find_release(history, release))
-}
-
 fn parse_tick(text: Str) -> Tick {
   text.parse_digits(10)
     else fail BadInput { message: "'{text}' isn't a tick, which is a whole number below 2^63" }
 }
 
-fn parse_outage(text: Str, node_count: Size) -> Outage {
-  (name, some(ticks)) = text.cut('@')
-    else fail BadInput { message: "--offline takes NODE@FROM-UNTIL or NODE@FROM, and not {text}" }
+fn wrong_form(option: Str, form: Str, given: Str) -> BadInput {
+  BadInput { message: "{option} takes {form}, and not {given}" }
+}
 
+fn parse_outage(given: NameAtTicks, node_count: Size) -> Outage {
+  ticks = given.ticks else fail wrong_form("--offline", "NODE@FROM-UNTIL or NODE@FROM", given.text)
   (start, end) = ticks.cut('-')
   from = parse_tick(start)
   until: Tick? = if end is some(digits) { parse_tick(digits) } else { none }
   if until is some(back) and back <= from {
-    fail BadInput { message: "the outage {text} has to end after it starts" }
+    fail BadInput { message: "the outage {given.text} has to end after it starts" }
   }
 
-  Outage { node: find_node(name, node_count), from, until }
+  Outage { node: find_node(given.name, node_count), from, until }
 }
 
-fn parse_rollback(text: Str, history: [Release]) -> Rollback {
-  (name, tick) = text.cut('@')
-  at: Tick? = if tick is some(digits) { parse_tick(digits) } else { none }
-  Rollback { release: find_release(history, name), at }
+fn parse_rollback(given: NameAtTicks, history: [Release]) -> Rollback {
+  at: Tick? = if given.ticks is some(digits) { parse_tick(digits) } else { none }
+  Rollback { release: find_release(history, given.name), at }
 }
 
-fn parse_retirement(text: Str, node_count: Size) -> Retirement {
-  (name, some(tick)) = text.cut('@')
-    else fail BadInput { message: "--retire takes NODE@TICK, and not {text}" }
-
-  Retirement { node: find_node(name, node_count), at: parse_tick(tick) }
+fn parse_retirement(given: NameAtTicks, node_count: Size) -> Retirement {
+  tick = given.ticks else fail wrong_form("--retire", "NODE@TICK", given.text)
+  Retirement { node: find_node(given.name, node_count), at: parse_tick(tick) }
 }
 
-fn parse_defect(text: Str, history: [Release], node_count: Size) -> Defect {
-  (subject, some(tick)) = text.cut('@')
-    else fail BadInput { message: "--bad takes RELEASE@TICK or NODE=RELEASE@TICK, and not {text}" }
-
+fn parse_defect(given: DefectParts, history: [Release], node_count: Size) -> Defect {
+  tick = given.tick else fail wrong_form("--bad", "RELEASE@TICK or NODE=RELEASE@TICK", given.text)
   at = parse_tick(tick)
   if at == 0 {
-    fail BadInput { message: "a trial's first tick is 1, so {text} can't happen" }
+    fail BadInput { message: "a trial's first tick is 1, so {given.text} can't happen" }
   }
 
-  if not subject.has('=') {
-    return Defect { node: none, release: find_release(history, subject), at }
-  }
-
-  (id, release) = parse_exception(subject, history, node_count)
-  Defect { node: id, release, at }
-}
-
-fn before_tick(text: Str) -> Str { text.cut('@').0 }
-
-fn check_named(kind: Str, name: Str) {
-  if name.is_empty() { fail BadInput { message: "a {kind}'s name is missing" } }
-}
-
-fn check_pair_named(text: Str) {
-  (node, release) = text.cut('=')
-  check_named("node", node)
-  if release is some(name) { check_named("release", name) }
-}
-
-// This comes before the other checks, since their messages would have a blank for the name.
-fn Options.check_names(self) {
-  if @from is some(name) { check_named("release", name) }
-  if @to is some(name) { check_named("release", name) }
-  for text in @node { check_pair_named(text) }
-  for text in @offline { check_named("node", before_tick(text)) }
-  for text in @rollback { check_named("release", before_tick(text)) }
-  for text in @retire { check_named("node", before_tick(text)) }
-  for text in @bad {
-    subject = before_tick(text)
-    if subject.has('=') { check_pair_named(subject) } else { check_named("release", subject) }
-  }
+  node: NodeId? = if given.node is some(name) { find_node(name, node_count) } else { none }
+  Defect { node, release: find_release(history, given.release), at }
 }
 
 pub fn Options.scenario(self, history: [Release]) -> Scenario {
-  @check_names()
+  // A missing name is reported ahead of any other mistake, so every value is split up first.
+  if @from is some(name) { check_name(name, :release) }
+  if @to is some(name) { check_name(name, :release) }
+  starts = @node.map(text => split_node_and_release(text))
+  outages = @offline.map(text => split_at_ticks(text, :node))
+  rollbacks = @rollback.map(text => split_at_ticks(text, :release))
+  retirements = @retire.map(text => split_at_ticks(text, :node))
+  defects = @bad.map(text => split_defect(text))
+
   from = if @from is some(name) { find_release(history, name) } else { history[0] }
   target = if @to is some(name) { find_release(history, name) } else { history[history.size - 1] }
   var running = List.filled(@nodes, from)
-  for text in @node {
-    (id, release) = parse_exception(text, history, @nodes)
-    running[id] = release
+  for start in starts {
+    name = start.release else fail wrong_form("--node", "NODE=RELEASE", start.node)
+    id = find_node(start.node, @nodes)
+    running[id] = find_release(history, name)
   }
 
   if running.all(release => target.position < release.position) {
@@ -175,10 +180,13 @@ pub fn Options.scenario(self, history: [Release]) -> Scenario {
     seed: @seed,
     faults: Faults { loss: @loss, duplicates: @duplicates },
     power_cuts: @power_cuts,
-    outages: @offline.map(text => parse_outage(text, @nodes)),
-    rollbacks: @rollback.map(text => parse_rollback(text, history)),
-    retirements: @retire.map(text => parse_retirement(text, @nodes)),
-    trials: Trials { soak: @soak, defects: @bad.map(text => parse_defect(text, history, @nodes)) },
+    outages: outages.map(given => parse_outage(given, @nodes)),
+    rollbacks: rollbacks.map(given => parse_rollback(given, history)),
+    retirements: retirements.map(given => parse_retirement(given, @nodes)),
+    trials: Trials {
+      soak: @soak,
+      defects: defects.map(given => parse_defect(given, history, @nodes)),
+    },
     patience: @patience,
   }
 }
