@@ -345,12 +345,7 @@ pub fn Cluster.cancel(edit self, to: NodeId) {
 
 pub fn Cluster.resend(edit self, to: NodeId) {
   order = @ledger.outstanding(to) else return
-
-  // Once its release is rejected, an install is only waiting to be canceled. So is a move onto
-  // that release, or from a node that has been retired.
-  if order.action is :install(release, _) and @ledger.rejected.has(release) { return }
-  if order.action is :store(_, _, source) and @ledger.is_harmful_move(source, to) { return }
-  if @ledger.needs_retired(order) { return }
+  if @ledger.is_overtaken(order) { return }
   @post(
     if order.action is :store(_, _, source) { :hand_over(source, order) } else { :order(order) }
   )

@@ -54,7 +54,7 @@ pub fn Coordinator.retire(
     @refused.push_unique(:retirement)
   } else {
     journal.add(:retired(id))
-    @retries.forget(edit cluster, id, now, edit journal)
+    @retries.note_retired(edit cluster, id, now, edit journal)
   }
 }
 

@@ -112,11 +112,6 @@ pub fn Ledger.is_confirmed(self, format: Format) -> Bool {
 
 pub fn Ledger.is_retired(self, id: NodeId) -> Bool { @records[id].is_retired }
 
-// Whether the order is for a retired node, or needs one to send a shard.
-pub fn Ledger.needs_retired(self, order: Order) -> Bool {
-  @is_retired(order.to) or (order.action is :store(_, _, source) and @is_retired(source))
-}
-
 pub fn Ledger.runs_rejected(self, id: NodeId) -> Bool { @rejected.has(@records[id].seen.release) }
 
 // A move between two rejected releases does no harm, and may be the only way to get off them.
@@ -173,6 +168,24 @@ pub fn Ledger.outstanding(self, to: NodeId) -> Order? {
   record = @records[to]
   action = try record.pending
   Order { to, number: record.issued, action: if record.is_canceled { :report } else { action } }
+}
+
+// An order is overtaken if a rejection or a retirement has ruled it out since it was given. It's
+// never sent again, and only waits to be canceled, though a copy that's on its way may still land.
+pub fn Ledger.is_overtaken(self, order: Order) -> Bool {
+  @is_overtaken_by_rejection(order) or @is_overtaken_by_retirement(order)
+}
+
+pub fn Ledger.is_overtaken_by_rejection(self, order: Order) -> Bool {
+  match order.action {
+    :install(release, _) => @rejected.has(release)
+    :store(_, _, source) => @is_harmful_move(source, order.to)
+    else => false
+  }
+}
+
+pub fn Ledger.is_overtaken_by_retirement(self, order: Order) -> Bool {
+  @is_retired(order.to) or (order.action is :store(_, _, source) and @is_retired(source))
 }
 
 // Takes in a report, if it answers the member's latest order.

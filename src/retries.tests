@@ -45,7 +45,7 @@ test "a retired node is no longer silent, and a move that it was to send is canc
   complete(edit cluster, 0, :store(0, 1, 2))
   expect cluster.retire(2) is none
   journal.entries.clear()
-  retries.forget(edit cluster, 2, 50, edit journal)
+  retries.note_retired(edit cluster, 2, 50, edit journal)
   retries.chase(edit cluster, 50, edit journal)
   expect retries.silent.is_empty()
   expect journal.entries.map(entry => entry.event.text())
@@ -60,4 +60,15 @@ test "a move onto a release is canceled as soon as that's rejected" {
   retries.chase(edit cluster, 0, edit journal)
   expect journal.entries.map(entry => entry.event.text())
     == ["the coordinator cancels the order for n2 to take s1 from n1, in format 1"]
+}
+
+// Otherwise the log would give that tick's lines in another order.
+test "a retirement leaves a move that a rejection has overtaken to be canceled in its turn" {
+  var cluster = cluster_of(["1.0", "2.1", "1.0"])
+  var retries = Retries(), journal = empty_journal()
+  expect cluster.issue(1, :store(0, 1, 0))
+  fail_trial(edit cluster, 2, "2.1")
+  expect cluster.retire(2) is none
+  retries.note_retired(edit cluster, 2, 0, edit journal)
+  expect journal.entries.is_empty()
 }

@@ -221,7 +221,7 @@ fn Simulation.request_retirements(edit self) {
 fn Simulation.is_cut_off(self, message: Message) -> Bool {
   match message {
     :order(order) => @cluster.ledger.is_retired(order.to)
-    :hand_over(_, order) => @cluster.ledger.needs_retired(order)
+    :hand_over(_, order) => @cluster.ledger.is_overtaken_by_retirement(order)
     :report(_, _) => false
   }
 }
