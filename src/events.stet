@@ -18,7 +18,8 @@ pub type Event =
   | rollback_requested(Release)
   | rollback_accepted(Release)
   | rollback_refused(Release, RollbackRefusal)
-  | rollback_limit(was: Release, oldest: Release)
+  | point_of_no_return(oldest: Release)
+  | within_reach(oldest: Release)
   | retirement_requested(NodeId)
   | retired(NodeId)
   | retirement_refused(NodeId, RetirementRefusal)
@@ -42,6 +43,12 @@ pub data Journal { tick: Tick, oldest: Release, entries: List<Entry> = [] }
 
 pub fn Journal.add(edit self, take event: Event) {
   @entries.push(Entry { tick: @tick, oldest: @oldest.name, event })
+}
+
+// Says so if a step has moved the rollback column from the release at this position in the list.
+pub fn Journal.note_column_change(edit self, was: Size) {
+  if @oldest.position > was { @add(:point_of_no_return(@oldest)) }
+  if @oldest.position < was { @add(:within_reach(@oldest)) }
 }
 
 pub fn node_name(id: NodeId) -> Text { "n{id + 1}" }
@@ -105,11 +112,9 @@ pub fn Event.text(self) -> Text {
     :rollback_accepted(release) => "== rolling back to {release.name}, which reads every shard"
     :rollback_refused(release, refusal) =>
       "== rollback to {release.name} refused: {rollback_reason(refusal)}"
-    :rollback_limit(was, oldest) => if oldest.position > was.position {
+    :point_of_no_return(oldest) =>
       "== point of no return: nothing before {oldest.name} can read all the data now"
-    } else {
-      "== {oldest.name} can read all the data now"
-    }
+    :within_reach(oldest) => "== {oldest.name} can read all the data now"
     :retirement_requested(id) => "== retiring {node_name(id)} is requested"
     :retired(id) => "== {describe_retired(id)}"
     :retirement_refused(id, refusal) =>

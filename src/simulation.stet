@@ -1,5 +1,5 @@
 // Runs a cluster, a tick at a time. The same scenario always gives the same run.
-import ./cluster { Cluster, Message, MessageId }
+import ./cluster { Cluster, Message, MessageId, Receipt }
 import ./coordinator { Coordinator, Request }
 import ./events { Entry, Journal, Tick }
 import ./ledger { Placement, coordinator_host }
@@ -11,7 +11,8 @@ import ./releases { Release }
 import ./route { Stop }
 import ./trials { Trials }
 
-// The cluster never gives up, so the simulation stops after this many ticks with no progress.
+// The cluster waits for a missing member however long it takes, so the simulation stops after this
+// many ticks with no progress.
 pub const default_patience = 10_000
 
 // With no tick, it's requested once the cluster has nothing left to do.
@@ -147,10 +148,19 @@ fn Simulation.awaited(self) -> List<NodeId> {
   if gone.is_empty() { ids } else { gone }
 }
 
-// An accepted rollback ends every trial, even on a node that has yet to be told.
-fn Simulation.is_trial_restarting(self, id: NodeId) -> Bool {
+// Call this when a disk changes or a request is made.
+fn Simulation.renew_patience(edit self) { @quiet_from = max(@quiet_from, @now) }
+
+// Whether the node is on a trial that can still have a result. An accepted rollback ends every
+// trial, even on a node that has yet to be told, and a retirement ends its node's.
+fn Simulation.has_open_trial(self, id: NodeId) -> Bool {
   @cluster.disks()[id].trial is :running
     and @cluster.ledger.rollback_to is none
+    and not @cluster.ledger.is_retired(id)
+}
+
+fn Simulation.is_trial_restarting(self, id: NodeId) -> Bool {
+  @has_open_trial(id)
     and @machines[id].was_cut_since_install
     and not @power.has_gone_before(id, @now)
 }
@@ -180,18 +190,15 @@ pub fn Simulation.tick(edit self) -> List<Entry> {
   replace(edit @journal.entries, [])
 }
 
-// Ends a node's trial if its time has come. After an accepted rollback, no trial has a result, and
-// nor does a retired node's.
+// Ends a node's trial if its time has come.
 fn Simulation.run_trial(edit self, id: NodeId) {
-  disk = @cluster.disks()[id]
-  is_running = disk.trial is :running and @machines[id].is_on
-  if not is_running or @cluster.ledger.rollback_to is not none { return }
-  if @cluster.ledger.is_retired(id) { return }
+  if not @has_open_trial(id) or not @machines[id].is_on { return }
 
+  disk = @cluster.disks()[id]
   has_passed = @trials.result(id, disk.release, @now - @machines[id].started_at) else return
   @journal.add(:trial_ended(id, disk.release, has_passed))
   @cluster.end_trial(id, has_passed)
-  @quiet_from = max(@quiet_from, @now)
+  @renew_patience()
 }
 
 fn Simulation.is_due(self, rollback: Rollback) -> Bool {
@@ -203,7 +210,7 @@ fn Simulation.request_rollbacks(edit self) {
     release = @rollbacks.remove(next).release
     @journal.add(:rollback_requested(release))
     @coordinator.request_rollback(release)
-    @quiet_from = max(@quiet_from, @now)
+    @renew_patience()
   }
 }
 
@@ -213,7 +220,7 @@ fn Simulation.request_retirements(edit self) {
     @journal.add(:retirement_requested(id))
     @coordinator.retire(id, edit @cluster, @now, edit @journal)
     if @cluster.ledger.is_retired(id) { _ = @machines[id].drop_job(edit @cluster) }
-    @quiet_from = max(@quiet_from, @now)
+    @renew_patience()
   }
 }
 
@@ -243,32 +250,39 @@ fn Simulation.deliver(edit self, id: MessageId) {
     @journal.entries[at].oldest == @journal.oldest.name
   }
 
-  rejections = @cluster.ledger.rejected.size
-  match @cluster.deliver(id) {
+  column_was = @journal.oldest.position
+  match @deliver_and_update_column(id) {
     :obeyed(order) => {
-      if order.action is not :report { @quiet_from = max(@quiet_from, @now) }
-
-      // A node on trial reports every few ticks, which would swamp the log.
-      if order.action is :report and @cluster.disks()[order.to].trial is :running { return }
-
-      // Installing a release ends with a restart.
-      if order.action is :install(_, _) {
-        @machines[order.to].restart_after_install(@now)
-        if order.to == coordinator_host { @coordinator.restart() }
-      }
-
-      was = copy @journal.oldest
-      if order.action is :convert(_, _) { @journal.oldest = oldest_reachable(@cluster, @history) }
-      @journal.add(:obeyed(order))
-      if @journal.oldest.position != was.position {
-        @journal.add(:rollback_limit(was, @journal.oldest))
-      }
+      if order.action is not :report { @renew_patience() }
+      if order.action is :install(_, _) { @restart_after_install(order.to) }
+      if not @is_report_on_trial(order) { @journal.add(:obeyed(order)) }
+      @journal.note_column_change(column_was)
     }
     :refused(order) => @journal.add(:refused(order))
     :stale(order) => @journal.add(:ignored(order))
-    :heard_from(_) => if @cluster.ledger.rejected.size != rejections {
-      @journal.oldest = oldest_reachable(@cluster, @history)
-    }
-    :nothing => {}
+    :heard_from(_) | :nothing => {}
   }
+}
+
+// Finding the column's release looks at every shard, so it's only done after a conversion or a
+// rejection. Nothing else can change it.
+fn Simulation.deliver_and_update_column(edit self, id: MessageId) -> Receipt {
+  rejections = @cluster.ledger.rejected.size
+  receipt = @cluster.deliver(id)
+  has_converted = receipt is :obeyed(Order { action: :convert(_, _), .. })
+  if has_converted or @cluster.ledger.rejected.size != rejections {
+    @journal.oldest = oldest_reachable(@cluster, @history)
+  }
+
+  receipt
+}
+
+fn Simulation.restart_after_install(edit self, id: NodeId) {
+  @machines[id].restart_after_install(@now)
+  if id == coordinator_host { @coordinator.restart() }
+}
+
+// A node on trial reports every few ticks, which would swamp the log.
+fn Simulation.is_report_on_trial(self, order: Order) -> Bool {
+  order.action is :report and @cluster.disks()[order.to].trial is :running
 }
