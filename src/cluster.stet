@@ -211,11 +211,11 @@ spec fn endangers_shard(message: Message, nodes: [Node], rejected: [Release]) ->
     and rejected.has(receiver.release)
 }
 
-spec fn involves_retired(message: Message, members: [NodeRecord]) -> Bool {
+spec fn involves_retired(message: Message, records: [NodeRecord]) -> Bool {
   match message {
-    :order(order) => members.get(order.to)?.is_retired == true
+    :order(order) => records.get(order.to)?.is_retired == true
     :hand_over(source, order) =>
-      members.get(order.to)?.is_retired == true or members.get(source)?.is_retired == true
+      records.get(order.to)?.is_retired == true or records.get(source)?.is_retired == true
     :report(_, _) => false
   }
 }
@@ -271,25 +271,25 @@ spec fn writes_nothing_new(action: Action, shards: [Placement]) -> Bool {
 // since.
 spec fn is_accounted_for(
   message: Message,
-  members: [NodeRecord],
+  records: [NodeRecord],
   shards: [Placement],
   nodes: [Node],
 ) -> Bool {
   match message {
-    :order(order) | :hand_over(_, order) => order.to < members.size
+    :order(order) | :hand_over(_, order) => order.to < records.size
       and order.to < nodes.size
-      and order.number <= members[order.to].issued
+      and order.number <= records[order.to].issued
       and (order.number <= nodes[order.to].last_order
         or order.action is :report
-        or (members[order.to].is_retired and writes_nothing_new(order.action, shards))
-        or (members[order.to].pending == order.action
-          and order.number == pending_number(members[order.to])))
+        or (records[order.to].is_retired and writes_nothing_new(order.action, shards))
+        or (records[order.to].pending == order.action
+          and order.number == pending_number(records[order.to])))
     :report(from, state) => from < nodes.size
-      and from < members.size
+      and from < records.size
       and (state.trial is not :running
-        or state.last_order < members[from].issued
-        or members[from].is_idle()
-        or members[from].on_trial_of() == state.release)
+        or state.last_order < records[from].issued
+        or records[from].is_idle()
+        or records[from].on_trial_of() == state.release)
       and (state.last_order < nodes[from].last_order or nodes[from].follows_from(state))
   }
 }
