@@ -3,6 +3,7 @@ import random
 import server/scenarios { CommandResult, run_command, write_file }
 
 const example: [u8] = embed "../examples/releases.txt"
+const readme: [u8] = embed "../README.md"
 
 pub fn with_tool(scene: fn()) {
   scenarios.run(main, autostart: false, files: [("releases", example.utf8_lossy())], scene)
@@ -235,6 +236,21 @@ test "a summary has the route and the milestones, and ends as the whole log does
   })
 }
 
+test "each run in README.md prints just what's shown" with scenarios {
+  page = readme.utf8_lossy()
+  prompt = "    $ tmp/main examples/releases.txt "
+  commands = page.lines().filter_map(line => line.strip_prefix(prompt))
+  expect not commands.is_empty()
+  with_tool(() => {
+    for args in commands {
+      ran = run_command("releases {args}")
+      printed = ran.stdout + ran.stderr
+      shown = printed.lines().map(line => "{"    {line}".trim_end()}\n").join("")
+      expect page.contains("{prompt}{args}\n{shown}\n")
+    }
+  })
+}
+
 // ---- Rollbacks ----
 
 test "a rollback to a release that reads the data goes through, if it isn't newer" with scenarios {
@@ -262,7 +278,7 @@ test "a rollback that would strand data is refused with the shards named" with s
   })
 }
 
-test "the run in README.md prints its whole log" with scenarios {
+test "a rollback during a conversion names just the shard that was converted" with scenarios {
   with_tool(() => {
     expect run_command("releases --to 2.1 --nodes 2 --shards 2 --rollback 1.0@48").stdout == """
       route: 2.1
